@@ -1,0 +1,63 @@
+// One animal, and what its age makes it good for.
+import ./fat { Fat }
+
+// `autumn_fat` is what it starts a winter with, and `appetite` is the most that it eats in a day.
+// `sight` is how many steps around it the herd comes to know while it leads.
+pub table Kind | autumn_fat: Size | most_fat: Size | appetite: Size | sight: Size {
+  calf         | 50               | 70             | 9              | 2
+  yearling     | 70               | 100            | 11             | 2
+  cow          | 100              | 130            | 12             | 2
+  bull         | 130              | 160            | 14             | 2
+  elder        | 90               | 120            | 11             | 3
+}
+
+// The fat that a leader spends to open one step through this many feet of snow. Yearlings are the
+// best in one foot, cows in two, and bulls in more. It's none for a calf, which can't break trail.
+pub fn Kind.breaking_cost(self, depth: Int) -> Int? {
+  claim (result is none) == (self == :calf and depth > 0)
+  claim if result is some(cost) {
+    if depth > 0 { cost > 0 } else { cost == 0 }
+  }
+
+  if depth <= 0 { return 0 }
+  match self {
+    :calf => none
+    :yearling => 5 * depth - 3
+    :cow => 3 * depth
+    :bull => depth + 5
+    :elder => 3 * depth + 1
+  }
+}
+
+pub data Bison { name: Text, age: Int, is_male: Bool, fat: Fat }
+
+pub fn Bison.kind(self) -> Kind {
+  match @age {
+    0 => :calf
+    1 => :yearling
+    2..=8 => if @is_male { :bull } else { :cow }
+    else => :elder
+  }
+}
+
+pub fn Bison.is_alive(self) -> Bool { @fat.amount > 0 }
+
+pub fn Bison.can_break_trail(self) -> Bool { @is_alive() and @kind() != :calf }
+
+// How much it would eat today, if there were enough.
+pub fn Bison.hunger(self) -> Int {
+  if not @is_alive() { return 0 }
+  (@kind().most_fat - @fat.amount).clamp(0, @kind().appetite)
+}
+
+const names: List<Text> = [
+  "Boulder", "Sage", "Flint", "Willow", "Grizzle", "Clover", "Thunder", "Aspen", "Cinder", "Sedge",
+  "Basalt", "Lupine", "Tor", "Juniper", "Rumble", "Yarrow", "Jasper", "Fern", "Bracken", "Ember",
+  "Shale", "Wren", "Burr", "Sorrel", "Talus", "Hazel", "Soot", "Thistle", "Moss", "Aster",
+]
+
+// The name of the herd's animal with this number. When the names run out, they come round again.
+pub fn name_for(number: Size) -> Text {
+  name = names[number % names.size]
+  if number < names.size { name } else { "{name} {number / names.size + 1}" }
+}

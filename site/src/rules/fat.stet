@@ -1,0 +1,50 @@
+// An animal's fat, which is the valley's only money, and the ledger that accounts for it.
+
+pub data Date { winter: Int, day: Int }
+
+pub table Reason | label: Str {
+  summer         | "Summer grazing"
+  breaking       | "Breaking trail"
+  walking        | "Walking"
+  sweeping       | "Sweeping snow"
+  grazing        | "Grazing"
+  cold           | "Night's cold"
+  calving        | "Given to calves"
+}
+
+pub data Entry { date: Date, reason: Reason, change: Int }
+
+// Other files can't write these fields, so no fat can come or go without an entry.
+pub type Fat { pub readonly amount: Int, pub readonly entries: List<Entry> }
+  claim @amount >= 0
+  claim @amount == @entries.sum(entry => entry.change)
+
+pub fn Fat.new() -> Fat { Fat { amount: 0, entries: [] } }
+
+pub fn Fat.gain(edit self, gained: Int, reason: Reason, date: Date) {
+  require gained >= 0
+  claim @amount == old @amount + gained
+  claim if gained == 0 { identical(self, old self) }
+  claim if gained > 0 {
+    @entries == old @entries + [Entry { date, reason, change: gained }]
+  }
+
+  if gained == 0 { return }
+  @amount += gained
+  @entries.push(Entry { date, reason, change: gained })
+}
+
+// There's no credit. A cost that's too great takes what there is, and that's what is listed.
+pub fn Fat.spend(edit self, cost: Int, reason: Reason, date: Date) {
+  require cost >= 0
+  claim @amount == max(old @amount - cost, 0)
+  claim if @amount == old @amount { identical(self, old self) }
+  claim if @amount < old @amount {
+    @entries == old @entries + [Entry { date, reason, change: -min(cost, old @amount) }]
+  }
+
+  paid = min(cost, @amount)
+  if paid == 0 { return }
+  @amount -= paid
+  @entries.push(Entry { date, reason, change: -paid })
+}
