@@ -1,0 +1,90 @@
+// What the herd does together, and what that does to each animal's fat.
+import ./bison { Bison }
+import ./fat { Date, Fat, Reason }
+
+pub const fat_per_calf = 160
+
+// The dead stay in `animals`, so that their ledgers can be read and the living keep their numbers.
+// `spare` is the fat from past springs that was too little to make a calf.
+pub data Herd { animals: List<Bison>, spare: Size = 0 }
+
+pub fn founders() -> Herd {
+  var herd = Herd { animals: [] }
+  for age in [4, 3, 1, 4, 9, 0] { herd.add(age, Date { winter: 1, day: 0 }) }
+  herd
+}
+
+fn Herd.add(edit self, age: Int, autumn: Date) {
+  number = @animals.size
+  var animal = Bison { name: bison.name_for(number), age, is_male: number % 2 == 0, fat: Fat() }
+  animal.fat.gain(animal.kind().autumn_fat, :summer, autumn)
+  @animals.push(animal)
+}
+
+pub fn Herd.head_count(self) -> Int { @animals.count(animal => animal.is_alive()) }
+
+pub fn Herd.total_fat(self) -> Int { @animals.sum(animal => animal.fat.amount) }
+
+// Each animal pays this much, and one that can't pay and have some left dies.
+pub fn Herd.charge_each(edit self, cost: Int, reason: Reason, date: Date) {
+  require cost >= 0
+
+  for edit animal in @animals { animal.fat.spend(cost, reason, date) }
+}
+
+// Each animal pays one fat for each foot of snow, but none works itself to death over its dinner.
+pub fn Herd.sweep(edit self, depth: Int, date: Date) {
+  require depth >= 0
+
+  for edit animal in @animals {
+    if animal.is_alive() {
+      animal.fat.spend(min(depth, animal.fat.amount - 1), :sweeping, date)
+    }
+  }
+}
+
+// Returns how much of the grass was eaten.
+pub fn Herd.graze(edit self, grass: Size, date: Date) -> Int {
+  claim 0 <= result <= grass
+  claim @total_fat() == old @total_fat() + result
+
+  portions = share_out(grass, @animals)
+  for number, portion in portions { @animals[number].fat.gain(portion, :grazing, date) }
+  portions.sum()
+}
+
+// Each mouthful goes to the thinnest animal that's still hungry.
+fn share_out(grass: Size, animals: [Bison]) -> List<Int> {
+  claim result.size == animals.size and 0 <= result.sum() <= grass
+
+  var portions = List.filled(animals.size, 0)
+  numbers = List.filled_by(animals.size, number => number)
+  for _ in 0..grass {
+    hungry = numbers.filter(number => portions[number] < animals[number].hunger())
+    thinnest = hungry.min_by(number => animals[number].fat.amount + portions[number]) else break
+    portions[thinnest] += 1
+  }
+
+  portions
+}
+
+// The calves that the herd's fat would make if spring came now.
+pub fn Herd.calves_due(self) -> Int { (@total_fat() + @spare) / fat_per_calf }
+
+// All the fat that's left becomes calves. Then the survivors grow a year older, and fatten again.
+pub fn Herd.pass_summer(edit self, spring: Date) {
+  claim (@animals.size - old @animals.size) * fat_per_calf + @spare == old @total_fat() + old @spare
+  claim 0 <= @spare < fat_per_calf
+
+  calves = @calves_due()
+  @spare = (@total_fat() + @spare) % fat_per_calf
+  autumn = Date { winter: spring.winter + 1, day: 0 }
+  for edit animal in @animals {
+    if not animal.is_alive() { continue }
+    animal.fat.spend(animal.fat.amount, :calving, spring)
+    animal.age += 1
+    animal.fat.gain(animal.kind().autumn_fat, :summer, autumn)
+  }
+
+  for _ in 0..calves { @add(0, autumn) }
+}

@@ -1,0 +1,41 @@
+const today = Date { winter: 1, day: 1 }
+
+fn cows(amounts: [Int]) -> Herd {
+  animals = amounts.map(amount => {
+    var fat = Fat()
+    fat.gain(amount, :summer, today)
+    Bison { name: "Cow", age: 3, is_male: false, fat }
+  })
+
+  Herd { animals }
+}
+
+fn amounts_of(herd: Herd) -> List<Int> { herd.animals.map(animal => animal.fat.amount) }
+
+test "with plenty of grass, each living animal eats its fill" {
+  var herd = cows([50, 0, 125])
+  expect herd.graze(100, today) == 17
+  expect amounts_of(herd) == [62, 0, 130]
+}
+
+test "scarce grass goes to the thinnest" {
+  var herd = cows([50, 10, 14])
+  expect herd.graze(10, today) == 10
+  expect amounts_of(herd) == [50, 17, 17]
+}
+
+test "cold can kill, but sweeping can't" {
+  var herd = cows([50, 3, 0])
+  herd.sweep(4, today)
+  expect amounts_of(herd) == [46, 1, 0]
+  herd.charge_each(3, :cold, today)
+  expect amounts_of(herd) == [43, 0, 0] and herd.head_count() == 1
+}
+
+test "spring turns fat into calves, and keeps the remainder for next year" {
+  var herd = cows([120, 0, 110])
+  herd.pass_summer(today)
+  expect amounts_of(herd) == [100, 0, 100, 50] and herd.spare == 70
+  herd.pass_summer(today)
+  expect amounts_of(herd) == [100, 0, 100, 70, 50, 50] and herd.spare == 0
+}
