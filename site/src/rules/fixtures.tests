@@ -1,5 +1,7 @@
 // A small, plain world, in which a test's sums can be done by hand.
+import ./game { Game }
 import ./grid
+import ./herd
 import ./land { Land, Site }
 
 // Snow lies two feet deep. The top row begins with a vent, open snow, a meadow and pines, and under
@@ -12,3 +14,8 @@ pub fn plain_land() -> Land {
   sites[13] = Site { ground: :crag }
   Land { sites, home: 0 }
 }
+
+// The founders have 130, 100, 70, 100, 90 and 50 fat.
+pub fn plain_game() -> Game { game.start(1, plain_land(), herd.founders()) }
+
+pub fn fat_of(played: Game) -> List<Int> { played.herd.animals.map(animal => animal.fat.amount) }

@@ -1,0 +1,135 @@
+// A whole game: five winters, with a morning's march and an evening's on each day.
+import ./fat { Date }
+import ./grid { Place }
+import ./herd { Herd }
+import ./land { Land }
+import ./pasture { Pasture }
+import ./snowpack { Snowpack }
+import ./valley { Journey, Valley }
+import ./weather { Weather, winter_days }
+
+pub const winters = 5
+
+pub type Phase = morning | dusk | spring | finished | lost
+
+pub type Refusal = out_of_season | no_leader | no_route | leader_too_thin(cost: Int)
+
+// How one winter went.
+pub data Year { survivors: Int, deaths: Int, fat_left: Int, calves: Int }
+
+pub type Game {
+  pub readonly seed: Int,
+  pub readonly valley: Valley,
+  pub readonly pasture: Pasture,
+  pub readonly herd: Herd,
+  pub readonly place: Place,
+  pub readonly date: Date,
+  pub readonly phase: Phase,
+  pub readonly nights: List<Weather>,
+  pub readonly years: List<Year>,
+}
+  claim @nights.size == winter_days and 1 <= @date.day <= winter_days
+
+pub fn Game.new(seed: Int) -> Game { start(seed, land.generate(seed), herd.founders()) }
+
+pub fn start(seed: Int, land: Land, herd: Herd) -> Game {
+  Game {
+    seed,
+    valley: Valley(land),
+    pasture: Pasture(land),
+    herd,
+    place: land.home,
+    date: Date { winter: 1, day: 1 },
+    phase: :morning,
+    nights: weather.forecast(seed, 1),
+    years: [],
+  }
+}
+
+pub fn Game.is_winter(self) -> Bool { @phase is :morning | :dusk }
+
+pub fn Game.tonight(self) -> Weather { @nights[@date.day - 1] }
+
+// The way that the herd would go behind this leader, who has to be able to pay for it and live.
+pub fn Game.plan(self, leader: Int, goal: Place) -> Journey {
+  if not @is_winter() { fail Refusal.out_of_season }
+  animal = @herd.animals.get(leader) else fail Refusal.no_leader
+  if not animal.is_alive() { fail Refusal.no_leader }
+  journey =
+    @valley.journey(@place, goal, animal.kind(), @herd.head_count()) else fail Refusal.no_route
+  cost: Int = journey.toll.breaking + journey.toll.stride
+  if journey.toll.breaking > 0 and cost >= animal.fat.amount { fail Refusal.leader_too_thin(cost) }
+  journey
+}
+
+// Takes the herd to `goal`, which may be where it stands. In the morning it grazes there, and at
+// dusk it sleeps there.
+pub fn Game.march(edit self, leader: Int, goal: Place) -> ignorable Journey {
+  claim if fails { identical(self, old self) }
+
+  // Eaten grass stays gone.
+  claim every place: Place { @pasture.grass_at(place) <= old @pasture.grass_at(place) }
+
+  journey = @plan(leader, goal)
+  @valley.tread(journey.path, @herd.animals[leader].kind().sight)
+  @herd.animals[leader].fat.spend(journey.toll.breaking, :breaking, @date)
+  @herd.charge_each(journey.toll.stride, :walking, @date)
+  @place = goal
+  if @phase == :morning { @feed() } else { @sleep() }
+  if @herd.head_count() == 0 { @phase = :lost }
+  journey
+}
+
+// The herd leaves grass buried if it would cost as much to sweep as it would give.
+pub fn Game.is_worth_grazing(self, place: Place) -> Bool {
+  @pasture.grass_at(place) > @valley.snow.cover(@valley.land, place) * @herd.head_count()
+}
+
+fn Game.feed(edit self) {
+  @phase = :dusk
+  if not @is_worth_grazing(@place) { return }
+  @herd.sweep(@valley.snow.cover(@valley.land, @place), @date)
+  @valley.snow.sweep(@place)
+  eaten = @herd.graze(@pasture.grass_at(@place), @date)
+  @pasture.eat(@place, eaten)
+}
+
+fn Game.sleep(edit self) {
+  night = @tonight()
+  @herd.charge_each(night.cold(@valley.land.sites[@place].ground), :cold, @date)
+  @valley.snow.pass_night(@valley.land, night)
+  if @date.day == winter_days {
+    @phase = :spring
+  } else {
+    @date.day += 1
+    @phase = :morning
+  }
+}
+
+// This winter's record, as it would stand if spring came now.
+pub fn Game.this_year(self) -> Year {
+  survivors = @herd.head_count()
+  deaths = @herd.animals.size - survivors - @years.sum(year => year.deaths)
+  Year { survivors, deaths, fat_left: @herd.total_fat(), calves: @herd.calves_due() }
+}
+
+// The calves are born, the snow melts and the grass grows back. The herd remembers the valley.
+pub fn Game.pass_summer(edit self) {
+  claim succeeds == (old @phase == :spring)
+  claim if fails { identical(self, old self) }
+
+  if @phase != :spring { fail Refusal.out_of_season }
+  @years.push(@this_year())
+  @herd.pass_summer(Date { ..@date, day: winter_days + 1 })
+  @valley.snow = Snowpack()
+  @pasture = Pasture(@valley.land)
+  @place = @valley.land.home
+  if @date.winter == winters {
+    @phase = :finished
+    return
+  }
+
+  @date = Date { winter: @date.winter + 1, day: 1 }
+  @nights = weather.forecast(@seed, @date.winter)
+  @phase = :morning
+}

@@ -1,0 +1,70 @@
+import ./fixtures { fat_of, plain_game }
+
+const bull = 0
+const cow = 1
+const yearling = 2
+
+test "a day out: break a trail, sweep, graze, and walk back to the vent for nothing but the steps" {
+  var game = plain_game()
+  game.march(cow, 2)
+
+  // The cow pays 9 to lead. Each pays 2 to walk and 2 to sweep, and the thinnest share 50 of grass.
+  expect fat_of(game) == [126, 99, 77, 103, 97, 55]
+  expect game.pasture.grass_at(2) == 0 and game.phase == :dusk
+
+  // Each pays 2 to walk, and 4 for a frosty night at a vent.
+  game.march(cow, 0)
+  expect fat_of(game) == [120, 93, 71, 97, 91, 49]
+  expect game.date.day == 2 and game.phase == :morning
+}
+
+test "a meadow is swept once, and not at all for scraps" {
+  var land = fixtures.plain_land()
+  land.sites[2].grass = 500
+  land.sites[1].grass = 12
+  var game = start(1, land, herd.founders())
+  for goal in [1, 1, 2, 2, 2] { game.march(cow, goal) }
+  expect game.pasture.grass_at(1) == 12
+  expect game.herd.animals[bull].fat.entries.count(entry => entry.reason == :sweeping) == 1
+  expect game.herd.animals[bull].fat.entries.count(entry => entry.reason == :grazing) == 2
+}
+
+test "nobody grazes at dusk" {
+  var game = plain_game()
+  game.march(cow, 1)
+  game.march(cow, 2)
+  expect game.pasture.grass_at(2) == 50
+}
+
+test "a leader is never sent to its death" {
+  var game = plain_game()
+  game.herd.animals[yearling].fat.spend(58, :cold, game.date)
+  expect game.plan(yearling, 2).toll.breaking == 9
+  game.herd.animals[yearling].fat.spend(1, :cold, game.date)
+  expect game.march(yearling, 2) fails Refusal.leader_too_thin(11)
+  expect game.march(99, 2) fails Refusal.no_leader
+  expect game.march(bull, 13) fails Refusal.no_route
+}
+
+test "a herd that sleeps in the open with nothing to eat is lost" {
+  var game = plain_game()
+  while game.is_winter() { game.march(bull, 1) }
+  expect game.phase == :lost and game.date.day == 11
+  expect game.march(bull, 1) fails Refusal.out_of_season
+  expect game.pass_summer() fails Refusal.out_of_season
+}
+
+test "summer brings calves, grass and bare ground, and the herd remembers the valley" {
+  var game = plain_game()
+  game.march(cow, 2)
+  while game.is_winter() { game.march(bull, 0) }
+  expect game.phase == :spring and game.pasture.grass_at(2) == 0
+
+  // The walk home costs 2 and the nights cost 60, which is more than the calf has.
+  expect fat_of(game) == [64, 37, 15, 41, 35, 0]
+  game.pass_summer()
+  expect game.years == [Year { survivors: 5, deaths: 1, fat_left: 192, calves: 1 }]
+  expect fat_of(game) == [130, 100, 130, 100, 90, 0, 50]
+  expect game.pasture.grass_at(2) == 50 and game.valley.snow == Snowpack()
+  expect game.valley.known.has(4) and game.date == Date { winter: 2, day: 1 }
+}
