@@ -4,11 +4,11 @@ import ./fat { Fat }
 // `autumn_fat` is what it starts a winter with, and `appetite` is the most that it eats in a day.
 // `sight` is how many steps around it the herd comes to know while it leads.
 pub table Kind | autumn_fat: Size | most_fat: Size | appetite: Size | sight: Size {
-  calf         | 50               | 70             | 9              | 2
-  yearling     | 70               | 100            | 11             | 2
-  cow          | 100              | 130            | 12             | 2
-  bull         | 130              | 160            | 14             | 2
-  elder        | 90               | 120            | 11             | 3
+  calf         | 60               | 80             | 18             | 2
+  yearling     | 80               | 110            | 20             | 2
+  cow          | 100              | 140            | 22             | 2
+  bull         | 120              | 160            | 24             | 2
+  elder        | 90               | 120            | 20             | 3
 }
 
 // The fat that a leader spends to open one step through this many feet of snow. Yearlings are the
@@ -22,10 +22,10 @@ pub fn Kind.breaking_cost(self, depth: Int) -> Int? {
   if depth <= 0 { return 0 }
   match self {
     :calf => none
-    :yearling => 5 * depth - 3
-    :cow => 3 * depth
-    :bull => depth + 5
-    :elder => 3 * depth + 1
+    :yearling => 7 * depth - 5
+    :cow => 4 * depth
+    :bull => 2 * depth + 5
+    :elder => 4 * depth + 1
   }
 }
 

@@ -22,7 +22,7 @@ test "a calf grows into a trailbreaker" {
 }
 
 test "the full and the dead aren't hungry" {
-  expect [0, 1, 125, 130].map(amount => cow_with(amount).hunger()) == [0, 12, 5, 0]
+  expect [0, 1, 135, 140].map(amount => cow_with(amount).hunger()) == [0, 22, 5, 0]
 }
 
 test "no two animals share a name" {

@@ -1,4 +1,5 @@
 import ./fixtures { fat_of, plain_game }
+import ./player
 
 const bull = 0
 const cow = 1
@@ -8,13 +9,14 @@ test "a day out: break a trail, sweep, graze, and walk back to the vent for noth
   var game = plain_game()
   game.march(cow, 2)
 
-  // The cow pays 9 to lead. Each pays 2 to walk and 2 to sweep, and the thinnest share 50 of grass.
-  expect fat_of(game) == [126, 99, 77, 103, 97, 55]
+  // The cow pays 12 to lead. Each pays 2 to walk and 2 to sweep, and the thinnest share 50 of
+  // grass.
+  expect fat_of(game) == [116, 93, 93, 96, 92, 74]
   expect game.pasture.grass_at(2) == 0 and game.phase == :dusk
 
-  // Each pays 2 to walk, and 4 for a frosty night at a vent.
+  // Each pays 2 to walk, and 8 for a frosty night at a vent.
   game.march(cow, 0)
-  expect fat_of(game) == [120, 93, 71, 97, 91, 49]
+  expect fat_of(game) == [106, 83, 83, 86, 82, 64]
   expect game.date.day == 2 and game.phase == :morning
 }
 
@@ -38,10 +40,10 @@ test "nobody grazes at dusk" {
 
 test "a leader is never sent to its death" {
   var game = plain_game()
-  game.herd.animals[yearling].fat.spend(58, :cold, game.date)
-  expect game.plan(yearling, 2).toll.breaking == 9
+  game.herd.animals[yearling].fat.spend(66, :cold, game.date)
+  expect game.plan(yearling, 2).toll.breaking == 11
   game.herd.animals[yearling].fat.spend(1, :cold, game.date)
-  expect game.march(yearling, 2) fails Refusal.leader_too_thin(11)
+  expect game.march(yearling, 2) fails Refusal.leader_too_thin(13)
   expect game.march(99, 2) fails Refusal.no_leader
   expect game.march(bull, 13) fails Refusal.no_route
 }
@@ -49,22 +51,39 @@ test "a leader is never sent to its death" {
 test "a herd that sleeps in the open with nothing to eat is lost" {
   var game = plain_game()
   while game.is_winter() { game.march(bull, 1) }
-  expect game.phase == :lost and game.date.day == 11
+  expect game.phase == :lost and game.date.day == 8
   expect game.march(bull, 1) fails Refusal.out_of_season
   expect game.pass_summer() fails Refusal.out_of_season
 }
 
 test "summer brings calves, grass and bare ground, and the herd remembers the valley" {
-  var game = plain_game()
+  var land = fixtures.plain_land()
+  land.sites[0].grass = 5000
+  var game = start(1, land, herd.founders())
   game.march(cow, 2)
   while game.is_winter() { game.march(bull, 0) }
   expect game.phase == :spring and game.pasture.grass_at(2) == 0
 
-  // The walk home costs 2 and the nights cost 60, which is more than the calf has.
-  expect fat_of(game) == [64, 37, 15, 41, 35, 0]
+  // Each was as fat as it could be, until the last night took 7.
+  expect fat_of(game) == [153, 133, 103, 133, 113, 73]
   game.pass_summer()
-  expect game.years == [Year { survivors: 5, deaths: 1, fat_left: 192, calves: 1 }]
-  expect fat_of(game) == [130, 100, 130, 100, 90, 0, 50]
+  expect game.years == [Year { survivors: 6, deaths: 0, fat_left: 708, calves: 4 }]
+  expect fat_of(game) == [120, 100, 120, 100, 90, 80, 60, 60, 60, 60]
   expect game.pasture.grass_at(2) == 50 and game.valley.snow == Snowpack()
   expect game.valley.known.has(4) and game.date == Date { winter: 2, day: 1 }
+}
+
+test "a herd that never leaves its vent starves in its first winter" {
+  game = player.play_out(each(0..5), it => it.place)
+  expect game.phase == :lost and game.years.is_empty()
+}
+
+test "linking vents to meadows grows the herd, and camping on the meadows doesn't" {
+  set_time_limit(120s)
+  seed = each(0..3)
+  linked = player.play_out(seed, it => player.choose_goal(it))
+  expect linked.phase == :finished and linked.years.size == 5 and linked.herd.head_count() >= 12
+  camped =
+    player.play_out(seed, it => if it.phase == :dusk { it.place } else { player.choose_goal(it) })
+  expect camped.herd.head_count() <= 6
 }

@@ -13,9 +13,9 @@ fn cows(amounts: [Int]) -> Herd {
 fn amounts_of(herd: Herd) -> List<Int> { herd.animals.map(animal => animal.fat.amount) }
 
 test "with plenty of grass, each living animal eats its fill" {
-  var herd = cows([50, 0, 125])
-  expect herd.graze(100, today) == 17
-  expect amounts_of(herd) == [62, 0, 130]
+  var herd = cows([50, 0, 135])
+  expect herd.graze(100, today) == 27
+  expect amounts_of(herd) == [72, 0, 140]
 }
 
 test "scarce grass goes to the thinnest" {
@@ -35,7 +35,7 @@ test "cold can kill, but sweeping can't" {
 test "spring turns fat into calves, and keeps the remainder for next year" {
   var herd = cows([120, 0, 110])
   herd.pass_summer(today)
-  expect amounts_of(herd) == [100, 0, 100, 50] and herd.spare == 70
+  expect amounts_of(herd) == [100, 0, 100, 60] and herd.spare == 70
   herd.pass_summer(today)
-  expect amounts_of(herd) == [100, 0, 100, 70, 50, 50] and herd.spare == 0
+  expect amounts_of(herd) == [100, 0, 100, 80, 60, 60] and herd.spare == 10
 }

@@ -100,7 +100,7 @@ fn sow_meadows(edit sites: List<Site>, vents: [Place], edit rng: Rng) {
       is_near_home == (meadows.size < 2) and nearest(it, vents) >= 2 and nearest(it, meadows) >= 3
     }) else break
 
-    grass = 60 * min(nearest(meadow, vents), 5) + 10 * rng.below(5)
+    grass = 160 * min(nearest(meadow, vents), 5) + 20 * rng.below(5)
     sites[meadow] = Site { ground: :meadow, snow: min(sites[meadow].snow, 3), grass, name }
     meadows.push(meadow)
   }

@@ -30,5 +30,5 @@ test "crags cut nothing off" {
 test "steaming ground has very little food" {
   land = generate(each(0..20))
   expect places_of(land, :vent).all(vent => land.sites[vent].grass == 12)
-  expect places_of(land, :meadow).all(meadow => land.sites[meadow].grass >= 120)
+  expect places_of(land, :meadow).all(meadow => land.sites[meadow].grass >= 320)
 }

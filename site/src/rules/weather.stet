@@ -5,10 +5,10 @@ import ./land { Ground }
 pub const winter_days = 16
 
 pub table Weather | label: Str   | at_vent: Size | in_pines: Size | in_open: Size {
-  calm            | "Calm"       | 3             | 6              | 7
-  wind            | "Wind"       | 3             | 7              | 11
-  frost           | "Deep frost" | 4             | 12             | 15
-  storm           | "Storm"      | 6             | 13             | 22
+  calm            | "Calm"       | 7             | 10             | 11
+  wind            | "Wind"       | 7             | 11             | 15
+  frost           | "Deep frost" | 8             | 15             | 19
+  storm           | "Storm"      | 10            | 17             | 27
 }
 
 pub fn Weather.cold(self, ground: Ground) -> Size {

@@ -1,0 +1,55 @@
+// A simple player, which looks one day ahead. It shows that the game can be won, and isn't a gift.
+import ./game { Game }
+import ./grid { Place }
+import ./quote
+
+// The animal with the most fat takes the lead.
+pub fn fattest(played: Game) -> Int {
+  animals = played.herd.animals
+  List.filled_by(animals.size, number => number).max_by(number => animals[number].fat.amount) else 0
+}
+
+fn gain(played: Game, goal: Place) -> Int {
+  :quoted(found) = quote.offer(played, fattest(played), goal) else return -9999
+  found.total() - 100 * found.deaths.size
+}
+
+fn best_bed(played: Game) -> Place {
+  beds = grid.within(4, played.place)
+    .filter(place => place == played.place or played.valley.land.sites[place].ground == :vent)
+  beds.max_by(bed => gain(played, bed)) else played.place
+}
+
+fn gain_by_dawn(played: Game, meadow: Place) -> Int {
+  var trial = copy played
+  trial.march(fattest(played), meadow) catch _ { return -9999 }
+  gain(played, meadow) + gain(trial, best_bed(trial))
+}
+
+pub fn choose_goal(played: Game) -> Place {
+  if played.phase == :dusk { return best_bed(played) }
+  known = grid.places.filter(
+    place => played.valley.known.has(place) and played.valley.land.sites[place].ground != :crag
+  )
+  meadows = known.filter(place => played.pasture.grass_at(place) >= 8 * played.herd.head_count())
+  frontier = known.filter(
+    place => grid.neighbors[place].count(next => not played.valley.known.has(next)) >= 2
+  )
+  goal = meadows.max_by(meadow => gain_by_dawn(played, meadow))
+    else frontier.min_by(place => grid.distance(place, played.place))
+    else played.place
+  if gain(played, goal) == -9999 { played.place } else { goal }
+}
+
+pub fn play_out(seed: Int, choose: fn(Game) -> Place) -> Game {
+  var played = Game(seed)
+  while played.phase is not (:finished | :lost) {
+    if played.phase == :spring {
+      played.pass_summer()
+    } else {
+      played.march(fattest(played), choose(played))
+    }
+  }
+
+  played
+}
