@@ -4,6 +4,7 @@ import ./player
 const bull = 0
 const cow = 1
 const yearling = 2
+const elder = 4
 
 test "a day out: break a trail, sweep, graze, and walk back to the vent for nothing but the steps" {
   var game = plain_game()
@@ -60,7 +61,7 @@ test "summer brings calves, grass and bare ground, and the herd remembers the va
   var land = fixtures.plain_land()
   land.sites[0].grass = 5000
   var game = start(1, land, herd.founders())
-  game.march(cow, 2)
+  game.march(elder, 2)
   while game.is_winter() { game.march(bull, 0) }
   expect game.phase == :spring and game.pasture.grass_at(2) == 0
 
@@ -70,7 +71,7 @@ test "summer brings calves, grass and bare ground, and the herd remembers the va
   expect game.years == [Year { survivors: 6, deaths: 0, fat_left: 708, calves: 4 }]
   expect fat_of(game) == [120, 100, 120, 100, 90, 80, 60, 60, 60, 60]
   expect game.pasture.grass_at(2) == 50 and game.valley.snow == Snowpack()
-  expect game.valley.known.has(4) and game.date == Date { winter: 2, day: 1 }
+  expect game.valley.known.has(5) and game.date == Date { winter: 2, day: 1 }
 }
 
 test "a herd that never leaves its vent starves in its first winter" {

@@ -14,10 +14,15 @@ fn gain(played: Game, goal: Place) -> Int {
   found.total() - 100 * found.deaths.size
 }
 
+// Once a meadow is eaten out, a vent is worth more than one night's warmth.
 fn best_bed(played: Game) -> Place {
-  beds = grid.within(4, played.place)
-    .filter(place => place == played.place or played.valley.land.sites[place].ground == :vent)
-  beds.max_by(bed => gain(played, bed)) else played.place
+  sites = played.valley.land.sites
+  vents = grid.places.filter(place => sites[place].ground == :vent)
+  groves = grid.within(1, played.place).filter(place => sites[place].ground == :pines)
+  head_count = played.herd.head_count()
+  bonus = if played.pasture.grass_at(played.place) < 8 * head_count { 8 * head_count } else { 0 }
+  beds = vents + groves + [played.place]
+  beds.max_by(bed => gain(played, bed) + (if vents.has(bed) { bonus } else { 0 })) else played.place
 }
 
 fn gain_by_dawn(played: Game, meadow: Place) -> Int {
@@ -38,7 +43,10 @@ pub fn choose_goal(played: Game) -> Place {
   goal = meadows.max_by(meadow => gain_by_dawn(played, meadow))
     else frontier.min_by(place => grid.distance(place, played.place))
     else played.place
-  if gain(played, goal) == -9999 { played.place } else { goal }
+
+  // A new trail may pay for itself tomorrow, but some days are too dear to go out at all.
+  is_too_dear = gain_by_dawn(played, goal) < -20 * played.herd.head_count()
+  if is_too_dear { played.place } else { goal }
 }
 
 pub fn play_out(seed: Int, choose: fn(Game) -> Place) -> Game {

@@ -8,7 +8,7 @@ import ./snowpack { Snowpack }
 pub data Valley { land: Land, snow: Snowpack, known: Set<Place> }
 
 pub fn Valley.new(land: Land) -> Valley {
-  Valley { land, snow: Snowpack(), known: Set.of(grid.within(3, land.home)) }
+  Valley { land, snow: Snowpack(), known: Set.of(grid.within(4, land.home)) }
 }
 
 // What a step or a journey costs in fat. The leader pays `breaking`, and each animal pays `stride`.

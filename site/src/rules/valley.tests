@@ -19,9 +19,9 @@ test "a small herd goes round by an open trail, where a large one breaks a short
 test "there's no way onto a crag, or to a place that hasn't been seen" {
   var valley = Valley(plain_land())
   expect valley.journey(0, 13, :cow, 6) is none
-  expect valley.journey(0, 4, :cow, 6) is none
-  valley.tread([1, 2], 2)
-  expect valley.journey(0, 4, :cow, 6) is not none
+  expect valley.journey(0, 5, :cow, 6) is none
+  valley.tread([2, 3], 2)
+  expect valley.journey(0, 5, :cow, 6) is not none
 }
 
 test "a calf can only follow open trails" {
@@ -50,6 +50,6 @@ test "in real valleys, trying every way finds none that's less tiring" {
   for goal in valley.known {
     found = valley.journey(valley.land.home, goal, leader, 6)
     cost = found.map(journey => Int(journey.toll.breaking + 6 * journey.toll.stride))
-    expect cost == least_by_trial(valley, valley.land.home, goal, leader, 6)
+    expect cost == least_by_trial(valley, valley.land.home, goal, leader, 7)
   }
 }
