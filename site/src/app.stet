@@ -1,8 +1,10 @@
-import ./stage { Stage }
+import ./views/orders { Orders }
+import ./views/stage { Stage }
 
 view Page() {
-  <main>
-    <h1>"The Winter Herd"</h1>
-    <Stage/>
+  <main class="game dark">
+    <header class="masthead"><h1>"The Winter Herd"</h1></header>
+    <div class="valley"><Stage/></div>
+    <div class="sidebar"><Orders/></div>
   </main>
 }

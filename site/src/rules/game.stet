@@ -96,7 +96,7 @@ fn Game.feed(edit self) {
 
 fn Game.sleep(edit self) {
   night = @tonight()
-  @herd.charge_each(night.cold(@valley.land.sites[@place].ground), :cold, @date)
+  @herd.charge_each(night.cold(@valley.ground(@place)), :cold, @date)
   @valley.snow.pass_night(@valley.land, night)
   if @date.day == winter_days {
     @phase = :spring

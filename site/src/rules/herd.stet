@@ -25,6 +25,15 @@ pub fn Herd.head_count(self) -> Int { @animals.count(animal => animal.is_alive()
 
 pub fn Herd.total_fat(self) -> Int { @animals.sum(animal => animal.fat.amount) }
 
+// The chosen animal leads while it can, and then the fattest that can. A calf is the last resort.
+pub fn Herd.leader(self, chosen: Int) -> Int {
+  numbers = List.filled_by(@animals.size, number => number)
+  numbers.max_by(number => {
+    animal = @animals[number]
+    (animal.can_break_trail(), animal.is_alive() and number == chosen, animal.fat.amount)
+  }) else chosen
+}
+
 // Each animal pays this much, and one that can't pay and have some left dies.
 pub fn Herd.charge_each(edit self, cost: Int, reason: Reason, date: Date) {
   require cost >= 0

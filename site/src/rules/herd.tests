@@ -39,3 +39,11 @@ test "spring turns fat into calves, and keeps the remainder for next year" {
   herd.pass_summer(today)
   expect amounts_of(herd) == [100, 0, 100, 80, 60, 60] and herd.spare == 10
 }
+
+test "when the leader dies, the fattest trailbreaker takes over" {
+  var herd = cows([0, 30, 40, 70])
+  herd.animals[3].age = 0
+  expect [0, 1, 2, 3, 99].map(chosen => herd.leader(chosen)) == [2, 1, 2, 2, 2]
+  herd.charge_each(40, :cold, today)
+  expect herd.leader(1) == 3
+}

@@ -1,7 +1,7 @@
 // The valley as the herd knows it, and what it costs to get about.
 import ./bison { Kind }
 import ./grid { Place }
-import ./land { Land }
+import ./land { Ground, Land }
 import ./routes { Step }
 import ./snowpack { Snowpack }
 
@@ -11,19 +11,19 @@ pub fn Valley.new(land: Land) -> Valley {
   Valley { land, snow: Snowpack(), known: Set.of(grid.within(4, land.home)) }
 }
 
+pub fn Valley.ground(self, place: Place) -> Ground { @land.sites[place].ground }
+
 // What a step or a journey costs in fat. The leader pays `breaking`, and each animal pays `stride`.
 pub data Toll { breaking: Size = 0, stride: Size = 0 }
 
 // This is none if the herd can't take the step behind this leader.
 pub fn Valley.toll(self, from: Place, to: Place, leader: Kind) -> Toll? {
-  claim if not @known.has(to) or @land.sites[to].ground == :crag { result is none }
-  claim if @known.has(to) and @land.sites[to].ground != :crag and leader != :calf {
-    result is not none
-  }
+  claim if not @known.has(to) or @ground(to) == :crag { result is none }
+  claim if @known.has(to) and @ground(to) != :crag and leader != :calf { result is not none }
 
   if not @known.has(to) { return none }
   breaking = try leader.breaking_cost(@snow.depth_between(@land, from, to))
-  Toll { breaking, stride: try @land.sites[to].ground.stride }
+  Toll { breaking, stride: try @ground(to).stride }
 }
 
 // How tiring a step is goes by all the fat that the herd would spend on it.

@@ -1,7 +1,7 @@
 // The canvas, and the loop that paints it.
 import browser
-import ./paint/ground
-import ./session
+import ../paint/ground
+import ../session
 
 fn animate(canvas: HTMLCanvasElement) {
   pen = canvas.get_context("2d") else return

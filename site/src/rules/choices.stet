@@ -1,0 +1,43 @@
+// The few places that are worth a first look: meadows in the morning, and shelter at dusk.
+import ./game { Game }
+import ./grid { Place }
+import ./quote
+
+const most_suggestions = 3
+
+// `total` is the herd's gain in fat, or none if the march would be refused.
+pub data Choice { key place: Place, total: Int? }
+
+// Staying put comes last, and the rest go from best to worst.
+pub fn shortlist(game: Game, leader: Int) -> List<Choice> {
+  if not game.is_winter() { return [] }
+  elsewhere = grid.places.filter(place => place != game.place and game.valley.known.has(place))
+  candidates = if game.phase == :morning {
+    meadows(game, elsewhere)
+  } else {
+    shelters(game, leader, elsewhere)
+  }
+
+  best(most_suggestions, game, leader, candidates) + best(1, game, leader, [game.place])
+}
+
+fn meadows(game: Game, places: [Place]) -> List<Place> {
+  places.filter(place => game.valley.ground(place) == :meadow and game.is_worth_grazing(place))
+}
+
+// One grove is as warm as another, so only the best of those nearby is offered.
+fn shelters(game: Game, leader: Int, places: [Place]) -> List<Place> {
+  vents = places.filter(place => game.valley.ground(place) == :vent)
+  groves = places.filter(
+    place => game.valley.ground(place) == :pines and grid.distance(place, game.place) <= 2
+  )
+  vents + best(1, game, leader, groves).map(choice => choice.place)
+}
+
+fn best(count: Size, game: Game, leader: Int, places: [Place]) -> List<Choice> {
+  var choices =
+    places.map(place => Choice { place, total: quote.offer(game, leader, place).quote()?.total() })
+  choices.sort_by(choice => (choice.total is none, -(choice.total else 0)))
+  choices.truncate(min(count, choices.size))
+  choices
+}

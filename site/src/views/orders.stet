@@ -1,0 +1,99 @@
+// The panel in which a march is chosen, priced and made.
+import icons { Icon }
+import ../rules/choices { Choice }
+import ../rules/quote { Quote }
+import ../session
+import ../words
+
+pub view Orders() {
+  live shortlist = choices.shortlist(session.played, session.leader)
+  live leader_name = session.played.herd.animals[session.leader].name
+  live is_deadly = session.offer is :quoted(quote) and not quote.deaths.is_empty()
+
+  <section class="orders panel" aria-labelledby="question">
+    <h2 id="question">
+      if session.played.phase == :morning {
+        <Icon name={icons.sunrise}/> "Where will the herd graze?"
+      } else {
+        <Icon name={icons.moon_star}/> "Where will the herd sleep?"
+      }
+    </h2>
+    <div class="choices">
+      for choice in @shortlist { <Suggestion choice={choice}/> }
+    </div>
+    <div class="bill" aria-live="polite">
+      <h3>
+        <span>{words.title(session.played, session.goal)}</span>
+        <small>{words.prospect(session.played, session.goal)}</small>
+      </h3>
+      match session.offer {
+        :quoted(quote) => <Bill quote={quote} leader_name={@leader_name}/>
+        :refused(reason) => <p class="peril">{words.refusal(reason, @leader_name)}</p>
+      }
+    </div>
+    <button
+      id="march"
+      class="primary"
+      class.deadly={@is_deadly}
+      disabled={session.offer is :refused(_)}
+      on.click={session.march()}
+    >
+      {words.order(session.played, session.goal)}
+    </button>
+  </section>
+}
+
+view Suggestion(choice: Choice) {
+  live title = if choice.place == session.played.place {
+    "Stay here"
+  } else {
+    words.title(session.played, choice.place)
+  }
+
+  live ground = session.played.valley.ground(choice.place)
+
+  <button
+    class="plain choice {@ground.name}"
+    aria-pressed={choice.place == session.goal}
+    on.click={session.choose(choice.place)}
+  >
+    match @ground {
+      :meadow => <Icon name={icons.wheat}/>
+      :vent => <Icon name={icons.flame}/>
+      :pines => <Icon name={icons.tree_pine}/>
+      else => <Icon name={icons.snowflake}/>
+    }
+    <strong>{@title}</strong>
+    <small>{words.prospect(session.played, choice.place)}</small>
+    if choice.total is some(total) {
+      <Change amount={total}/>
+    } else {
+      <b class="muted">"can't"</b>
+    }
+  </button>
+}
+
+view Bill(quote: Quote, leader_name: Str) {
+  <dl>
+    for line in quote.lines {
+      <div>
+        <dt>
+          match line.reason {
+            :breaking => "{leader_name} breaks trail"
+            :walking => "Walking {(quote.path.size - 1).with_noun("step", "steps")}"
+            else => "{line.reason.label}"
+          }
+        </dt>
+        <dd><Change amount={line.change}/></dd>
+      </div>
+    }
+    <div class="total"><dt>"The herd's fat"</dt><dd><Change amount={quote.total()}/></dd></div>
+  </dl>
+  if not quote.deaths.is_empty() {
+    <p class="peril">"{words.listed(quote.deaths)} would die."</p>
+  }
+}
+
+pub view Change(amount: Int) {
+  <b class.gain={amount > 0} class.loss={amount < 0}>{words.signed(amount)}</b>
+}

@@ -1,0 +1,61 @@
+// What the page says about the game.
+import ./rules/game { Game, Refusal }
+import ./rules/grid { Place }
+
+pub fn signed(change: Int) -> Text {
+  if change > 0 { "+{change}" } else if change < 0 { "−{-change}" } else { "0" }
+}
+
+// Joins names as "Sage, Flint and Willow".
+pub fn listed(names: [Text]) -> Text {
+  last = names.last() else return ""
+  if names.size == 1 { last } else { "{names[..names.size - 1].join(", ")} and {last}" }
+}
+
+pub fn title(game: Game, place: Place) -> Text {
+  if game.valley.known.has(place) {
+    game.valley.land.sites[place].title()
+  } else {
+    "Unknown ground"
+  }
+}
+
+// What a place offers at this time of day.
+pub fn prospect(game: Game, place: Place) -> Text {
+  valley = game.valley
+  if not valley.known.has(place) { return "Walk closer to see it" }
+  if valley.ground(place) == :crag { return "Too steep to climb" }
+  if game.phase == :dusk {
+    return "Tonight's cold takes {game.tonight().cold(valley.ground(place))} each"
+  }
+
+  grass = game.pasture.grass_at(place)
+  cover = valley.snow.cover(valley.land, place)
+  snow = if cover == 0 { "no snow" } else { "{cover} ft of snow" }
+  if grass == 0 { return "No grass, {snow}" }
+  if not game.is_worth_grazing(place) { return "{grass} grass, not worth sweeping" }
+  "{grass} grass, {snow}"
+}
+
+// The words on the button that makes the march.
+pub fn order(game: Game, goal: Place) -> Text {
+  is_here = goal == game.place
+  if game.phase == :dusk {
+    return if is_here { "Sleep here" } else { "Go and sleep" }
+  }
+
+  if game.is_worth_grazing(goal) {
+    return if is_here { "Graze here" } else { "Go and graze" }
+  }
+
+  if is_here { "Rest here, unfed" } else { "Go, unfed" }
+}
+
+pub fn refusal(reason: Refusal, leader: Str) -> Text {
+  match reason {
+    :out_of_season => "The winter is over."
+    :no_leader => "There's nobody to lead."
+    :no_route => "The herd knows no way there that {leader} can lead."
+    :leader_too_thin(cost) => "{leader} needs more than {cost} fat to break this trail. Choose another leader, or a nearer place."
+  }
+}
