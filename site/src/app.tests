@@ -8,7 +8,7 @@ test "a march's cost is shown first, and its trail is free to use again" {
   tab = open_game()
   choose(tab, "Elk Park")
   expect bill(tab)
-    == "Boulder breaks trail −9 Walking 2 steps −18 Sweeping snow −18 Grazing +126 The herd's fat +81"
+    == "Boulder breaks trail −15 Walking 2 steps −18 Sweeping snow −18 Grazing +126 The herd's fat +75"
   march(tab)
   expect bill(tab) == "Night's cold −90 The herd's fat −90"
   choose(tab, "Old Kettle")

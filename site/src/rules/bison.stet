@@ -22,10 +22,10 @@ pub fn Kind.breaking_cost(self, depth: Int) -> Int? {
   if depth <= 0 { return 0 }
   match self {
     :calf => none
-    :yearling => 7 * depth - 5
-    :cow => 4 * depth
-    :bull => 2 * depth + 5
-    :elder => 4 * depth + 1
+    :yearling => 12 * depth - 8
+    :cow => 7 * depth
+    :bull => 4 * depth + 7
+    :elder => 7 * depth + 2
   }
 }
 

@@ -6,11 +6,11 @@ fn listed(game: Game) -> List<(Int, Int?)> {
 
 test "the morning offers grass, and the evening offers shelter" {
   var played = plain_game()
-  expect listed(played) == [(2, 14), (0, 4)]
+  expect listed(played) == [(2, 5), (0, 4)]
   played.march(1, 2)
 
-  // Tonight is frosty. The vent is two open steps away, and the pines cost 8 to break through to.
-  expect listed(played) == [(0, -6 * (2 + 8)), (3, -8 - 6 * (1 + 15)), (2, -6 * 19)]
+  // Tonight is frosty. The vent is two open steps away, and the pines cost 14 to break through to.
+  expect listed(played) == [(0, -6 * (2 + 8)), (3, -14 - 6 * (1 + 15)), (2, -6 * 19)]
   played.march(1, 0)
 
   // The meadow has been eaten bare.

@@ -10,14 +10,14 @@ test "a day out: break a trail, sweep, graze, and walk back to the vent for noth
   var game = plain_game()
   game.march(cow, 2)
 
-  // The cow pays 12 to lead. Each pays 2 to walk and 2 to sweep, and the thinnest share 50 of
+  // The cow pays 21 to lead. Each pays 2 to walk and 2 to sweep, and the thinnest share 50 of
   // grass.
-  expect fat_of(game) == [116, 93, 93, 96, 92, 74]
+  expect fat_of(game) == [116, 90, 90, 96, 89, 74]
   expect game.pasture.grass_at(2) == 0 and game.phase == :dusk
 
   // Each pays 2 to walk, and 8 for a frosty night at a vent.
   game.march(cow, 0)
-  expect fat_of(game) == [106, 83, 83, 86, 82, 64]
+  expect fat_of(game) == [106, 80, 80, 86, 79, 64]
   expect game.date.day == 2 and game.phase == :morning
 }
 
@@ -41,10 +41,10 @@ test "nobody grazes at dusk" {
 
 test "a leader is never sent to its death" {
   var game = plain_game()
-  game.herd.animals[yearling].fat.spend(66, :cold, game.date)
-  expect game.plan(yearling, 2).toll.breaking == 11
+  game.herd.animals[yearling].fat.spend(57, :cold, game.date)
+  expect game.plan(yearling, 2).toll.breaking == 20
   game.herd.animals[yearling].fat.spend(1, :cold, game.date)
-  expect game.march(yearling, 2) fails Refusal.leader_too_thin(13)
+  expect game.march(yearling, 2) fails Refusal.leader_too_thin(22)
   expect game.march(99, 2) fails Refusal.no_leader
   expect game.march(bull, 13) fails Refusal.no_route
 }
@@ -83,8 +83,8 @@ test "linking vents to meadows grows the herd, and camping on the meadows doesn'
   set_time_limit(120s)
   seed = each(0..3)
   linked = player.play_out(seed, it => player.choose_goal(it))
-  expect linked.phase == :finished and linked.years.size == 5 and linked.herd.head_count() >= 12
+  expect linked.phase == :finished and linked.years.size == 5 and linked.herd.head_count() >= 11
   camped =
     player.play_out(seed, it => if it.phase == :dusk { it.place } else { player.choose_goal(it) })
-  expect camped.herd.head_count() <= 6
+  expect camped.herd.head_count() == 0
 }

@@ -3,8 +3,8 @@ import ./fixtures { fat_of, plain_game }
 test "a quote lists each cost of a morning" {
   :quoted(quote) = offer(plain_game(), 1, 2) else panic("the march was refused")
   expect quote.lines.map(line => (line.reason, line.change))
-    == [(:breaking, -12), (:walking, -12), (:sweeping, -12), (:grazing, 50)]
-  expect quote.total() == 14 and quote.travel_cost() == 24
+    == [(:breaking, -21), (:walking, -12), (:sweeping, -12), (:grazing, 50)]
+  expect quote.total() == 5 and quote.travel_cost() == 33
 }
 
 test "every march does just what was quoted" (seed: u8, orders: List<(u8, u8)>) {

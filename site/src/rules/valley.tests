@@ -4,16 +4,16 @@ test "a journey's toll adds up its steps" {
   // There's one foot of snow on the first step, and two on the second.
   valley = Valley(plain_land())
   expect valley.journey(0, 2, :cow, 6)
-    == Journey { path: [0, 1, 2], toll: Toll { breaking: 12, stride: 2 } }
-  expect valley.journey(0, 2, :bull, 6)?.toll.breaking == 16
+    == Journey { path: [0, 1, 2], toll: Toll { breaking: 21, stride: 2 } }
+  expect valley.journey(0, 2, :bull, 6)?.toll.breaking == 26
   expect valley.journey(0, 0, :bull, 6) == Journey { path: [0], toll: Toll {} }
 }
 
 test "a small herd goes round by an open trail, where a large one breaks a short cut" {
   var valley = Valley(plain_land())
   valley.tread([1, 14, 2], 0)
-  expect valley.journey(1, 2, :cow, 7)?.path == [1, 14, 2]
-  expect valley.journey(1, 2, :cow, 9)?.path == [1, 2]
+  expect valley.journey(1, 2, :cow, 13)?.path == [1, 14, 2]
+  expect valley.journey(1, 2, :cow, 15)?.path == [1, 2]
 }
 
 test "there's no way onto a crag, or to a place that hasn't been seen" {
