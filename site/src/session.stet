@@ -1,4 +1,5 @@
 // The game that's being played, and the march that the player is considering.
+import ./paint/scene { Scene }
 import ./rules/game { Game }
 import ./rules/grid { Place }
 import ./rules/quote
@@ -11,6 +12,24 @@ pub live leader = @played.herd.leader(@chosen_leader)
 pub live goal: Place = @chosen else @played.place
 pub live offer = quote.offer(@played, @leader, @goal)
 
+// `cue` goes up whenever the picture moves on to another scene.
+pub var cue = 0
+pub var playback: Scene? = none
+pub live showing: Scene = @playback else scene.at_rest(@played, @leader)
+
+action play_back(scenes: List<Scene>) {
+  restart if running
+
+  for next in scenes {
+    @playback = next
+    @cue += 1
+    await sleep(next.length)
+  }
+
+  @playback = none
+  @cue += 1
+}
+
 pub fn choose(place: Place?) { @chosen = place }
 
 pub fn choose_leader(number: Int) { @chosen_leader = number }
@@ -19,7 +38,8 @@ pub fn choose_leader(number: Int) { @chosen_leader = number }
 pub action march() {
   skip if running
 
-  if @offer is not :quoted(_) { return }
+  :quoted(agreed) = @offer else return
+  play_back(scene.of_march(@played, @leader, agreed.path))
   @played.march(@leader, @goal)
   @chosen = none
   await sleep(400ms)

@@ -148,6 +148,8 @@ fn mountains(pen: Pen) {
 
 fn peak(pen: Pen, x: F64, size: F64) {
   brush.placed(pen, Point { x, y: horizon + 1.0 }, size, () => {
+    // Each peak is the same shape, stretched and leaning in its own way.
+    pen.transform(1.1 + 0.3 * x.sin(), 0, 0.3 * (3.0 * x).cos(), 1, 0, 0)
     brush.shape(
       pen,
       "M-150 0 L-78-42 L-58-40 L-24-74 L0-92 L30-62 L48-64 L92-26 L150 0Z",

@@ -1,0 +1,61 @@
+// A march is made at once, and then played back as a few scenes.
+import ../rules/game { Game }
+import ../rules/grid { Place }
+import ../rules/pasture { Pasture }
+import ../rules/valley { Valley }
+import ../rules/weather { Weather }
+import ./animals { Actor, Pose }
+
+pub type Hour = day | dusk | night
+
+// The herd walks `path` in the time `length`, or stands still if that has just one place.
+pub data Scene {
+  valley: Valley,
+  pasture: Pasture,
+  cast: List<Actor>,
+  path: List<Place>,
+  pose: Pose,
+  hour: Hour,
+  weather: Weather,
+  length: Duration = 0s,
+}
+
+pub fn cast_of(game: Game, leader: Int) -> List<Actor> {
+  var cast = List<Actor>()
+  for number, animal in game.herd.animals {
+    if not animal.is_alive() { continue }
+    slot = cast.size
+    rank = if number == leader { 0 } else if number < leader { slot + 1 } else { slot }
+    cast.push(Actor { kind: animal.kind(), slot, rank })
+  }
+
+  cast
+}
+
+// The scene in which the game waits for the player.
+pub fn at_rest(game: Game, leader: Int) -> Scene {
+  is_dusk = game.phase == :dusk
+  Scene {
+    valley: game.valley,
+    pasture: game.pasture,
+    cast: cast_of(game, leader),
+    path: [game.place],
+    pose: if is_dusk and game.valley.snow.swept.has(game.place) { :grazing } else { :standing },
+    hour: if is_dusk { :dusk } else if game.phase == :lost { :night } else { :day },
+    weather: if is_dusk { game.tonight() } else { :calm },
+  }
+}
+
+// The walk, if there's any, and then the night, if the march was made at dusk.
+pub fn of_march(before: Game, leader: Int, path: [Place]) -> List<Scene> {
+  var scenes = List<Scene>(), scene = at_rest(before, leader)
+  if path.size > 1 {
+    scenes.push(Scene { ..scene, path, pose: :standing, length: 500ms + 250ms * min(path.size, 8) })
+  }
+
+  if before.phase != :dusk { return scenes }
+
+  scene.valley.tread(path, before.herd.animals[leader].kind().sight)
+  length = if scene.weather == :storm { 2600ms } else { 1400ms }
+  scenes + [Scene { ..scene, path: path[path.size - 1..], pose: :lying, hour: :night, length }]
+}

@@ -1,0 +1,24 @@
+import ../rules/fixtures { plain_game }
+import ./animals
+
+test "a morning's march is a walk, and an evening's ends in a night" {
+  var played = plain_game()
+  expect of_march(played, 0, [0]).is_empty()
+  expect of_march(played, 0, [0, 1]).map(scene => scene.hour) == [:day]
+  played.march(0, 1)
+  scenes = of_march(played, 0, [1, 2])
+  expect scenes.map(scene => scene.hour) == [:dusk, :night]
+  expect scenes[1].path == [2] and scenes[1].valley.snow.trails.size == 2
+}
+
+test "the leader goes first, and the rest follow in order" {
+  expect cast_of(plain_game(), 2).map(actor => actor.rank) == [1, 2, 0, 3, 4, 5]
+}
+
+test "every animal starts and ends at its spot in the huddle" {
+  actor = each(cast_of(plain_game(), 2))
+  (progress, place) = each((0.0, Place(30)), (1.0, Place(32)))
+  walker = animals.figure(actor, 6, [30, 31, 32], progress, :standing)
+  stander = animals.figure(actor, 6, [place], 1.0, :standing)
+  expect (walker.at.x - stander.at.x).abs() < 0.01 and walker.pose == :standing
+}
