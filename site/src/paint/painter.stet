@@ -1,5 +1,6 @@
 // Puts the layers of the picture together, a frame at a time.
 import browser
+import ./air { Air }
 import ./animals
 import ./brush { Pen }
 import ./geometry { center, height, width }
@@ -14,6 +15,8 @@ pub type Painter {
   last_backdrop: HTMLCanvasElement,
   time: F64 = 0.0,
   scene_time: F64 = 0.0,
+  air: Air = Air {},
+  blown: F64 = 0.0,
 }
 
 pub fn Painter.new() -> Painter {
@@ -40,15 +43,26 @@ pub fn Painter.begin(edit self, scene: Scene, pixels: Int) {
   ground.paint(fit(@backdrop, pixels) else return, scene.valley, scene.pasture)
 }
 
-pub fn Painter.advance(edit self, seconds: F64) {
+pub fn Painter.advance(edit self, scene: Scene, seconds: F64) {
   @time += seconds
   @scene_time += seconds
+  @air.drift_toward(air.of_scene(scene), min(3.5 * seconds, 1.0))
+  @blown += seconds * (0.01 + 0.7 * @air.wind)
+}
+
+// Skips to how the scene ends, for someone who has asked for less motion.
+pub fn Painter.settle(edit self, scene: Scene) {
+  @scene_time = fade_seconds + F64(scene.length.ms()) / 1000.0
+  @air = air.of_scene(scene)
 }
 
 pub fn Painter.paint(self, pen: Pen, scene: Scene) {
   pen.clear_rect(0, 0, width, height)
+  air.sky(pen, @air, @time)
   @paint_ground(pen)
   @paint_herd(pen, scene)
+  air.light(pen, @air, scene.valley, @time)
+  air.snowfall(pen, @air, @time, @blown)
 }
 
 fn Painter.paint_ground(self, pen: Pen) {

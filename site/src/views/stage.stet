@@ -9,6 +9,7 @@ fn pixels_across(canvas: HTMLCanvasElement) -> Int {
 
 fn animate(canvas: HTMLCanvasElement) {
   pen = painter.fit(canvas, pixels_across(canvas)) else return
+  less_motion = window.match_media("(prefers-reduced-motion: reduce)")
   var artist = Painter(), painted = (-1, 0)
   var last_frame = await Window.next_frame()
   loop {
@@ -17,7 +18,13 @@ fn animate(canvas: HTMLCanvasElement) {
     if pixels != canvas.width { _ = painter.fit(canvas, pixels) }
     if painted != (session.cue, pixels) { artist.begin(session.showing, pixels) }
     painted = (session.cue, pixels)
-    artist.advance(min(now - last_frame, 1000.0) / 1000.0)
+    seconds = min(now - last_frame, 1000.0) / 1000.0
+    if less_motion.matches {
+      artist.settle(session.showing)
+    } else {
+      artist.advance(session.showing, seconds)
+    }
+
     last_frame = now
     artist.paint(pen, session.showing)
   }
