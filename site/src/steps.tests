@@ -1,5 +1,6 @@
 // Steps that the page tests share.
 import test_tabs { BrowserTab, css, open_blank_tab, wait }
+import ./paint/geometry { Point }
 
 // Painting is slow in a test, so there are few frames.
 pub fn open_game() -> BrowserTab {
@@ -10,6 +11,8 @@ pub fn open_game() -> BrowserTab {
 }
 
 pub fn choose(tab: BrowserTab, place: Str) { tab.click(css(".choice strong", text: place)) }
+
+pub fn lead_with(tab: BrowserTab, name: Str) { tab.click(css(".animal strong", text: name)) }
 
 pub fn march(tab: BrowserTab) {
   tab.click(css("#march"))
@@ -22,3 +25,25 @@ pub fn march_to(tab: BrowserTab, place: Str) {
 }
 
 pub fn bill(tab: BrowserTab) -> Text { tab.texts(css(".bill :is(dt, dd, p)")).join(" ") }
+
+fn on_screen(tab: BrowserTab, point: Point) -> Point {
+  scale = tab.bounding_box(css("canvas")).width / geometry.width
+  Point { x: point.x * scale, y: point.y * scale }
+}
+
+pub fn point_on_map(tab: BrowserTab, point: Point) {
+  at = on_screen(tab, point)
+  tab.point_at(css("canvas"), at.x, at.y)
+}
+
+pub fn click_map(tab: BrowserTab, point: Point) {
+  point_on_map(tab, point)
+  tab.pointer_down()
+  tab.pointer_up()
+}
+
+pub fn map_color(tab: BrowserTab, point: Point) -> (Int, Int, Int) {
+  at = on_screen(tab, point)
+  color = tab.color_at(css("canvas"), at.x, at.y)
+  (color.r, color.g, color.b)
+}

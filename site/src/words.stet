@@ -1,6 +1,7 @@
 // What the page says about the game.
 import ./rules/game { Game, Refusal }
 import ./rules/grid { Place }
+import ./rules/quote { Offer }
 
 pub fn signed(change: Int) -> Text {
   if change > 0 { "+{change}" } else if change < 0 { "−{-change}" } else { "0" }
@@ -35,6 +36,22 @@ pub fn prospect(game: Game, place: Place) -> Text {
   if grass == 0 { return "No grass, {snow}" }
   if not game.is_worth_grazing(place) { return "{grass} grass, not worth sweeping" }
   "{grass} grass, {snow}"
+}
+
+// The lines that the map shows beside a place.
+pub fn caption(game: Game, leader: Int, goal: Place, offer: Offer) -> List<Text> {
+  var lines: List<Text> = [title(game, goal), prospect(game, goal)]
+  match offer {
+    :quoted(quote) => {
+      lines.push("Route costs {quote.travel_cost()} · {signed(quote.total())} fat in all")
+      if not quote.deaths.is_empty() { lines.push("{quote.deaths.size} would die") }
+    }
+    :refused(:leader_too_thin(_)) =>
+      lines.push("{game.herd.animals[leader].name} is too thin to lead")
+    :refused(_) => {}
+  }
+
+  lines
 }
 
 // The words on the button that makes the march.

@@ -13,7 +13,7 @@ const fade_seconds = 0.6
 pub type Painter {
   backdrop: HTMLCanvasElement,
   last_backdrop: HTMLCanvasElement,
-  time: F64 = 0.0,
+  pub readonly time: F64 = 0.0,
   scene_time: F64 = 0.0,
   air: Air = Air {},
   blown: F64 = 0.0,
@@ -33,7 +33,7 @@ pub fn fit(canvas: HTMLCanvasElement, pixels: Int) -> Pen? {
   canvas.width = pixels
   canvas.height = (height * scale).floor()
   pen = try canvas.get_context("2d")
-  pen.scale(scale, scale)
+  pen.scale(scale, F64(canvas.height) / height)
   pen
 }
 

@@ -1,4 +1,5 @@
 // A whole game: five winters, with a morning's march and an evening's on each day.
+import ./bison { Kind }
 import ./fat { Date }
 import ./grid { Place }
 import ./herd { Herd }
@@ -60,6 +61,12 @@ pub fn Game.plan(self, leader: Int, goal: Place) -> Journey {
   cost: Int = journey.toll.breaking + journey.toll.stride
   if journey.toll.breaking > 0 and cost >= animal.fat.amount { fail Refusal.leader_too_thin(cost) }
   journey
+}
+
+// What a leader of this kind would pay to break the trail. Each kind may go by a different route.
+pub fn Game.breaking_cost(self, leader: Kind, goal: Place) -> Int? {
+  journey = try @valley.journey(@place, goal, leader, @herd.head_count())
+  journey.toll.breaking
 }
 
 // Takes the herd to `goal`, which may be where it stands. In the morning it grazes there, and at

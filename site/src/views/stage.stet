@@ -1,7 +1,50 @@
-// The canvas, and the loop that paints it.
+// The canvas, the pointer on it, and the loop that paints it.
 import browser
+import ../paint/brush { Pen }
+import ../paint/geometry { Point }
+import ../paint/marks { Proposal }
 import ../paint/painter { Painter }
+import ../rules/grid { Place }
+import ../rules/quote
 import ../session
+import ../words
+
+var pointed: Place? = none
+
+live pointed_march = proposal_for(@pointed)
+live chosen_march = proposal_for(session.chosen)
+
+fn proposal_for(place: Place?) -> Proposal? {
+  goal = try place
+  game = session.played
+  if not game.is_winter() { return none }
+  offer = quote.offer(game, session.leader, goal)
+  caption = words.caption(game, session.leader, goal, offer)
+  match offer {
+    :quoted(found) => Proposal {
+      goal,
+      path: found.path,
+      caption,
+      is_perilous: not found.deaths.is_empty(),
+    }
+    :refused(reason) => Proposal { goal, path: [], caption, is_perilous: reason != :no_route }
+  }
+}
+
+fn place_under(event: PointerEvent) -> Place? {
+  scale = geometry.width / event.width
+  geometry.place_under(Point { x: event.x * scale, y: event.y * scale })
+}
+
+// The first click shows the cost, and a second on the same place pays it.
+fn click(place: Place?) {
+  @pointed = none
+  if place is not none and place == session.chosen {
+    session.march()
+  } else {
+    session.choose(place)
+  }
+}
 
 fn pixels_across(canvas: HTMLCanvasElement) -> Int {
   (F64(canvas.client_width) * window.device_pixel_ratio).to_int_clamped(300, 2160)
@@ -14,22 +57,40 @@ fn animate(canvas: HTMLCanvasElement) {
   var last_frame = await Window.next_frame()
   loop {
     now = await Window.next_frame()
+    seconds = min(now - last_frame, 1000.0) / 1000.0
+    last_frame = now
+
     pixels = pixels_across(canvas)
     if pixels != canvas.width { _ = painter.fit(canvas, pixels) }
     if painted != (session.cue, pixels) { artist.begin(session.showing, pixels) }
     painted = (session.cue, pixels)
-    seconds = min(now - last_frame, 1000.0) / 1000.0
+
     if less_motion.matches {
       artist.settle(session.showing)
     } else {
       artist.advance(session.showing, seconds)
     }
 
-    last_frame = now
     artist.paint(pen, session.showing)
+    paint_marks(pen, F64(max(canvas.client_width, 1)), artist.time)
   }
 }
 
+fn paint_marks(pen: Pen, screen_width: F64, time: F64) {
+  text_size = max(14.0, 9.0 * geometry.width / screen_width)
+  if session.showing.hour != :night { marks.grass_labels(pen, session.showing, text_size) }
+  if @pointed_march is some(march) { marks.route(pen, march, false, time) }
+  if @chosen_march is some(march) { marks.route(pen, march, true, time) }
+  if (@pointed_march else @chosen_march) is some(march) { marks.caption(pen, march, text_size) }
+}
+
 pub view Stage() {
-  <canvas role="img" aria-label="The valley" on.mount={await animate(element)}></canvas>
+  <canvas
+    role="img"
+    aria-label="A map of the valley. The herd is at: {words.title(session.played, session.played.place)}."
+    on.mount={await animate(element)}
+    on.pointermove={if not event.touch { @pointed = place_under(event) }}
+    on.pointerleave={@pointed = none}
+    on.click={click(place_under(event))}
+  ></canvas>
 }

@@ -1,0 +1,50 @@
+.roster { display: flex; flex-direction: column; gap: 0.5rem; min-height: 9rem; }
+
+.animals {
+  display: grid;
+  grid-template-columns: repeat(auto-fill, minmax(9.5rem, 1fr));
+  gap: 4px;
+  overflow-y: auto;
+  scrollbar-width: thin;
+}
+
+.animal {
+  position: relative;
+  border: 1px solid transparent;
+  border-radius: 0.5rem;
+  background: var(--raised);
+}
+.animal:has(input:enabled):hover { border-color: var(--faint); }
+.animal:has(input:focus-visible) { outline: 2px solid white; outline-offset: -2px; }
+.animal.leader:has(input) { border-color: var(--amber); background: var(--chosen); }
+.animal.doomed:has(input) { background: #5c2622; }
+
+label {
+  display: grid;
+  grid-template-columns: 1fr auto;
+  gap: 0;
+  width: 100%;
+  padding: 0.3rem 0.5rem 0.45rem;
+  color: inherit;
+  font-size: 0.875rem;
+  line-height: 1.25;
+  opacity: 1;
+  cursor: pointer;
+}
+label:has(input:disabled) { cursor: default; }
+small { grid-column: 1 / -1; color: var(--faint); font-size: 0.72rem; }
+.fat { font-weight: 700; }
+.fat :global(b) { font-size: 0.75rem; }
+
+.bar {
+  grid-column: 1 / -1;
+  display: flex;
+  height: 5px;
+  margin-top: 0.25rem;
+  overflow: hidden;
+  border-radius: 3px;
+  background: var(--night);
+}
+.kept { background: #ead9b4; }
+.gained { background: #5fb85a; }
+.lost { background: #ef6248; }

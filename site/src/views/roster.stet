@@ -1,0 +1,68 @@
+// The living animals, each with its fat and what it would pay to lead.
+import ../rules/bison { Bison, Kind }
+import ../session
+import ./orders { Change }
+
+// The bars share a scale, which is the most that any animal can carry.
+const full_bar = Kind.bull.most_fat
+
+pub view Roster() {
+  live herd = session.played.herd
+  live lead_costs = Kind.all.map(kind => session.played.breaking_cost(kind, session.goal))
+
+  <section class="roster panel" aria-labelledby="who-leads">
+    <h2 id="who-leads">"Who takes the lead?"</h2>
+    <div class="animals" role="radiogroup" aria-labelledby="who-leads">
+      for number, animal in @herd.animals key number {
+        if animal.is_alive() {
+          <Card number={number} animal={animal} lead_cost={@lead_costs[Int(animal.kind())]}/>
+        }
+      }
+    </div>
+  </section>
+}
+
+fn role_of(kind: Kind, lead_cost: Int?) -> Text {
+  if kind == :calf { return "calf · can't lead yet" }
+  if lead_cost is some(cost) and cost > 0 { "{kind.name} · leads for {cost}" } else { kind.name }
+}
+
+view Card(number: Int, animal: Bison, lead_cost: Int?) {
+  live fat = animal.fat.amount
+  live fat_after: Int = if session.offer is :quoted(quote) {
+    quote.fat_after.get(number) else @fat
+  } else {
+    @fat
+  }
+
+  <div class="animal" class.leader={number == session.leader} class.doomed={@fat_after == 0}>
+    <label>
+      <input
+        type="radio"
+        name="leader"
+        class="sr-only"
+        aria-label="{animal.name} leads"
+        checked={number == session.leader}
+        disabled={not animal.can_break_trail()}
+        on.change={session.choose_leader(number)}
+      />
+      <strong>{animal.name}</strong>
+      <span class="fat">
+        "{@fat} "
+        if @fat_after != @fat { <Change amount={@fat_after - @fat}/> }
+      </span>
+      <small>{role_of(animal.kind(), lead_cost)}</small>
+      <Bar fat={@fat} fat_after={@fat_after} most={animal.kind().most_fat}/>
+    </label>
+  </div>
+}
+
+view Bar(fat: Int, fat_after: Int, most: Int) {
+  <span class="bar" style.width="{100 * most / full_bar}%">
+    <span class="kept" style.width="{100 * min(fat, fat_after) / most}%"></span>
+    <span
+      class={if fat_after > fat { "gained" } else { "lost" }}
+      style.width="{100 * (fat_after - fat).abs() / most}%"
+    ></span>
+  </span>
+}

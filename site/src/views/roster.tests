@@ -1,0 +1,41 @@
+import test_tabs { css }
+import ../paint/geometry { center }
+import ../steps { bill, choose, click_map, lead_with, march, open_game }
+
+with test_tabs
+
+test "each animal shows what it would pay to lead, and the chosen one pays it" {
+  tab = open_game()
+  choose(tab, "Elk Park")
+  expect tab.texts(css(".animal small")) == [
+    "bull · leads for 15", "cow · leads for 14", "yearling · leads for 16", "cow · leads for 14",
+    "elder · leads for 16", "calf · can't lead yet",
+  ]
+
+  // Each eats its fill, less 3 for walking and 3 for sweeping.
+  lead_with(tab, "Sage")
+  expect bill(tab).starts_with("Sage breaks trail −14 ")
+  expect tab.texts(css(".animal .fat"))
+    == ["120 +18", "100 +2", "80 +14", "100 +16", "90 +14", "60 +12"]
+  march(tab)
+  expect tab.texts(css(".animal .fat"))
+    == ["138 −15", "102 −15", "94 −15", "116 −15", "104 −15", "72 −15"]
+}
+
+test "a calf can't be given the lead" {
+  tab = open_game()
+  expect tab.is_disabled("Clover leads") and not tab.is_disabled("Flint leads")
+  expect tab.is_checked("Boulder leads")
+}
+
+test "a leader that's too thin is refused, and another can take over" {
+  tab = open_game()
+  for _ in 0..16 { march(tab) }
+  lead_with(tab, "Flint")
+  click_map(tab, center(68))
+  expect bill(tab)
+    == "Flint needs more than 29 fat to break this trail. Choose another leader, or a nearer place."
+  expect tab.is_disabled(css("#march"))
+  lead_with(tab, "Boulder")
+  expect bill(tab) == "Boulder breaks trail −19 Walking 1 step −6 The herd's fat −25"
+}

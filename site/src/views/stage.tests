@@ -1,0 +1,74 @@
+import test_tabs { BrowserTab, css, wait }
+import ../paint/geometry { center }
+import ../steps { bill, click_map, map_color, march, march_to, open_game, point_on_map }
+
+with test_tabs
+
+// These are places in the first valley, whose home is 69.
+const elk_park: Place = 43
+const creek: Place = 56
+const deep_snow: Place = 68
+const crag: Place = 94
+const mist: Place = 12
+
+test "pointing draws a route, a click chooses it, and a second click takes it" {
+  tab = open_game()
+  point_on_map(tab, center(elk_park))
+  wait(2s)
+  expect map_color(tab, center(elk_park)) == (0x3f, 0x5f, 0x96)
+  expect tab.is_visible("Graze here")
+  click_map(tab, center(elk_park))
+  wait(1s)
+  expect map_color(tab, center(elk_park)) == (0xe8, 0x82, 0x0e)
+  expect tab.is_visible("Go and graze")
+  click_map(tab, center(elk_park))
+  expect tab.attribute(css("canvas"), "aria-label")
+    == "A map of the valley. The herd is at: Elk Park."
+}
+
+test "a click elsewhere only changes the choice, and one on the sky clears it" {
+  tab = open_game()
+  click_map(tab, center(elk_park))
+  click_map(tab, center(creek))
+  expect bill(tab) == "Walking 1 step −12 The herd's fat −12" and tab.is_visible("Go, unfed")
+  click_map(tab, Point { x: 500.0, y: 40.0 })
+  expect tab.is_visible("Graze here")
+}
+
+test "the herd won't march onto a crag or into the mist" {
+  tab = open_game()
+  for place in [crag, crag, mist, mist] {
+    click_map(tab, center(place))
+    expect bill(tab) == "The herd knows no way there that Boulder can lead."
+    expect tab.is_disabled(css("#march")) and tab.is_visible("Where will the herd graze?")
+  }
+}
+
+// Snow is bluish, and bare earth is brown. A drifted trail is patchy, so this looks along it.
+fn is_earth(tab: BrowserTab, at: Point) -> Bool {
+  colors =
+    [-2.0, -1.0, 0.0, 1.0, 2.0].map(shift => map_color(tab, at.plus(shift * 2.0, -shift * 2.5)))
+  colors.count(((red, _, blue)) => blue + 15 < red < 200) >= 3
+}
+
+fn is_swept(tab: BrowserTab, meadow: Place) -> Bool {
+  [-30.0, -24.0, -18.0].any(x => map_color(tab, center(meadow).plus(x, 0.0)) == (0xb3, 0x9a, 0x4e))
+}
+
+test "a trail and a swept meadow are on the map until a storm buries them" {
+  tab = open_game()
+  on_trail = center(creek).toward(center(elk_park), 0.42)
+  wait(2s)
+  expect not is_earth(tab, on_trail) and not is_swept(tab, elk_park)
+  march_to(tab, "Elk Park")
+  march_to(tab, "Old Kettle")
+  march_to(tab, "Elk Park")
+  march_to(tab, "Old Kettle")
+  wait(5s)
+  expect is_earth(tab, on_trail) and is_swept(tab, elk_park)
+
+  // The storm comes on the fifth night.
+  for _ in 0..6 { march(tab) }
+  wait(6s)
+  expect not is_earth(tab, on_trail) and not is_swept(tab, elk_park)
+}
