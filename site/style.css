@@ -16,6 +16,7 @@
   color-scheme: dark;
 }
 
+h1, h2 { font-family: var(--font-heading); }
 html, body, .game { background: var(--night); }
 
 .game {
@@ -38,6 +39,16 @@ html, body, .game { background: var(--night); }
 
 button.primary { border-color: transparent; background: var(--amber); color: #2a1c08; font-weight: 700; }
 button.primary:hover:enabled { filter: brightness(1.08); }
+
+dialog {
+  --background: var(--panel);
+  --card: var(--panel);
+  width: min(40rem, 100vw - 1rem);
+  max-width: none;
+  border: 1px solid var(--rule);
+  background: var(--panel);
+}
+dialog::backdrop { background: rgb(8 14 28 / 0.6); }
 
 .gain { color: var(--gain); }
 .loss { color: var(--loss); }

@@ -1,3 +1,4 @@
+import widgets/tooltips
 import ./views/orders { Orders }
 import ./views/roster { Roster }
 import ./views/stage { Stage }
@@ -7,5 +8,6 @@ view Page() {
     <header class="masthead"><h1>"The Winter Herd"</h1></header>
     <div class="valley"><Stage/></div>
     <div class="sidebar"><Orders/><Roster/></div>
+    <tooltips.Tooltips/>
   </main>
 }

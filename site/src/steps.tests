@@ -5,7 +5,7 @@ import ./paint/geometry { Point }
 // Painting is slow in a test, so there are few frames.
 pub fn open_game() -> BrowserTab {
   tab = open_blank_tab()
-  tab.set_frame_rate(2)
+  tab.set_frame_rate(1)
   tab.visit("/")
   tab
 }

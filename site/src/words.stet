@@ -1,7 +1,9 @@
 // What the page says about the game.
+import ./rules/fat { Date }
 import ./rules/game { Game, Refusal }
 import ./rules/grid { Place }
 import ./rules/quote { Offer }
+import ./rules/weather { winter_days }
 
 pub fn signed(change: Int) -> Text {
   if change > 0 { "+{change}" } else if change < 0 { "−{-change}" } else { "0" }
@@ -11,6 +13,15 @@ pub fn signed(change: Int) -> Text {
 pub fn listed(names: [Text]) -> Text {
   last = names.last() else return ""
   if names.size == 1 { last } else { "{names[..names.size - 1].join(", ")} and {last}" }
+}
+
+pub fn date(when: Date) -> Text {
+  if when.day < 1 { return "Autumn {when.winter}" }
+  if when.day > winter_days {
+    "Spring {when.winter}"
+  } else {
+    "Winter {when.winter}, day {when.day}"
+  }
 }
 
 pub fn title(game: Game, place: Place) -> Text {

@@ -48,3 +48,14 @@ pub fn Fat.spend(edit self, cost: Int, reason: Reason, date: Date) {
   @amount -= paid
   @entries.push(Entry { date, reason, change: -paid })
 }
+
+// The amount as it stood after each entry.
+pub fn Fat.balances(self) -> List<Int> {
+  var balances = List<Int>()
+  for entry in @entries { balances.push((balances.last() else 0) + entry.change) }
+  balances
+}
+
+pub fn Fat.total_for(self, reason: Reason) -> Int {
+  @entries.filter(entry => entry.reason == reason).sum(entry => entry.change)
+}

@@ -48,3 +48,17 @@ small { grid-column: 1 / -1; color: var(--faint); font-size: 0.72rem; }
 .kept { background: #ead9b4; }
 .gained { background: #5fb85a; }
 .lost { background: #ef6248; }
+
+.open-ledger {
+  position: absolute;
+  right: 0;
+  bottom: 0.5rem;
+  display: grid;
+  place-items: center;
+  width: 1.9rem;
+  height: 1.3rem;
+  min-height: 0;
+  color: var(--faint);
+  font-size: 0.75rem;
+}
+.open-ledger:hover { color: var(--amber); }

@@ -1,12 +1,15 @@
 // The living animals, each with its fat and what it would pay to lead.
+import icons { Icon }
 import ../rules/bison { Bison, Kind }
 import ../session
+import ./ledger { Ledger }
 import ./orders { Change }
 
 // The bars share a scale, which is the most that any animal can carry.
 const full_bar = Kind.bull.most_fat
 
 pub view Roster() {
+  var open_ledger: Int? = none
   live herd = session.played.herd
   live lead_costs = Kind.all.map(kind => session.played.breaking_cost(kind, session.goal))
 
@@ -15,11 +18,17 @@ pub view Roster() {
     <div class="animals" role="radiogroup" aria-labelledby="who-leads">
       for number, animal in @herd.animals key number {
         if animal.is_alive() {
-          <Card number={number} animal={animal} lead_cost={@lead_costs[Int(animal.kind())]}/>
+          <Card
+            number={number}
+            animal={animal}
+            lead_cost={@lead_costs[Int(animal.kind())]}
+            on.open={@open_ledger = number}
+          />
         }
       }
     </div>
   </section>
+  if @open_ledger is some(number) { <Ledger first={number} on.close={@open_ledger = none}/> }
 }
 
 fn role_of(kind: Kind, lead_cost: Int?) -> Text {
@@ -27,7 +36,7 @@ fn role_of(kind: Kind, lead_cost: Int?) -> Text {
   if lead_cost is some(cost) and cost > 0 { "{kind.name} · leads for {cost}" } else { kind.name }
 }
 
-view Card(number: Int, animal: Bison, lead_cost: Int?) {
+view Card(number: Int, animal: Bison, lead_cost: Int?, on.open) {
   live fat = animal.fat.amount
   live fat_after: Int = if session.offer is :quoted(quote) {
     quote.fat_after.get(number) else @fat
@@ -54,6 +63,14 @@ view Card(number: Int, animal: Bison, lead_cost: Int?) {
       <small>{role_of(animal.kind(), lead_cost)}</small>
       <Bar fat={@fat} fat_after={@fat_after} most={animal.kind().most_fat}/>
     </label>
+    <button
+      class="plain open-ledger"
+      aria-label="{animal.name}'s ledger"
+      data-tip="Every gain and loss"
+      on.click={on.open()}
+    >
+      <Icon name={icons.scroll_text}/>
+    </button>
   </div>
 }
 

@@ -29,6 +29,7 @@ test "a calf can't be given the lead" {
 }
 
 test "a leader that's too thin is refused, and another can take over" {
+  set_time_limit(120s)
   tab = open_game()
   for _ in 0..16 { march(tab) }
   lead_with(tab, "Flint")

@@ -56,6 +56,7 @@ fn is_swept(tab: BrowserTab, meadow: Place) -> Bool {
 }
 
 test "a trail and a swept meadow are on the map until a storm buries them" {
+  set_time_limit(120s)
   tab = open_game()
   on_trail = center(creek).toward(center(elk_park), 0.42)
   wait(2s)

@@ -1,0 +1,38 @@
+import test_tabs { BrowserTab, css }
+import ../steps { march_to, open_game }
+
+with test_tabs
+
+fn rows_of(tab: BrowserTab) -> List<Text> {
+  tab.texts(css("dialog tbody td")).chunks(4).map(cells => cells.join(" | "))
+}
+
+test "a ledger lists each gain and loss, with the balance after it" {
+  tab = open_game()
+  march_to(tab, "Elk Park")
+  march_to(tab, "Old Kettle")
+  tab.click("Boulder's ledger")
+  expect rows_of(tab) == [
+    "Winter 1, day 1 | Night's cold | −7 | 113",
+    "Winter 1, day 1 | Walking | −3 | 120",
+    "Winter 1, day 1 | Grazing | +24 | 123",
+    "Winter 1, day 1 | Sweeping snow | −3 | 99",
+    "Winter 1, day 1 | Walking | −3 | 102",
+    "Winter 1, day 1 | Breaking trail | −15 | 105",
+    "Autumn 1 | Summer grazing | +120 | 120",
+  ]
+  expect tab.texts(css(".totals li")) == [
+    "Summer grazing +120", "Breaking trail −15", "Walking −6", "Sweeping snow −3", "Grazing +24",
+    "Night's cold −7", "Fat now 113",
+  ]
+}
+
+test "the ledger turns to another animal, and opens afresh each time" {
+  tab = open_game()
+  tab.click("Sage's ledger")
+  tab.type("Animal", "Clover")
+  expect rows_of(tab) == ["Autumn 1 | Summer grazing | +60 | 60"]
+  tab.click("Close")
+  tab.click("Flint's ledger")
+  expect rows_of(tab) == ["Autumn 1 | Summer grazing | +80 | 80"]
+}
