@@ -21,7 +21,7 @@ html, body, .game { background: var(--night); }
 
 .game {
   display: grid;
-  grid-template: auto minmax(0, 1fr) / minmax(0, max(34rem, (100dvh - 12.5rem) * 1.5)) 24rem;
+  grid-template: auto minmax(0, 1fr) / minmax(0, max(34rem, (100dvh - 10.5rem) * 1.5)) 24rem;
   justify-content: center;
   gap: 0.6rem 0.9rem;
   height: 100dvh;
@@ -31,8 +31,15 @@ html, body, .game { background: var(--night); }
   font-variant-numeric: tabular-nums;
 }
 
-.masthead { grid-column: 1 / -1; }
 .valley, .sidebar { display: flex; flex-direction: column; gap: 0.6rem; min-width: 0; min-height: 0; }
+
+.news {
+  min-height: 2.6em;
+  margin: 0;
+  color: #f3e3c1;
+  font: italic 1.1rem / 1.3 var(--font-heading);
+  text-align: center;
+}
 
 .panel { padding: 0.75rem; border-radius: 0.75rem; background: var(--panel); }
 .panel h2 { display: flex; align-items: center; gap: 0.5rem; margin: 0; font-size: 1.2rem; }

@@ -1,5 +1,5 @@
 import test_tabs { css }
-import ./steps { bill, choose, march, open_game }
+import ./steps { bill, choose, march, march_to, open_game, standing }
 
 with test_tabs
 
@@ -19,4 +19,27 @@ test "a double click makes one march" {
   tab = open_game()
   tab.double_click("Graze here")
   expect tab.is_visible("Sleep here")
+}
+
+test "the masthead and the calendar keep up with the game" {
+  tab = open_game()
+  expect standing(tab) == ["1 of 5", "1 of 16", "6", "550", "3 calves"]
+  expect tab.texts(css(".calendar li"))[..5] == ["wind", "calm", "wind", "wind", "storm"]
+  march_to(tab, "Elk Park")
+  march_to(tab, "Old Kettle")
+  expect standing(tab) == ["1 of 5", "2 of 16", "6", "{550 + 75 - 60}", "3 calves"]
+  expect tab.attribute(css(".today"), "data-tip")
+    == "Night 2: Calm. Each animal loses 7 at a vent, 10 in pines or 11 in the open."
+}
+
+test "the shortlist ranks meadows by what the herd would gain" {
+  tab = open_game()
+
+  // Each gives 126 of grass less 18 of sweeping. The routes cost 33, 38 and 45.
+  expect tab.texts(css(".choice > :is(strong, b)")).join(" ")
+    == "Elk Park +75 Larkspur Flat +70 Sweetgrass +63 Stay here +12"
+  march_to(tab, "Elk Park")
+  march_to(tab, "Stay here")
+  expect tab.texts(css(".choice:last-child > :is(strong, small, b)"))
+    == ["Stay here", "274 grass, no snow", "+126"]
 }

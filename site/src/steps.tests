@@ -47,3 +47,5 @@ pub fn map_color(tab: BrowserTab, point: Point) -> (Int, Int, Int) {
   color = tab.color_at(css("canvas"), at.x, at.y)
   (color.r, color.g, color.b)
 }
+
+pub fn standing(tab: BrowserTab) -> List<Text> { tab.texts(css(".masthead dd")) }
