@@ -43,3 +43,29 @@ test "the shortlist ranks meadows by what the herd would gain" {
   expect tab.texts(css(".choice:last-child > :is(strong, small, b)"))
     == ["Stay here", "274 grass, no snow", "+126"]
 }
+
+test "a reload keeps the game and its leader, even in the middle of a walk" {
+  tab = open_game()
+  steps.lead_with(tab, "Sage")
+  march_to(tab, "Elk Park")
+  tab.reload()
+  expect standing(tab)[3] == "{550 + 76}"
+  expect tab.is_visible("Sleep here") and tab.is_checked("Sage leads")
+}
+
+test "a march in another tab is followed, and clears a choice that's out of date" {
+  (first, second) = (open_game(), open_game())
+  choose(first, "Sweetgrass")
+  march_to(second, "Elk Park")
+  expect first.is_visible("Sleep here")
+  march_to(first, "Old Kettle")
+  expect standing(second)[1..4] == ["2 of 16", "6", "565"]
+}
+
+test "a save that can't be read gives a new game" {
+  tab = open_game()
+  march(tab)
+  tab.store(:local, "winter-herd", `{"seed":4,"moves":[{"march":[0,999]}]}`)
+  tab.reload()
+  expect standing(tab)[3] == "550" and tab.is_visible("Graze here")
+}

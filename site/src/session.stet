@@ -1,10 +1,19 @@
 // The game that's being played, and the march that the player is considering.
+import storage
 import ./paint/scene { Scene }
+import ./rules/diary { Diary, Move }
 import ./rules/game { Game }
 import ./rules/grid { Place }
 import ./rules/quote
 
-pub var played = Game(4)
+const first_valley = 71
+
+live saved = storage.slot("winter-herd", Diary { seed: first_valley }, on.outside_change: load())
+
+// `played` is always what the moves in `history` lead to.
+var history = Diary { seed: first_valley }
+pub var played = Game(first_valley)
+
 pub var chosen: Place? = none
 var chosen_leader = 0
 
@@ -30,6 +39,25 @@ action play_back(scenes: List<Scene>) {
   @cue += 1
 }
 
+task open { load() }
+
+fn load() { resume(@saved.value) }
+
+fn resume(take from: Diary) {
+  @played = from.replay()
+  @chosen_leader = from.last_leader()
+  @history = from
+  @chosen = none
+  play_back([])
+}
+
+fn make(move: Move) {
+  move.make(edit @played)
+  @history.moves.push(move)
+  @saved.set(@history)
+  @chosen = none
+}
+
 pub fn choose(place: Place?) { @chosen = place }
 
 pub fn choose_leader(number: Int) { @chosen_leader = number }
@@ -40,7 +68,6 @@ pub action march() {
 
   :quoted(agreed) = @offer else return
   play_back(scene.of_march(@played, @leader, agreed.path))
-  @played.march(@leader, @goal)
-  @chosen = none
+  make(:march(@leader, @goal))
   await sleep(400ms)
 }

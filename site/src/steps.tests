@@ -1,10 +1,15 @@
 // Steps that the page tests share.
+import json
 import test_tabs { BrowserTab, css, open_blank_tab, wait }
 import ./paint/geometry { Point }
+import ./rules/diary { Diary }
+
+pub fn open_game() -> BrowserTab { open_saved(Diary { seed: 4 }) }
 
 // Painting is slow in a test, so there are few frames.
-pub fn open_game() -> BrowserTab {
+pub fn open_saved(saved: Diary) -> BrowserTab {
   tab = open_blank_tab()
+  tab.store(:local, "winter-herd", json.encode(saved))
   tab.set_frame_rate(1)
   tab.visit("/")
   tab

@@ -4,7 +4,7 @@ import ../steps { bill, click_map, map_color, march, march_to, open_game, point_
 
 with test_tabs
 
-// These are places in the first valley, whose home is 69.
+// These are places in valley 4, whose home is 69.
 const elk_park: Place = 43
 const creek: Place = 56
 const deep_snow: Place = 68

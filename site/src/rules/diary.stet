@@ -1,0 +1,43 @@
+// A game is saved as the moves that were made, so whatever is loaded has kept to the rules.
+import json { Json }
+import ./game { Game }
+import ./grid { Place }
+
+pub type Move = march(leader: Int, goal: Place) | summer
+pub Move is Json
+
+pub data Diary { seed: Int, moves: List<Move> = [] }
+pub Diary is Json
+
+pub fn Move.make(self, edit played: Game) {
+  match self {
+    :march(leader, goal) => { played.march(leader, goal) }
+    :summer => played.pass_summer()
+  }
+}
+
+// Plays the moves again. If one is refused, the diary is cut short there.
+pub fn Diary.replay(edit self) -> Game {
+  var played = Game(@seed), made = 0
+  for move in @moves {
+    move.make(edit played) catch _ { break }
+    made += 1
+  }
+
+  @moves.truncate(made)
+  played
+}
+
+pub fn Diary.last_leader(self) -> Int {
+  for move in reverse @moves {
+    if move is :march(leader, _) { return leader }
+  }
+
+  0
+}
+
+// The diary as it stood when this winter began.
+pub fn Diary.back_to_autumn(self) -> Diary {
+  last_summer = @moves.find_last_where(move => move == :summer) else -1
+  Diary { ..self, moves: @moves[..last_summer + 1] }
+}
