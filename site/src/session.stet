@@ -56,18 +56,40 @@ fn make(move: Move) {
   @history.moves.push(move)
   @saved.set(@history)
   @chosen = none
+  pause()
 }
 
 pub fn choose(place: Place?) { @chosen = place }
 
 pub fn choose_leader(number: Int) { @chosen_leader = number }
 
-// The pause stops a double click from spending the next march too, before its cost has been seen.
-pub action march() {
-  skip if running
+// While this runs, no move is made. So a double click can't spend a second march unseen.
+action pause() {
+  restart if running
 
+  await sleep(400ms)
+}
+
+pub fn march() {
+  if pause.running { return }
   :quoted(agreed) = @offer else return
   play_back(scene.of_march(@played, @leader, agreed.path))
   make(:march(@leader, @goal))
-  await sleep(400ms)
+}
+
+pub fn pass_summer() {
+  if pause.running or @played.phase != :spring { return }
+  play_back([])
+  make(:summer)
+}
+
+pub fn start_over(seed: Int) {
+  resume(Diary { seed })
+  @saved.set(@history)
+}
+
+pub fn retry_winter() {
+  if pause.running { return }
+  resume(@history.back_to_autumn())
+  @saved.set(@history)
 }

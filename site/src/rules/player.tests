@@ -1,4 +1,5 @@
 // A simple player, which looks one day ahead. It shows that the game can be won, and isn't a gift.
+import ./diary { Diary, Move }
 import ./game { Game }
 import ./grid { Place }
 import ./quote
@@ -60,4 +61,21 @@ pub fn play_out(seed: Int, choose: fn(Game) -> Place) -> Game {
   }
 
   played
+}
+
+// The first moves of this player's game.
+pub fn diary_of(seed: Int, length: Int) -> Diary {
+  var played = Game(seed), moves = List<Move>()
+  for _ in 0..length {
+    move: Move = if played.phase == :spring {
+      :summer
+    } else {
+      :march(fattest(played), choose_goal(played))
+    }
+
+    move.make(edit played)
+    moves.push(move)
+  }
+
+  Diary { seed, moves }
 }

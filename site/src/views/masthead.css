@@ -1,6 +1,8 @@
 .masthead { grid-column: 1 / -1; display: flex; flex-wrap: wrap; align-items: center; gap: 0.2rem 2.5rem; }
 h1 { margin: 0; font-size: 1.7rem; line-height: 1.4; }
 
+.buttons { display: flex; margin-inline-start: auto; }
+
 dl { display: flex; gap: 1.8rem; margin: 0; }
 dl div { display: block; }
 dt { color: var(--faint); font-size: 0.65rem; letter-spacing: 0.08em; line-height: 1.3; text-transform: uppercase; }

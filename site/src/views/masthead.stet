@@ -4,7 +4,7 @@ import ../rules/herd { fat_per_calf }
 import ../rules/weather { winter_days }
 import ../session
 
-pub view Masthead() {
+pub view Masthead(children: view()) {
   live played = session.played
 
   <header class="masthead">
@@ -22,5 +22,6 @@ pub view Masthead() {
         <dd>{@played.herd.calves_due().with_noun("calf", "calves")}</dd>
       </div>
     </dl>
+    <div class="buttons">children()</div>
   </header>
 }

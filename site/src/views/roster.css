@@ -1,4 +1,5 @@
-.roster { display: flex; flex-direction: column; gap: 0.5rem; min-height: 9rem; }
+.roster { display: flex; flex-direction: column; gap: 0.5rem; min-height: 0; }
+header { display: flex; justify-content: space-between; }
 
 .animals {
   display: grid;

@@ -14,7 +14,12 @@ pub view Roster() {
   live lead_costs = Kind.all.map(kind => session.played.breaking_cost(kind, session.goal))
 
   <section class="roster panel" aria-labelledby="who-leads">
-    <h2 id="who-leads">"Who takes the lead?"</h2>
+    <header>
+      <h2 id="who-leads">
+        if session.played.is_winter() { "Who takes the lead?" } else { "The herd" }
+      </h2>
+      <button class="ghost small" on.click={@open_ledger = session.leader}>"Ledgers"</button>
+    </header>
     <div class="animals" role="radiogroup" aria-labelledby="who-leads">
       for number, animal in @herd.animals key number {
         if animal.is_alive() {

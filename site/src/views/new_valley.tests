@@ -1,0 +1,24 @@
+import test_tabs
+import ../steps { march, open_game, standing }
+
+with test_tabs
+
+test "a form that's left blank or canceled keeps the game" {
+  tab = open_game()
+  march(tab)
+  tab.click("New valley")
+  tab.type("Valley number", "")
+  expect tab.is_disabled("Start")
+  tab.click("Cancel")
+  expect tab.is_visible("Sleep here") and standing(tab)[3] == "562"
+}
+
+test "a new valley replaces the saved game" {
+  tab = open_game()
+  march(tab)
+  tab.click("New valley")
+  tab.type("Valley number", "12")
+  tab.click("Start")
+  expect tab.is_visible("Graze here") and standing(tab)[3] == "550"
+  expect tab.stored(:local, "winter-herd") == `{"seed":12,"moves":[]}`
+}

@@ -1,0 +1,43 @@
+import test_tabs { css, wait }
+import ../rules/diary { Diary, Move }
+import ../rules/player
+import ../steps { bill, march, open_saved, standing }
+
+with test_tabs
+
+test "spring turns the fat that's left into calves, who join the next winter" {
+  tab = open_saved(player.diary_of(4, 32))
+  expect tab.texts(css(".animal .fat")).sum(fat => fat.to_int() else 0) == 462
+  expect tab.texts(css(".outcome p"))[..3] == [
+    "2 calves",
+    "Thunder and Aspen",
+    "6 bison came through with 462 fat. Each calf takes 160, which leaves 142 toward the next.",
+  ]
+
+  // The calf is now a yearling and the yearling a bull, so the herd has 550 + 20 + 40 + 2 × 60.
+  tab.click("On to winter 2")
+  expect standing(tab) == ["2 of 5", "1 of 16", "8", "730", "5 calves"]
+  expect tab.is_disabled("Thunder leads") and not tab.is_disabled("Clover leads")
+}
+
+test "the fifth spring ends the game with a chronicle" {
+  set_time_limit(120s)
+  tab = open_saved(player.diary_of(4, 5 * 33 - 1))
+  tab.click("Count the herd")
+  expect tab.is_visible("13 bison")
+  expect tab.texts(css(".outcome tbody td")).chunks(5).map(cells => cells.join(" "))
+    == ["1 0 462 2 8", "2 0 656 4 12", "3 0 272 2 14", "4 3 277 2 13", "5 2 405 2 13"]
+}
+
+test "deaths are foretold, the dead keep their ledgers, and a lost winter can be tried again" {
+  // Fifteen nights at the vent leave only Boulder, with 5 fat.
+  tab = open_saved(Diary { seed: 4, moves: List.filled(31, Move.march(0, 69)) })
+  expect bill(tab) == "Night's cold −5 The herd's fat −5 Boulder would die."
+  march(tab)
+  expect tab.is_visible("The herd is lost")
+  tab.click("Ledgers")
+  expect tab.texts(css(".totals li")) == ["Summer grazing +120", "Night's cold −120", "Fat now 0"]
+  tab.click("Close")
+  tab.click("Try this winter again")
+  expect standing(tab) == ["1 of 5", "1 of 16", "6", "550", "3 calves"]
+}
