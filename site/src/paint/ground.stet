@@ -7,7 +7,7 @@ import ./brush { Pen }
 import ./geometry { Point, center, height, horizon, noise, width }
 import ./landmarks
 
-pub fn paint(pen: Pen, valley: Valley, pasture: Pasture) {
+pub fn paint_winter(pen: Pen, valley: Valley, pasture: Pasture) {
   known = grid.places.filter(place => valley.known.has(place))
   snowfield(pen, valley, known)
   for (a, b), drift in valley.snow.trails { trail_bank(pen, [center(a), center(b)], drift) }
@@ -23,13 +23,39 @@ pub fn paint(pen: Pen, valley: Valley, pasture: Pasture) {
 
   mist(pen, grid.places.filter(place => not valley.known.has(place)))
   mountains(pen)
-  pines_and_crags(pen, valley)
+  pines_and_crags(pen, valley, 0.13)
+}
+
+// The mist lifts in spring, but all the grass is green, so it gives no meadow away.
+pub fn paint_spring(pen: Pen, valley: Valley) {
+  pen.fill_style = "#9dc272"
+  pen.fill_rect(0, horizon, width, height)
+  for place in grid.places {
+    shade = if noise(place, 7) < 0.5 { "104 164 92" } else { "206 218 124" }
+    brush.haze(pen, center(place), 90.0, 50.0, shade, 0.5 * noise(place, 8))
+  }
+
+  for place in grid.places {
+    if valley.land.sites[place].snow > 4 {
+      landmarks.old_snow(pen, place)
+    } else {
+      landmarks.flowers(pen, place)
+    }
+  }
+
+  creek(pen, Valley { ..valley, known: Set.of(grid.places) })
+  for place in grid.places {
+    if valley.ground(place) == :vent { landmarks.pool(pen, place) }
+  }
+
+  mountains(pen)
+  pines_and_crags(pen, valley, 1.0)
 }
 
 // These are tall enough to show faintly through the mist.
-fn pines_and_crags(pen: Pen, valley: Valley) {
+fn pines_and_crags(pen: Pen, valley: Valley, unknown_opacity: F64) {
   for place in grid.places {
-    pen.global_alpha = if valley.known.has(place) { 1.0 } else { 0.13 }
+    pen.global_alpha = if valley.known.has(place) { 1.0 } else { unknown_opacity }
     match valley.land.sites[place].ground {
       :pines => landmarks.grove(pen, place)
       :crag => landmarks.crag(pen, place)

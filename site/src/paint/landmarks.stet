@@ -16,6 +16,22 @@ pub fn drifts(pen: Pen, place: Place, depth: Int) {
   }
 }
 
+pub fn old_snow(pen: Pen, place: Place) {
+  for index in 0..6 {
+    brush.oval(pen, scatter(place, index, 6, 24.0), 22.0, 7.0, "#edf3f6")
+  }
+}
+
+pub fn flowers(pen: Pen, place: Place) {
+  color = ["#ffe26b", "#fdfdf4", "#9b7be0", "#f08a9b"][place * 7 % 11 % 4]
+  for index in 0..(9.0 * noise(place, 6)).to_int_clamped(0, 9) {
+    root = center(place)
+      .plus(76.0 * noise(place, index + 20) - 38.0, 50.0 * noise(place, index + 40) - 22.0)
+    brush.line(pen, [root, root.plus(0.5, -5.0)], 1.0, "#4f8a48")
+    brush.oval(pen, root.plus(0.5, -6.0), 2.1, 1.8, color)
+  }
+}
+
 pub fn pool(pen: Pen, place: Place) {
   at = center(place)
   brush.haze(pen, at, 66.0, 46.0, "150 124 104", 0.95)

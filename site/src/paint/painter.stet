@@ -40,7 +40,12 @@ pub fn fit(canvas: HTMLCanvasElement, pixels: Int) -> Pen? {
 pub fn Painter.begin(edit self, scene: Scene, pixels: Int) {
   (@backdrop, @last_backdrop) = (@last_backdrop, @backdrop)
   @scene_time = 0.0
-  ground.paint(fit(@backdrop, pixels) else return, scene.valley, scene.pasture)
+  pen = fit(@backdrop, pixels) else return
+  if scene.is_spring {
+    ground.paint_spring(pen, scene.valley)
+  } else {
+    ground.paint_winter(pen, scene.valley, scene.pasture)
+  }
 }
 
 pub fn Painter.advance(edit self, scene: Scene, seconds: F64) {
@@ -62,7 +67,7 @@ pub fn Painter.paint(self, pen: Pen, scene: Scene) {
   @paint_ground(pen)
   @paint_herd(pen, scene)
   air.light(pen, @air, scene.valley, @time)
-  air.snowfall(pen, @air, @time, @blown)
+  if not scene.is_spring { air.snowfall(pen, @air, @time, @blown) }
 }
 
 fn Painter.paint_ground(self, pen: Pen) {

@@ -17,6 +17,7 @@ pub data Scene {
   pose: Pose,
   hour: Hour,
   weather: Weather,
+  is_spring: Bool,
   length: Duration = 0s,
 }
 
@@ -29,20 +30,29 @@ pub fn cast_of(game: Game, leader: Int) -> List<Actor> {
     cast.push(Actor { kind: animal.kind(), slot, rank })
   }
 
+  if game.phase == :spring {
+    for _ in 0..game.herd.calves_due() {
+      cast.push(Actor { kind: :calf, slot: cast.size, rank: cast.size })
+    }
+  }
+
   cast
 }
 
 // The scene in which the game waits for the player.
 pub fn at_rest(game: Game, leader: Int) -> Scene {
   is_dusk = game.phase == :dusk
+  is_spring = game.phase is :spring | :finished
+  is_feeding = is_spring or (is_dusk and game.valley.snow.swept.has(game.place))
   Scene {
     valley: game.valley,
     pasture: game.pasture,
     cast: cast_of(game, leader),
     path: [game.place],
-    pose: if is_dusk and game.valley.snow.swept.has(game.place) { :grazing } else { :standing },
+    pose: if is_feeding { :grazing } else { :standing },
     hour: if is_dusk { :dusk } else if game.phase == :lost { :night } else { :day },
     weather: if is_dusk { game.tonight() } else { :calm },
+    is_spring,
   }
 }
 

@@ -1,4 +1,5 @@
 import ../rules/fixtures { plain_game }
+import ../rules/player
 import ./animals
 
 test "a morning's march is a walk, and an evening's ends in a night" {
@@ -21,4 +22,10 @@ test "every animal starts and ends at its spot in the huddle" {
   walker = animals.figure(actor, 6, [30, 31, 32], progress, :standing)
   stander = animals.figure(actor, 6, [place], 1.0, :standing)
   expect (walker.at.x - stander.at.x).abs() < 0.01 and walker.pose == :standing
+}
+
+test "the calves are in the picture as soon as spring comes" {
+  var saved = player.diary_of(4, 32)
+  spring = at_rest(saved.replay(), 0)
+  expect spring.is_spring and spring.cast.map(actor => actor.kind)[6..] == [:calf, :calf]
 }
