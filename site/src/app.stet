@@ -1,7 +1,11 @@
+// The Winter Herd. The rules are in rules/, the picture in paint/, and the panels in views/.
+import widgets/shortcuts
 import widgets/tooltips
+import ./keys
 import ./news
 import ./session
 import ./views/calendar { Calendar }
+import ./views/help { Help }
 import ./views/masthead { Masthead }
 import ./views/new_valley { NewValley }
 import ./views/orders { Orders }
@@ -9,12 +13,22 @@ import ./views/roster { Roster }
 import ./views/seasons { Outcome }
 import ./views/stage { Stage }
 
-view Page() {
-  var is_leaving = false
+type Sheet = help | new_valley
 
-  <main class="game dark">
+view Page() {
+  var sheet: Sheet? = none
+  var listener = shortcuts.Listener()
+
+  <main
+    class="game dark"
+    on.keydown={
+      pressed = @listener.press(event, keys.commands) else return
+      if not (event.repeat and pressed == :go) { keys.run(pressed) }
+    }
+  >
     <Masthead>
-      <button class="ghost" on.click={@is_leaving = true}>"New valley"</button>
+      <button class="ghost" on.click={@sheet = :help}>"How to play"</button>
+      <button class="ghost" on.click={@sheet = :new_valley}>"New valley"</button>
     </Masthead>
     <div class="valley">
       <Calendar/>
@@ -25,11 +39,12 @@ view Page() {
       if session.played.is_winter() {
         <Orders/>
       } else {
-        <Outcome on.new_valley={@is_leaving = true}/>
+        <Outcome on.new_valley={@sheet = :new_valley}/>
       }
       <Roster/>
     </div>
-    if @is_leaving { <NewValley on.close={@is_leaving = false}/> }
+    if @sheet == :help { <Help on.close={@sheet = none}/> }
+    if @sheet == :new_valley { <NewValley on.close={@sheet = none}/> }
     <tooltips.Tooltips/>
   </main>
 }

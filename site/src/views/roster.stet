@@ -59,6 +59,7 @@ view Card(number: Int, animal: Bison, lead_cost: Int?, on.open) {
         checked={number == session.leader}
         disabled={not animal.can_break_trail()}
         on.change={session.choose_leader(number)}
+        on.keydown={if event.key.starts_with("Arrow") { event.stop_propagation() }}
       />
       <strong>{animal.name}</strong>
       <span class="fat">

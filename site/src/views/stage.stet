@@ -87,11 +87,16 @@ fn paint_marks(pen: Pen, screen_width: F64, time: F64) {
 
 pub view Stage() {
   <canvas
-    role="img"
+    role="button"
+    tabindex="0"
     aria-label="A map of the valley. The herd is at: {words.title(session.played, session.played.place)}."
     on.mount={await animate(element)}
     on.pointermove={if not event.touch { @pointed = place_under(event) }}
     on.pointerleave={@pointed = none}
+    on.keydown={
+      @pointed = none
+      if event.key is "Enter" | " " and not event.repeat { session.march() }
+    }
     on.click={click(place_under(event))}
   ></canvas>
 }

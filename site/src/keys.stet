@@ -1,0 +1,42 @@
+// Playing by the keyboard.
+import widgets/shortcuts { Command }
+import ./rules/grid
+import ./session
+
+pub type Action = west | east | north | south | go | stay | next_leader
+
+pub const commands: List<Command<Action>> = [
+  Command { id: Action.west, label: "Look west", keys: "left" },
+  Command { id: Action.east, label: "Look east", keys: "right" },
+  Command { id: Action.north, label: "Look north", keys: "up" },
+  Command { id: Action.south, label: "Look south", keys: "down" },
+  Command { id: Action.stay, label: "Look back at the herd", keys: "escape" },
+  Command { id: Action.next_leader, label: "Next leader", keys: "l" },
+  Command { id: Action.go, label: "Go", keys: "g" },
+]
+
+pub fn run(pressed: Action) {
+  if not session.played.is_winter() { return }
+  match pressed {
+    :west => look(-1, 0)
+    :east => look(1, 0)
+    :north => look(0, -1)
+    :south => look(0, 1)
+    :stay => session.choose(none)
+    :next_leader => pass_the_lead()
+    :go => session.march()
+  }
+}
+
+fn look(across: Int, down: Int) {
+  next = grid.place_at(grid.column_of(session.goal) + across, grid.row_of(session.goal) + down)
+  if next is not none { session.choose(next) }
+}
+
+fn pass_the_lead() {
+  animals = session.played.herd.animals
+  in_turn = List.filled_by(animals.size, offset => (session.leader + 1 + offset) % animals.size)
+  session.choose_leader(
+    in_turn.first_where(number => animals[number].can_break_trail()) else return
+  )
+}

@@ -1,0 +1,32 @@
+import test_tabs { css }
+import ./steps { bill, open_game, standing }
+
+with test_tabs
+
+test "a march can be chosen, led and made by the keys" {
+  tab = open_game()
+  for key in ["up", "up", "left", "right", "l"] { tab.press(key) }
+  expect bill(tab).starts_with("Sage breaks trail −14 Walking 2 steps")
+  tab.press("g")
+  expect standing(tab)[3] == "626"
+}
+
+test "the lead goes round, past the calf, and Escape looks back at the herd" {
+  tab = open_game()
+  for key in ["l", "l", "l", "l", "l", "down", "escape"] { tab.press(key) }
+  expect tab.is_checked("Boulder leads") and tab.is_visible("Graze here")
+}
+
+test "the keys do nothing behind the help" {
+  tab = open_game()
+  tab.click("How to play")
+  tab.press("g")
+  tab.press("escape")
+  expect tab.is_visible("Graze here") and tab.count(css("dialog")) == 0
+}
+
+test "the arrow keys still move among the leaders when one has the focus" {
+  tab = open_game()
+  tab.press_in("Boulder leads", "down")
+  expect tab.is_checked("Sage leads") and tab.is_visible("Graze here")
+}
