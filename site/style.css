@@ -20,6 +20,13 @@ h1, h2 { font-family: var(--font-heading); }
 html, body, .game { background: var(--night); }
 
 .game {
+  --background: var(--panel);
+  --card: var(--panel);
+  --popover: var(--panel);
+  --secondary: var(--raised);
+  --muted: var(--raised);
+  --border: var(--rule);
+  --muted-foreground: var(--faint);
   display: grid;
   grid-template: auto minmax(0, 1fr) / minmax(0, max(34rem, (100dvh - 10.5rem) * 1.5)) 24rem;
   justify-content: center;
@@ -47,9 +54,9 @@ html, body, .game { background: var(--night); }
 button.primary { border-color: transparent; background: var(--amber); color: #2a1c08; font-weight: 700; }
 button.primary:hover:enabled { filter: brightness(1.08); }
 
+.game table :is(td, th) { height: auto; padding-block: 0.3rem; background: var(--panel); }
+
 dialog {
-  --background: var(--panel);
-  --card: var(--panel);
   width: min(40rem, 100vw - 1rem);
   max-width: none;
   border: 1px solid var(--rule);

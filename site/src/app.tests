@@ -69,3 +69,15 @@ test "a save that can't be read gives a new game" {
   tab.reload()
   expect standing(tab)[3] == "550" and tab.is_visible("Graze here")
 }
+
+test "the page fits a phone" {
+  tab = open_game()
+  tab.resize(360, 740)
+  choose(tab, "Larkspur Flat")
+  expect not tab.overflows_horizontally(css("html"))
+}
+
+test "clicking about at random breaks nothing" {
+  set_time_limit(120s)
+  open_game().run_random_steps(40)
+}

@@ -83,7 +83,7 @@ fn veil(pen: Pen, rgb: Str, opacity: F64) {
 pub fn light(pen: Pen, air: Air, valley: Valley, time: F64) {
   vents = grid.places.filter(place => valley.ground(place) == :vent)
   pen.global_composite_operation = :multiply
-  veil(pen, "244 204 200", 0.85 * air.dusk)
+  veil(pen, "255 222 200", 0.8 * air.dusk)
   pen.global_composite_operation = :source_over
   for vent in vents { steam(pen, vent, air, time) }
   veil(pen, "12 22 68", 0.55 * air.night)

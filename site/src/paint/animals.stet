@@ -1,5 +1,6 @@
 // Bison, standing about or walking in single file.
 import browser
+import math { tau }
 import ../rules/bison { Kind }
 import ../rules/grid { Place }
 import ./brush { Pen }
@@ -36,9 +37,23 @@ pub fn leading_part(points: [Point], part: F64) -> List<Point> {
   points[..leg + 1] + [points[leg].toward(points[leg + 1], reach - F64(leg))]
 }
 
+const ring_size = 9
+
+// The herd stands in rings, which leaves what it has come for in view.
+fn spot(place: Place, slot: Int, count: Int) -> Point {
+  ring = slot / ring_size
+  in_ring = min(count - ring * ring_size, ring_size)
+  angle = tau * (F64(slot) + 0.3 * noise(slot, place)) / F64(in_ring) + 0.4 * F64(ring)
+  reach = 26.0 + 3.2 * F64(min(count, ring_size)) + 26.0 * F64(ring)
+  at = center(place).plus(reach * angle.cos(), 0.62 * reach * angle.sin() + 6.0)
+  Point {
+    x: at.x.clamp(22.0, geometry.width - 22.0),
+    y: at.y.clamp(geometry.horizon + 8.0, geometry.height - 10.0),
+  }
+}
+
 // An animal leaves its spot in one huddle, follows the trail, and finds its spot in the next.
 fn way_of(slot: Int, count: Int, path: [Place]) -> List<Point> {
-  radius = 24.0 + 9.0 * F64(count).sqrt()
   var points = List<Point>()
   for index, place in path {
     if index > 0 {
@@ -46,7 +61,7 @@ fn way_of(slot: Int, count: Int, path: [Place]) -> List<Point> {
     }
 
     is_end = index == 0 or index == path.size - 1
-    points.push(if is_end { geometry.scatter(place, slot, count, radius) } else { center(place) })
+    points.push(if is_end { spot(place, slot, count) } else { center(place) })
   }
 
   points
@@ -63,7 +78,7 @@ pub fn figure(actor: Actor, count: Int, path: [Place], progress: F64, rest: Pose
     faces_west: if is_walking {
       at.x < walked[walked.size - 2].x
     } else {
-      noise(actor.slot, 9) < 0.4
+      at.x > center(path[path.size - 1]).x
     },
     pose: if is_walking { :walking } else { rest },
     is_leader: actor.rank == 0,

@@ -98,7 +98,7 @@ pub fn trail_floor(pen: Pen, points: [Point], drift: Int) {
   floor = points.map(point => point.plus(0.0, 1.0))
   pen.save()
   if drift > 0 { pen.set_line_dash([1.0, 9.0 + 5.0 * F64(drift)]) }
-  brush.line(pen, floor, if drift == 0 { 9.0 } else { 6.0 }, "#b5a595")
+  brush.line(pen, floor, if drift == 0 { 9.0 } else { 6.0 }, "#a8937d")
   pen.restore()
 }
 

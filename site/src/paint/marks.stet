@@ -13,7 +13,7 @@ pub fn grass_labels(pen: Pen, scene: Scene, text_size: F64) {
   for place in scene.valley.known {
     grass = scene.pasture.grass_at(place)
     if scene.valley.ground(place) != :meadow or grass == 0 { continue }
-    below = if scene.path.last() == place { 46.0 } else { 31.0 }
+    below = if scene.path == [place] { 2.0 } else { 31.0 }
     label(
       pen,
       center(place).plus(0.0, below + text_size / 2.0),

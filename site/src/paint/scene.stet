@@ -42,7 +42,7 @@ pub fn cast_of(game: Game, leader: Int) -> List<Actor> {
 // The scene in which the game waits for the player.
 pub fn at_rest(game: Game, leader: Int) -> Scene {
   is_dusk = game.phase == :dusk
-  is_spring = game.phase is :spring | :finished
+  is_spring = game.is_spring()
   is_feeding = is_spring or (is_dusk and game.valley.snow.swept.has(game.place))
   Scene {
     valley: game.valley,

@@ -49,6 +49,8 @@ pub fn start(seed: Int, land: Land, herd: Herd) -> Game {
 
 pub fn Game.is_winter(self) -> Bool { @phase is :morning | :dusk }
 
+pub fn Game.is_spring(self) -> Bool { @phase is :spring | :finished }
+
 pub fn Game.tonight(self) -> Weather { @nights[@date.day - 1] }
 
 // The way that the herd would go behind this leader, who has to be able to pay for it and live.

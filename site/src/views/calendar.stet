@@ -14,7 +14,8 @@ fn describe(day: Int, night: Weather) -> Text {
 }
 
 pub view Calendar() {
-  live today = session.played.date.day
+  live is_spring = session.played.is_spring()
+  live today = if @is_spring { weather.winter_days + 1 } else { session.played.date.day }
 
   <ol class="calendar" aria-label="This winter's nights">
     for index, night in session.played.nights key index {
@@ -34,6 +35,8 @@ pub view Calendar() {
         <small>{night.name}</small>
       </li>
     }
-    <li class="spring"><Icon name={icons.sprout}/><small>"spring"</small></li>
+    <li class="spring" class.today={@is_spring}>
+      <Icon name={icons.sprout}/><small>"spring"</small>
+    </li>
   </ol>
 }

@@ -33,7 +33,7 @@ pub view Ledger(first: Int, on.close) {
 
   <dialog.Dialog aria-label="Ledger" on.close={on.close()}>
     <header class="row">
-      <h2>"The ledger of"</h2>
+      <h2>"Every gain and loss"</h2>
       <select aria-label="Animal" value={edit @number}>
         for other, animal in @animals key other {
           <option value="{other}">
@@ -41,7 +41,7 @@ pub view Ledger(first: Int, on.close) {
           </option>
         }
       </select>
-      <button class="end" on.click={on.close()}>"Close"</button>
+      <button on.click={on.close()}>"Close"</button>
     </header>
     if @animals.get(@number) is some(animal) { <Account key={@number} animal={animal}/> }
   </dialog.Dialog>

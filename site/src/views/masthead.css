@@ -4,7 +4,7 @@ h1 { margin: 0; font-size: 1.7rem; line-height: 1.4; }
 .buttons { display: flex; margin-inline-start: auto; }
 
 dl { display: flex; gap: 1.8rem; margin: 0; }
-dl div { display: block; }
+dl div:not([hidden]) { display: block; }
 dt { color: var(--faint); font-size: 0.65rem; letter-spacing: 0.08em; line-height: 1.3; text-transform: uppercase; }
 dd { margin: 0; font-size: 1.1rem; font-weight: 700; line-height: 1.2; white-space: nowrap; }
 small { color: var(--faint); font-weight: 400; }

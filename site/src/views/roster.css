@@ -34,7 +34,8 @@ label {
 }
 label:has(input:disabled) { cursor: default; }
 small { grid-column: 1 / -1; color: var(--faint); font-size: 0.72rem; }
-.fat { font-weight: 700; }
+strong { grid-area: 1 / 1; }
+.fat { grid-area: 1 / 2; font-weight: 700; }
 .fat :global(b) { font-size: 0.75rem; }
 
 .bar {
@@ -53,7 +54,7 @@ small { grid-column: 1 / -1; color: var(--faint); font-size: 0.72rem; }
 .open-ledger {
   position: absolute;
   right: 0;
-  bottom: 0.5rem;
+  bottom: 0.65rem;
   display: grid;
   place-items: center;
   width: 1.9rem;

@@ -79,9 +79,9 @@ fn animate(canvas: HTMLCanvasElement) {
 fn paint_marks(pen: Pen, screen_width: F64, time: F64) {
   if session.showing.is_spring { return }
   text_size = max(14.0, 9.0 * geometry.width / screen_width)
-  if session.showing.hour != :night { marks.grass_labels(pen, session.showing, text_size) }
   if @pointed_march is some(march) { marks.route(pen, march, false, time) }
   if @chosen_march is some(march) { marks.route(pen, march, true, time) }
+  if session.showing.hour != :night { marks.grass_labels(pen, session.showing, text_size) }
   if (@pointed_march else @chosen_march) is some(march) { marks.caption(pen, march, text_size) }
 }
 
@@ -95,7 +95,9 @@ pub view Stage() {
     on.pointerleave={@pointed = none}
     on.keydown={
       @pointed = none
-      if event.key is "Enter" | " " and not event.repeat { session.march() }
+      if event.key is not ("Enter" | " ") { return }
+      event.prevent_default()
+      if not event.repeat { session.march() }
     }
     on.click={click(place_under(event))}
   ></canvas>
