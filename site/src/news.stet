@@ -1,6 +1,7 @@
 // The line under the map, which says what matters most just now, or else teaches a rule.
-import ./rules/bison { Bison }
+import ./rules/bison { Bison, Kind }
 import ./rules/game { Game }
+import ./rules/grid
 import ./rules/herd { fat_per_calf }
 import ./rules/weather { winter_days }
 import ./words
@@ -44,7 +45,19 @@ fn advice(game: Game) -> Text {
     return "The storm has filled every trail and buried the meadows. The open snow is a foot deeper."
   }
 
+  if is_morning and not knows_of_grass(game) {
+    return "The meadows that the herd knows are nearly bare. Walk to the edge of the mist to find more."
+  }
+
   tips[day % tips.size]
+}
+
+// Whether any known place has even half a day's food for the herd.
+fn knows_of_grass(game: Game) -> Bool {
+  half_a_meal = game.herd.head_count() * Kind.cow.appetite / 2
+  grid.places.any(
+    place => game.valley.known.has(place) and game.pasture.grass_at(place) >= half_a_meal
+  )
 }
 
 table first_lesson(is_morning: Bool) -> Str {

@@ -9,3 +9,13 @@ test "the news warns of a storm, and then tells what it did" {
   played.march(0, 1)
   expect headline(played).starts_with("Flint died. The storm has filled every trail")
 }
+
+test "the news says to explore once the known grass is gone" {
+  var land = fixtures.plain_land()
+  land.sites[2].grass = 150
+  var played = game.start(1, land, herd.founders())
+  for goal in [0, 0] { played.march(0, goal) }
+  expect not headline(played).contains("nearly bare")
+  for goal in [2, 0] { played.march(0, goal) }
+  expect headline(played).contains("nearly bare")
+}

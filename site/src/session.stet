@@ -14,6 +14,8 @@ live saved = storage.slot("winter-herd", Diary { seed: first_valley }, on.outsid
 var history = Diary { seed: first_valley }
 pub var played = Game(first_valley)
 
+// The map shows the route to a place that's pointed at, but only the chosen one can be marched to.
+pub var pointed: Place? = none
 pub var chosen: Place? = none
 var chosen_leader = 0
 
@@ -47,7 +49,7 @@ fn resume(take from: Diary) {
   @played = from.replay()
   @chosen_leader = from.last_leader()
   @history = from
-  @chosen = none
+  choose(none)
   play_back([])
 }
 
@@ -55,11 +57,16 @@ fn make(move: Move) {
   move.make(edit @played)
   @history.moves.push(move)
   @saved.set(@history)
-  @chosen = none
+  choose(none)
   pause()
 }
 
-pub fn choose(place: Place?) { @chosen = place }
+pub fn point_at(place: Place?) { @pointed = place }
+
+pub fn choose(place: Place?) {
+  @chosen = place
+  @pointed = none
+}
 
 pub fn choose_leader(number: Int) { @chosen_leader = number }
 

@@ -6,7 +6,7 @@ import ./quote
 const most_suggestions = 3
 
 // `total` is the herd's gain in fat, or none if the march would be refused.
-pub data Choice { key place: Place, total: Int? }
+pub data Choice { key place: Place, total: Int?, deaths: Int = 0 }
 
 // Staying put comes last, and the rest go from best to worst.
 pub fn shortlist(game: Game, leader: Int) -> List<Choice> {
@@ -34,10 +34,15 @@ fn shelters(game: Game, leader: Int, places: [Place]) -> List<Place> {
   vents + best(1, game, leader, groves).map(choice => choice.place)
 }
 
+fn choice_of(game: Game, leader: Int, place: Place) -> Choice {
+  :quoted(found) = quote.offer(game, leader, place) else return Choice { place, total: none }
+  Choice { place, total: found.total(), deaths: found.deaths.size }
+}
+
+// A march that kills can look cheap, since the dead stop paying. So lives count before fat.
 fn best(count: Size, game: Game, leader: Int, places: [Place]) -> List<Choice> {
-  var choices =
-    places.map(place => Choice { place, total: quote.offer(game, leader, place).quote()?.total() })
-  choices.sort_by(choice => (choice.total is none, -(choice.total else 0)))
+  var choices = places.map(place => choice_of(game, leader, place))
+  choices.sort_by(choice => (choice.total is none, choice.deaths, -(choice.total else 0)))
   choices.truncate(min(count, choices.size))
   choices
 }

@@ -16,3 +16,12 @@ test "the morning offers grass, and the evening offers shelter" {
   // The meadow has been eaten bare.
   expect listed(played) == [(0, 4)]
 }
+
+test "a choice says how many it would kill" {
+  var played = plain_game()
+  for _ in 0..7 { played.march(0, 1) }
+
+  // The calf has 11 fat. A calm night takes 1 + 7 at the vent, 2 + 10 in the pines, and 11 here.
+  expect shortlist(played, 1).map(choice => (choice.place, choice.deaths))
+    == [(0, 0), (3, 1), (1, 1)]
+}

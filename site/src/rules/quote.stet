@@ -18,10 +18,6 @@ pub fn Quote.travel_cost(self) -> Int {
 
 pub type Offer = quoted(Quote) | refused(Refusal)
 
-pub fn Offer.quote(self) -> Quote? {
-  if self is :quoted(quote) { quote } else { none }
-}
-
 pub fn offer(game: Game, leader: Int, goal: Place) -> Offer {
   var trial = copy game
   journey = trial.march(leader, goal) catch refusal { return :refused(refusal) }

@@ -56,6 +56,8 @@ view Suggestion(choice: Choice) {
     class="plain choice {@ground.name}"
     aria-pressed={choice.place == session.goal}
     on.click={session.choose(choice.place)}
+    on.pointerenter={if not event.touch { session.point_at(choice.place) }}
+    on.pointerleave={session.point_at(none)}
   >
     match @ground {
       :meadow => <Icon name={icons.wheat}/>
@@ -64,7 +66,11 @@ view Suggestion(choice: Choice) {
       else => <Icon name={icons.snowflake}/>
     }
     <strong>{@title}</strong>
-    <small>{words.prospect(session.played, choice.place)}</small>
+    if choice.deaths > 0 {
+      <small><span class="loss">"{choice.deaths} would die"</span></small>
+    } else {
+      <small>{words.prospect(session.played, choice.place)}</small>
+    }
     if choice.total is some(total) {
       <Change amount={total}/>
     } else {

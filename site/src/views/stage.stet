@@ -9,9 +9,7 @@ import ../rules/quote
 import ../session
 import ../words
 
-var pointed: Place? = none
-
-live pointed_march = proposal_for(@pointed)
+live pointed_march = proposal_for(session.pointed)
 live chosen_march = proposal_for(session.chosen)
 
 fn proposal_for(place: Place?) -> Proposal? {
@@ -38,7 +36,6 @@ fn place_under(event: PointerEvent) -> Place? {
 
 // The first click shows the cost, and a second on the same place pays it.
 fn click(place: Place?) {
-  @pointed = none
   if place is not none and place == session.chosen {
     session.march()
   } else {
@@ -91,10 +88,9 @@ pub view Stage() {
     tabindex="0"
     aria-label="A map of the valley. The herd is at: {words.title(session.played, session.played.place)}."
     on.mount={await animate(element)}
-    on.pointermove={if not event.touch { @pointed = place_under(event) }}
-    on.pointerleave={@pointed = none}
+    on.pointermove={if not event.touch { session.point_at(place_under(event)) }}
+    on.pointerleave={session.point_at(none)}
     on.keydown={
-      @pointed = none
       if event.key is not ("Enter" | " ") { return }
       event.prevent_default()
       if not event.repeat { session.march() }

@@ -73,3 +73,10 @@ test "a trail and a swept meadow are on the map until a storm buries them" {
   wait(6s)
   expect not is_earth(tab, on_trail) and not is_swept(tab, elk_park)
 }
+
+test "pointing at a suggestion finds it on the map" {
+  tab = open_game()
+  tab.hover(css(".choice strong", text: "Elk Park"))
+  wait(2s)
+  expect map_color(tab, center(elk_park)) == (0x3f, 0x5f, 0x96)
+}
