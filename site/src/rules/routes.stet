@@ -99,3 +99,12 @@ proof fn no_walk_is_cheaper(
     no_walk_is_cheaper(walk[..walk.size - 1], network, start, last.from, routes)
   }
 }
+
+pub proof fn walk_keeps_to_network(walk: [Step], network: [Step], start: Int, goal: Int) {
+  require is_walk(walk, network, start, goal)
+  claim every step in walk { network.has(step) }
+
+  if walk.last() is some(last) {
+    walk_keeps_to_network(walk[..walk.size - 1], network, start, last.from)
+  }
+}

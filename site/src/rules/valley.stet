@@ -32,22 +32,83 @@ fn Valley.step(self, from: Place, to: Place, leader: Kind, head_count: Size) -> 
   Step { from, to, cost: toll.breaking + toll.stride * head_count }
 }
 
+spec fn Valley.allows(self, step: Step, leader: Kind, head_count: Size) -> Bool {
+  from = Place.of(step.from) else return false
+  to = Place.of(step.to) else return false
+  grid.neighbors[from].has(to) and @step(from, to, leader, head_count) == step
+}
+
 // Lists every step that the herd knows it can take, and no others.
 fn Valley.network(self, leader: Kind, head_count: Size) -> List<Step> {
-  grid.places.flat_map(
-    from => grid.neighbors[from].filter_map(to => @step(from, to, leader, head_count))
-  )
+  claim every step: Step { result.has(step) == @allows(step, leader, head_count) }
+
+  var steps = List<Step>()
+  for from in 0..grid.place_count {
+    invariant every step: Step {
+      steps.has(step) == (step.from < from and @allows(step, leader, head_count))
+    }
+
+    for index, to in grid.neighbors[from] {
+      invariant every step: Step {
+        is_done = step.from < from
+          or (step.from == from and grid.neighbors[from][..index].any(it => it == step.to))
+        steps.has(step) == (is_done and @allows(step, leader, head_count))
+      }
+
+      if @step(from, to, leader, head_count) is some(step) { steps.push(step) }
+    }
+  }
+
+  steps
 }
 
 // `path` has each place on the way, including both ends.
 pub data Journey { path: List<Place>, toll: Toll }
 
+spec fn Journey.effort(self, head_count: Size) -> Int { @toll.breaking + @toll.stride * head_count }
+
+spec fn Journey.follows(self, from: Place, walk: [Step]) -> Bool {
+  @path.size == walk.size + 1
+    and @path[0] == from
+    and every index in 0..walk.size { @path[index + 1] == walk[index].to }
+}
+
 // The least tiring journey over known ground, if there's any.
 pub fn Valley.journey(self, from: Place, to: Place, leader: Kind, head_count: Size) -> Journey? {
+  spec allowed = @network(leader, head_count)
+
+  // The journey can be walked, and its toll is what its steps add up to.
+  claim if result is some(found) {
+    any walk: List<Step> {
+      routes.is_walk(walk, allowed, from, to)
+        and found.follows(from, walk)
+        and found.effort(head_count) == routes.cost_of(walk)
+    }
+  }
+
+  // If there's any way at all, there's a journey, and it's no more tiring.
+  claim every walk: List<Step> {
+    if routes.is_walk(walk, allowed, from, to) {
+      result is some(found) and found.effort(head_count) <= routes.cost_of(walk)
+    }
+  }
+
   route = try routes.cheapest_from(from, @network(leader, head_count)).get(to)
+  proof routes.walk_keeps_to_network(route.steps, allowed, from, to)
+  @follow(route.steps, from, leader, head_count)
+}
+
+fn Valley.follow(self, walk: [Step], from: Place, leader: Kind, head_count: Size) -> Journey {
+  proved require every step in walk { @allows(step, leader, head_count) }
+  claim result.follows(from, walk) and result.effort(head_count) == routes.cost_of(walk)
+
   var journey = Journey { path: [from], toll: Toll {} }
-  for step in route.steps {
+  for index, step in walk {
+    invariant journey.follows(from, walk[..index])
+    invariant journey.effort(head_count) == routes.cost_of(walk[..index])
+
     toll = @toll(step.from, step.to, leader) else panic("a route has only steps that can be taken")
+    prove step.cost == toll.breaking + toll.stride * head_count
     journey.path.push(step.to)
     journey.toll.breaking += toll.breaking
     journey.toll.stride += toll.stride
