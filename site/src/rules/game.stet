@@ -55,6 +55,13 @@ pub fn Game.tonight(self) -> Weather { @nights[@date.day - 1] }
 
 // The way that the herd would go behind this leader, who has to be able to pay for it and live.
 pub fn Game.plan(self, leader: Int, goal: Place) -> Journey {
+  claim if succeeds {
+    chosen = @herd.animals[leader]
+    @valley.journey(@place, goal, chosen.kind(), @herd.head_count()) == result
+      and (result.toll.breaking == 0
+        or chosen.fat.amount - result.toll.breaking - result.toll.stride > 0)
+  }
+
   if not @is_winter() { fail Refusal.out_of_season }
   animal = @herd.animals.get(leader) else fail Refusal.no_leader
   if not animal.is_alive() { fail Refusal.no_leader }
@@ -76,8 +83,13 @@ pub fn Game.breaking_cost(self, leader: Kind, goal: Place) -> Int? {
 pub fn Game.march(edit self, leader: Int, goal: Place) -> ignorable Journey {
   claim if fails { identical(self, old self) }
 
+  claim if succeeds { @place == goal and result == old @plan(leader, goal) }
+
   // Eaten grass stays gone.
   claim every place: Place { @pasture.grass_at(place) <= old @pasture.grass_at(place) }
+
+  // No fat comes from nowhere: the herd gains no more than the grass that's gone from where it is.
+  claim @herd.wealth() + @pasture.grass_at(goal) <= old @herd.wealth() + old @pasture.grass_at(goal)
 
   journey = @plan(leader, goal)
   @valley.tread(journey.path, @herd.animals[leader].kind().sight)
@@ -95,6 +107,9 @@ pub fn Game.is_worth_grazing(self, place: Place) -> Bool {
 }
 
 fn Game.feed(edit self) {
+  claim @herd.wealth() + @pasture.grass_at(old @place)
+    <= old @herd.wealth() + old @pasture.grass_at(@place)
+
   @phase = :dusk
   if not @is_worth_grazing(@place) { return }
   @herd.sweep(@valley.snow.cover(@valley.land, @place), @date)
@@ -104,6 +119,8 @@ fn Game.feed(edit self) {
 }
 
 fn Game.sleep(edit self) {
+  claim @herd.wealth() <= old @herd.wealth() and identical(@pasture, old @pasture)
+
   night = @tonight()
   @herd.charge_each(night.cold(@valley.ground(@place)), :cold, @date)
   @valley.snow.pass_night(@valley.land, night)

@@ -25,6 +25,9 @@ pub fn Herd.head_count(self) -> Int { @animals.count(animal => animal.is_alive()
 
 pub fn Herd.total_fat(self) -> Int { @animals.sum(animal => animal.fat.amount) }
 
+// The same total for claims to use, in which it can't overflow.
+pub spec fn Herd.wealth(self) -> Int { @animals.sum(animal => animal.fat.amount) }
+
 // The chosen animal leads while it can, and then the fattest that can. A calf is the last resort.
 pub fn Herd.leader(self, chosen: Int) -> Int {
   numbers = List.filled_by(@animals.size, number => number)
@@ -37,6 +40,7 @@ pub fn Herd.leader(self, chosen: Int) -> Int {
 // Each animal pays this much, and one that can't pay and have some left dies.
 pub fn Herd.charge_each(edit self, cost: Int, reason: Reason, date: Date) {
   require cost >= 0
+  claim @wealth() <= old @wealth()
 
   for edit animal in @animals { animal.fat.spend(cost, reason, date) }
 }
@@ -44,6 +48,7 @@ pub fn Herd.charge_each(edit self, cost: Int, reason: Reason, date: Date) {
 // Each animal pays one fat for each foot of snow, but none works itself to death over its dinner.
 pub fn Herd.sweep(edit self, depth: Int, date: Date) {
   require depth >= 0
+  claim @wealth() <= old @wealth()
 
   for edit animal in @animals {
     if animal.is_alive() {
@@ -55,7 +60,7 @@ pub fn Herd.sweep(edit self, depth: Int, date: Date) {
 // Returns how much of the grass was eaten.
 pub fn Herd.graze(edit self, grass: Size, date: Date) -> Int {
   claim 0 <= result <= grass
-  claim @total_fat() == old @total_fat() + result
+  claim @wealth() == old @wealth() + result
 
   portions = share_out(grass, @animals)
   for number, portion in portions { @animals[number].fat.gain(portion, :grazing, date) }
@@ -82,7 +87,7 @@ pub fn Herd.calves_due(self) -> Int { (@total_fat() + @spare) / fat_per_calf }
 
 // All the fat that's left becomes calves. Then the survivors grow a year older, and fatten again.
 pub fn Herd.pass_summer(edit self, spring: Date) {
-  claim (@animals.size - old @animals.size) * fat_per_calf + @spare == old @total_fat() + old @spare
+  claim (@animals.size - old @animals.size) * fat_per_calf + @spare == old @wealth() + old @spare
   claim 0 <= @spare < fat_per_calf
 
   calves = @calves_due()
