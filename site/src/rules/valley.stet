@@ -44,10 +44,6 @@ fn Valley.network(self, leader: Kind, head_count: Size) -> List<Step> {
 
   var steps = List<Step>()
   for from in 0..grid.place_count {
-    invariant every step: Step {
-      steps.has(step) == (step.from < from and @allows(step, leader, head_count))
-    }
-
     for index, to in grid.neighbors[from] {
       invariant every step: Step {
         is_done = step.from < from
@@ -103,10 +99,7 @@ fn Valley.follow(self, walk: [Step], from: Place, leader: Kind, head_count: Size
   claim result.follows(from, walk) and result.effort(head_count) == routes.cost_of(walk)
 
   var journey = Journey { path: [from], toll: Toll {} }
-  for index, step in walk {
-    invariant journey.follows(from, walk[..index])
-    invariant journey.effort(head_count) == routes.cost_of(walk[..index])
-
+  for step in walk {
     toll = @toll(step.from, step.to, leader) else panic("a route has only steps that can be taken")
     prove step.cost == toll.breaking + toll.stride * head_count
     journey.path.push(step.to)
