@@ -7,7 +7,6 @@ with test_tabs
 // These are places in valley 4, whose home is 69.
 const elk_park: Place = 43
 const creek: Place = 56
-const deep_snow: Place = 68
 const crag: Place = 94
 const mist: Place = 12
 
@@ -51,8 +50,10 @@ fn is_earth(tab: BrowserTab, at: Point) -> Bool {
   colors.count(((red, _, blue)) => blue + 15 < red < 200) >= 3
 }
 
+// This looks along a line, for bare ground between the tufts.
 fn is_swept(tab: BrowserTab, meadow: Place) -> Bool {
-  [-30.0, -24.0, -18.0].any(x => map_color(tab, center(meadow).plus(x, 0.0)) == (0xb3, 0x9a, 0x4e))
+  offsets = List.filled_by(15, index => -2.0 * F64(index))
+  offsets.any(x => map_color(tab, center(meadow).plus(x, 0.0)) == (0xb3, 0x9a, 0x4e))
 }
 
 test "a trail and a swept meadow are on the map until a storm buries them" {
@@ -79,4 +80,27 @@ test "pointing at a suggestion finds it on the map" {
   tab.hover(css(".choice strong", text: "Elk Park"))
   wait(2s)
   expect map_color(tab, center(elk_park)) == (0x3f, 0x5f, 0x96)
+}
+
+test "with less motion, the map keeps up but the steam stands still" {
+  tab = open_game()
+  tab.set_reduced_motion(true)
+  march_to(tab, "Elk Park")
+  march_to(tab, "Old Kettle")
+  wait(4s)
+  in_steam = center(69).plus(4.0, -55.0)
+  before = map_color(tab, in_steam)
+  wait(2s)
+  expect map_color(tab, in_steam) == before and is_swept(tab, elk_park)
+}
+
+test "the route on the map goes the way that the herd would" {
+  // To Larkspur Flat, the pines at 83 are an easier way than the deep snow at 82.
+  tab = open_game()
+  wait(2s)
+  on_ways = [Place(83), Place(82)].map(way => center(way).toward(center(95), 0.2))
+  before = on_ways.map(point => map_color(tab, point))
+  steps.choose(tab, "Larkspur Flat")
+  wait(1s)
+  expect map_color(tab, on_ways[0]) != before[0] and map_color(tab, on_ways[1]) == before[1]
 }
