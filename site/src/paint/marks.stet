@@ -10,9 +10,7 @@ pub data Proposal { goal: Place, path: List<Place>, caption: List<Text>, is_peri
 
 // `text_size` is larger when the picture is small, so that its labels can still be read.
 pub fn grass_labels(pen: Pen, scene: Scene, text_size: F64) {
-  for place in scene.valley.known {
-    grass = scene.pasture.grass_at(place)
-    if scene.valley.ground(place) != :meadow or grass == 0 { continue }
+  for (place, grass) in scene.meadows() {
     below = if scene.path == [place] { 2.0 } else { 31.0 }
     label(
       pen,

@@ -21,7 +21,13 @@ pub data Scene {
   length: Duration = 0s,
 }
 
-pub fn cast_of(game: Game, leader: Int) -> List<Actor> {
+// Each known meadow that isn't bare, with the grass that it has left.
+pub fn Scene.meadows(self) -> List<(Place, Int)> {
+  known = grid.places.filter(place => @valley.known.has(place) and @valley.ground(place) == :meadow)
+  known.map(place => (place, Int(@pasture.grass_at(place)))).filter(((_, grass)) => grass > 0)
+}
+
+fn cast_of(game: Game, leader: Int) -> List<Actor> {
   var cast = List<Actor>()
   for number, animal in game.herd.animals {
     if not animal.is_alive() { continue }

@@ -29,3 +29,10 @@ test "the calves are in the picture as soon as spring comes" {
   spring = at_rest(saved.replay(), 0)
   expect spring.is_spring and spring.cast.map(actor => actor.kind)[6..] == [:calf, :calf]
 }
+
+test "the map labels known meadows with the grass that's left" {
+  var played = Game(4)
+  expect at_rest(played, 0).meadows().map(((_, grass)) => grass) == [400, 360, 720, 320, 680]
+  played.march(0, 43)
+  expect at_rest(played, 0).meadows().has((43, 400 - 126))
+}

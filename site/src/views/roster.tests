@@ -1,4 +1,4 @@
-import test_tabs { css }
+import test_tabs { BrowserTab, css }
 import ../paint/geometry { center }
 import ../steps { bill, choose, click_map, lead_with, march, open_game }
 
@@ -39,4 +39,23 @@ test "a leader that's too thin is refused, and another can take over" {
   expect tab.is_disabled(css("#march"))
   lead_with(tab, "Boulder")
   expect bill(tab) == "Boulder breaks trail −19 Walking 1 step −6 The herd's fat −25"
+}
+
+// The width of each part of the leader's bar, as a percentage of the whole.
+fn bar_of_leader(tab: BrowserTab) -> List<F64> {
+  whole = tab.bounding_box(css(".leader .bar")).width
+  [1, 2].map(
+    part => (
+      100.0 * tab.bounding_box(css(".leader .bar > :nth-child({part})")).width / whole
+    ).round()
+  )
+}
+
+test "a bar shows the fat that's kept, and then what would be gained or lost" {
+  // Of the 160 that he can carry, Boulder goes from 120 to 123, and then to 108.
+  tab = open_game()
+  choose(tab, "Elk Park")
+  expect bar_of_leader(tab) == [75.0, 1.0] and tab.count(css(".leader .gained")) == 1
+  march(tab)
+  expect bar_of_leader(tab) == [67.0, 9.0] and tab.count(css(".leader .lost")) == 1
 }

@@ -33,6 +33,7 @@ test "deaths are foretold, the dead keep their ledgers, and a lost winter can be
   // Fifteen nights at the vent leave only Boulder, with 5 fat.
   tab = open_saved(Diary { seed: 4, moves: List.filled(31, Move.march(0, 69)) })
   expect bill(tab) == "Night's cold −5 The herd's fat −5 Boulder would die."
+  expect tab.texts(css(".choice:last-child small")) == ["1 would die"]
   march(tab)
   expect tab.is_visible("The herd is lost")
   tab.click("Ledgers")
@@ -40,4 +41,11 @@ test "deaths are foretold, the dead keep their ledgers, and a lost winter can be
   tab.click("Close")
   tab.click("Try this winter again")
   expect standing(tab) == ["1 of 5", "1 of 16", "6", "550", "3 calves"]
+}
+
+test "fat that's too little for a calf counts toward the next spring's" {
+  tab = open_saved(player.diary_of(4, 33 + 32))
+  expect tab.is_visible(
+    "8 bison came through with 656 fat, and 142 was carried over from last spring. Each calf takes 160, which leaves 158 toward the next."
+  )
 }
