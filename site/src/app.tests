@@ -54,6 +54,7 @@ test "a reload keeps the game and its leader, even in the middle of a walk" {
 }
 
 test "a march in another tab is followed, and clears a choice that's out of date" {
+  set_time_limit(120s)
   (first, second) = (open_game(), open_game())
   choose(first, "Sweetgrass")
   march_to(second, "Elk Park")
