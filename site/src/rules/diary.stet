@@ -38,6 +38,12 @@ pub fn Diary.last_leader(self) -> Int {
 
 // The diary as it stood when this winter began.
 pub fn Diary.back_to_autumn(self) -> Diary {
+  claim result.seed == @seed and result.moves.is_prefix_of(@moves)
+
+  // No earlier winter is lost, and no march of this one is kept.
+  claim every index in result.moves.size..@moves.size { @moves[index] != :summer }
+  claim result.moves.is_empty() or result.moves.last() == :summer
+
   last_summer = @moves.find_last_where(move => move == :summer) else -1
   Diary { ..self, moves: @moves[..last_summer + 1] }
 }

@@ -1,3 +1,4 @@
+import json
 import test_tabs { css, wait }
 import ../rules/diary { Diary, Move }
 import ../rules/player
@@ -41,6 +42,34 @@ test "deaths are foretold, the dead keep their ledgers, and a lost winter can be
   tab.click("Close")
   tab.click("Try this winter again")
   expect standing(tab) == ["1 of 5", "1 of 16", "6", "550", "3 calves"]
+}
+
+test "trying again goes back to the start of the winter that was lost, in every tab and for good" {
+  set_time_limit(120s)
+  autumn = player.diary_of(4, 2 * 33)
+  var doomed = copy autumn
+  var played = doomed.replay()
+  while played.is_winter() {
+    stay = Move.march(player.fattest(played), played.place)
+    stay.make(edit played)
+    doomed.moves.push(stay)
+  }
+
+  (tab, other) = (open_saved(doomed), open_saved(doomed))
+  expect tab.is_visible("The herd is lost") and other.is_visible("The herd is lost")
+  tab.click("Try this winter again")
+
+  // Two bulls, three cows, an elder, two yearlings and four calves have 1030, and 158 is spare.
+  third_autumn: List<Text> = ["3 of 5", "1 of 16", "12", "1030", "7 calves"]
+  expect standing(tab) == third_autumn and standing(other) == third_autumn
+  expect tab.stored(:local, "winter-herd") == json.encode(autumn)
+  tab.reload()
+  expect standing(tab) == third_autumn and tab.is_visible("Graze here")
+
+  // The next march follows on from that autumn, and not from the lost winter.
+  march(tab)
+  expect tab.stored(:local, "winter-herd")
+    == json.encode(Diary { seed: 4, moves: autumn.moves + [Move.march(0, 69)] })
 }
 
 test "fat that's too little for a calf counts toward the next spring's" {
