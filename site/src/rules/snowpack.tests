@@ -33,3 +33,16 @@ test "storms bury swept grass deeper than before, and leave a vent bare" {
   snow.pass_night(land, :storm)
   expect (snow.cover(land, 0), snow.cover(land, 2), snow.cover(land, 3)) == (0, 4, 2)
 }
+
+test "however many storms there have been, wind leaves a meadow swept and takes a night for each foot" {
+  (land, storms) = (plain_land(), each(0..=5))
+  var snow = Snowpack()
+  for _ in 0..storms { snow.pass_night(land, :storm) }
+  snow.sweep(2)
+  snow.open_trail(1, 2)
+  for nights in 1..=8 {
+    snow.pass_night(land, :wind)
+    expect snow.cover(land, 2) == 0
+    expect snow.depth_between(land, 2, 1) == min(nights, 2 + storms)
+  }
+}
