@@ -53,14 +53,28 @@ pub fn Game.is_spring(self) -> Bool { @phase is :spring | :finished }
 
 pub fn Game.tonight(self) -> Weather { @nights[@date.day - 1] }
 
+// A march needs winter, a living leader, and a known way that the leader can break and live.
+pub spec fn Game.allows(self, leader: Int, goal: Place) -> Bool {
+  animal = @herd.animals.get(leader) else return false
+  if @phase is not (:morning | :dusk) or animal.fat.amount == 0 { return false }
+  way = @valley.journey(@place, goal, animal.kind(), @herd.head_count()) else return false
+  way.toll.breaking == 0 or animal.fat.amount - way.toll.breaking - way.toll.stride > 0
+}
+
 // The way that the herd would go behind this leader, who has to be able to pay for it and live.
 pub fn Game.plan(self, leader: Int, goal: Place) -> Journey {
+  claim succeeds == @allows(leader, goal)
   claim if succeeds {
     chosen = @herd.animals[leader]
     @valley.journey(@place, goal, chosen.kind(), @herd.head_count()) == result
       and (result.toll.breaking == 0
         or chosen.fat.amount - result.toll.breaking - result.toll.stride > 0)
   }
+
+  // The dead never lead, and the living are never stuck, since they can always stay where they are.
+  spec is_living = @herd.animals.get(leader) is some(named) and named.fat.amount > 0
+  claim is_living or fails
+  claim if is_living and goal == @place and @phase is :morning | :dusk { succeeds }
 
   if not @is_winter() { fail Refusal.out_of_season }
   animal = @herd.animals.get(leader) else fail Refusal.no_leader
@@ -81,6 +95,7 @@ pub fn Game.breaking_cost(self, leader: Kind, goal: Place) -> Int? {
 // Takes the herd to `goal`, which may be where it stands. In the morning it grazes there, and at
 // dusk it sleeps there.
 pub fn Game.march(edit self, leader: Int, goal: Place) -> ignorable Journey {
+  claim succeeds == old @allows(leader, goal)
   claim if fails { identical(self, old self) }
 
   claim if succeeds { @place == goal and result == old @plan(leader, goal) }

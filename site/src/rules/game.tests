@@ -49,6 +49,24 @@ test "a leader is never sent to its death" {
   expect game.march(bull, 13) fails Refusal.no_route
 }
 
+test "the dead can't lead, even where there's no trail to break" {
+  var game = plain_game()
+  game.march(cow, 1)
+  game.herd.animals[cow].fat.spend(999, :cold, game.date)
+  expect game.march(cow, each(0, 1, 2)) fails Refusal.no_leader
+}
+
+test "a march may cross the whole valley" {
+  var game = plain_game()
+  game.valley.known = Set.of(grid.places)
+  game.herd.animals[bull].fat.gain(200, :grazing, game.date)
+
+  // The first step is through one foot of snow, and the other 16 are through two.
+  journey = game.march(bull, 129)
+  expect journey.path.size == 18 and game.place == 129
+  expect fat_of(game) == [320 - (11 + 16 * 15) - 17, 83, 63, 83, 73, 43]
+}
+
 test "a herd that sleeps in the open with nothing to eat is lost" {
   var game = plain_game()
   while game.is_winter() { game.march(bull, 1) }

@@ -89,6 +89,9 @@ pub fn Valley.journey(self, from: Place, to: Place, leader: Kind, head_count: Si
     }
   }
 
+  claim if from == to { result is some(found) and found.toll.breaking == 0 }
+
+  prove if from == to { routes.is_walk([], allowed, from, to) }
   route = try routes.cheapest_from(from, @network(leader, head_count)).get(to)
   proof routes.walk_keeps_to_network(route.steps, allowed, from, to)
   @follow(route.steps, from, leader, head_count)
