@@ -50,6 +50,15 @@ pub fn Bison.hunger(self) -> Int {
   (@kind().most_fat - @fat.amount).clamp(0, @kind().appetite)
 }
 
+// Whether this is the same animal later on. Its ledger has only been added to, and if it had died,
+// nothing about it has changed.
+pub spec fn Bison.continues(self, earlier: Bison) -> Bool {
+  @name == earlier.name
+    and @is_male == earlier.is_male
+    and earlier.fat.entries.is_prefix_of(@fat.entries)
+    and (earlier.fat.amount > 0 or self == earlier)
+}
+
 const names: List<Text> = [
   "Boulder", "Sage", "Flint", "Willow", "Grizzle", "Clover", "Thunder", "Aspen", "Cinder", "Sedge",
   "Basalt", "Lupine", "Tor", "Juniper", "Rumble", "Yarrow", "Jasper", "Fern", "Bracken", "Ember",

@@ -18,6 +18,7 @@ pub data Entry { date: Date, reason: Reason, change: Int }
 pub type Fat { pub readonly amount: Int, pub readonly entries: List<Entry> }
   claim @amount >= 0
   claim @amount == @entries.sum(entry => entry.change)
+  claim every method { (old @entries).is_prefix_of(@entries) }
 
 pub fn Fat.new() -> Fat { Fat { amount: 0, entries: [] } }
 

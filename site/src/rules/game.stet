@@ -30,6 +30,8 @@ pub type Game {
   pub readonly years: List<Year>,
 }
   claim @nights.size == winter_days and 1 <= @date.day <= winter_days
+  // No move loses an animal or a line of its ledger, or brings back the dead.
+  claim every method { @herd.continues(old @herd) }
 
 pub fn Game.new(seed: Int) -> Game { start(seed, land.generate(seed), herd.founders()) }
 

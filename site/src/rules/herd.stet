@@ -8,6 +8,11 @@ pub const fat_per_calf = 160
 // `spare` is the fat from past springs that was too little to make a calf.
 pub data Herd { animals: List<Bison>, spare: Size = 0 }
 
+pub spec fn Herd.continues(self, earlier: Herd) -> Bool {
+  earlier.animals.size <= @animals.size
+    and every number, animal in earlier.animals { @animals[number].continues(animal) }
+}
+
 pub fn founders() -> Herd {
   var herd = Herd { animals: [] }
   for age in [4, 3, 1, 4, 9, 0] { herd.add(age, Date { winter: 1, day: 0 }) }
@@ -40,6 +45,7 @@ pub fn Herd.leader(self, chosen: Int) -> Int {
 // Each animal pays this much, and one that can't pay and have some left dies.
 pub fn Herd.charge_each(edit self, cost: Int, reason: Reason, date: Date) {
   require cost >= 0
+  claim @continues(old self)
   claim @wealth() <= old @wealth()
 
   for edit animal in @animals { animal.fat.spend(cost, reason, date) }
@@ -48,6 +54,7 @@ pub fn Herd.charge_each(edit self, cost: Int, reason: Reason, date: Date) {
 // Each animal pays one fat for each foot of snow, but none works itself to death over its dinner.
 pub fn Herd.sweep(edit self, depth: Int, date: Date) {
   require depth >= 0
+  claim @continues(old self)
   claim @wealth() <= old @wealth()
 
   for edit animal in @animals {
@@ -60,6 +67,7 @@ pub fn Herd.sweep(edit self, depth: Int, date: Date) {
 // Returns how much of the grass was eaten.
 pub fn Herd.graze(edit self, grass: Size, date: Date) -> Int {
   claim 0 <= result <= grass
+  claim @continues(old self)
   claim @wealth() == old @wealth() + result
 
   portions = share_out(grass, @animals)
@@ -70,6 +78,7 @@ pub fn Herd.graze(edit self, grass: Size, date: Date) -> Int {
 // Each mouthful goes to the thinnest animal that's still hungry.
 fn share_out(grass: Size, animals: [Bison]) -> List<Int> {
   claim result.size == animals.size and 0 <= result.sum() <= grass
+  claim every number, portion in result { 0 <= portion <= animals[number].hunger() }
 
   var portions = List.filled(animals.size, 0)
   numbers = List.filled_by(animals.size, number => number)
@@ -89,6 +98,7 @@ pub fn Herd.calves_due(self) -> Int { (@total_fat() + @spare) / fat_per_calf }
 pub fn Herd.pass_summer(edit self, spring: Date) {
   claim (@animals.size - old @animals.size) * fat_per_calf + @spare == old @wealth() + old @spare
   claim 0 <= @spare < fat_per_calf
+  claim @continues(old self)
 
   calves = @calves_due()
   @spare = (@total_fat() + @spare) % fat_per_calf

@@ -40,6 +40,16 @@ test "spring turns fat into calves, and keeps the remainder for next year" {
   expect amounts_of(herd) == [100, 0, 100, 80, 60, 60] and herd.spare == 10
 }
 
+test "spring adds to the survivors' ledgers, and leaves those of the dead" {
+  var herd = cows([120, 30])
+  herd.charge_each(30, :cold, today)
+  herd.pass_summer(today)
+  ledgers =
+    herd.animals.map(animal => animal.fat.entries.map(entry => (entry.reason, entry.change)))
+  expect ledgers[0] == [(:summer, 120), (:cold, -30), (:calving, -90), (:summer, 100)]
+  expect ledgers[1] == [(:summer, 30), (:cold, -30)]
+}
+
 test "when the leader dies, the fattest trailbreaker takes over" {
   var herd = cows([0, 30, 40, 70])
   herd.animals[3].age = 0
