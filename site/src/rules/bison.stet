@@ -59,6 +59,15 @@ pub spec fn Bison.continues(self, earlier: Bison) -> Bool {
     and (earlier.fat.amount > 0 or self == earlier)
 }
 
+// Whether this animal has given all its fat to calves, grown a year older and fattened again.
+pub spec fn Bison.has_summered(self, in_spring: Bison) -> Bool {
+  @age == in_spring.age + 1
+    and @fat.amount == @kind().autumn_fat
+    and @fat.listed(:calving) == in_spring.fat.listed(:calving) - in_spring.fat.amount
+}
+
+pub spec fn Bison.is_newborn(self) -> Bool { @age == 0 and @fat.amount == Kind.calf.autumn_fat }
+
 const names: List<Text> = [
   "Boulder", "Sage", "Flint", "Willow", "Grizzle", "Clover", "Thunder", "Aspen", "Cinder", "Sedge",
   "Basalt", "Lupine", "Tor", "Juniper", "Rumble", "Yarrow", "Jasper", "Fern", "Bracken", "Ember",

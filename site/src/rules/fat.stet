@@ -22,6 +22,11 @@ pub type Fat { pub readonly amount: Int, pub readonly entries: List<Entry> }
 
 pub fn Fat.new() -> Fat { Fat { amount: 0, entries: [] } }
 
+// All that the ledger lists under one reason. A loss is negative.
+pub spec fn Fat.listed(self, reason: Reason) -> Int {
+  @entries.sum(entry => if entry.reason == reason { entry.change } else { 0 })
+}
+
 pub fn Fat.gain(edit self, gained: Int, reason: Reason, date: Date) {
   require gained >= 0
   claim @amount == old @amount + gained
@@ -58,5 +63,7 @@ pub fn Fat.balances(self) -> List<Int> {
 }
 
 pub fn Fat.total_for(self, reason: Reason) -> Int {
+  claim result == @listed(reason)
+
   @entries.filter(entry => entry.reason == reason).sum(entry => entry.change)
 }

@@ -2,7 +2,7 @@
 import ./bison { Kind }
 import ./fat { Date }
 import ./grid { Place }
-import ./herd { Herd }
+import ./herd { Herd, fat_per_calf }
 import ./land { Land }
 import ./pasture { Pasture }
 import ./snowpack { Snowpack }
@@ -32,6 +32,14 @@ pub type Game {
   claim @nights.size == winter_days and 1 <= @date.day <= winter_days
   // No move loses an animal or a line of its ledger, or brings back the dead.
   claim every method { @herd.continues(old @herd) }
+  claim every method { identical(@valley.land, old @valley.land) }
+  // Eaten grass stays gone until spring, and that's the only time when calves are born.
+  claim every method except [pass_summer] {
+    every place: Place { @pasture.grass_at(place) <= old @pasture.grass_at(place) }
+  }
+  claim every method except [pass_summer] {
+    @herd.animals.size == old @herd.animals.size and @herd.spare == old @herd.spare
+  }
 
 pub fn Game.new(seed: Int) -> Game { start(seed, land.generate(seed), herd.founders()) }
 
@@ -102,9 +110,6 @@ pub fn Game.march(edit self, leader: Int, goal: Place) -> ignorable Journey {
 
   claim if succeeds { @place == goal and result == old @plan(leader, goal) }
 
-  // Eaten grass stays gone.
-  claim every place: Place { @pasture.grass_at(place) <= old @pasture.grass_at(place) }
-
   // No fat comes from nowhere: the herd gains no more than the grass that's gone from where it is.
   claim @herd.wealth() + @pasture.grass_at(goal) <= old @herd.wealth() + old @pasture.grass_at(goal)
 
@@ -160,6 +165,43 @@ pub fn Game.this_year(self) -> Year {
 pub fn Game.pass_summer(edit self) {
   claim succeeds == (old @phase == :spring)
   claim if fails { identical(self, old self) }
+
+  // All the fat that's left becomes calves, in every spring.
+  claim if succeeds {
+    calves = @herd.animals.size - old @herd.animals.size
+    calves * fat_per_calf + @herd.spare == old @herd.wealth() + old @herd.spare
+      and @herd.spare < fat_per_calf
+      and @herd.has_summered(old @herd)
+  }
+
+  // The chronicle has the calves that were born, and they're the ones that spring announced.
+  claim if succeeds {
+    year = old @this_year()
+    @years == old @years + [year]
+      and year.calves == @herd.animals.size - old @herd.animals.size
+      and year.fat_left == old @herd.wealth()
+  }
+
+  claim if succeeds {
+    every place: Place { @pasture.grass_at(place) == @valley.land.sites[place].grass }
+  }
+
+  claim if succeeds {
+    snow = @valley.snow
+    snow.storms == 0 and snow.trails.size == 0 and snow.swept.size == 0
+  }
+
+  claim if succeeds {
+    @place == @valley.land.home and identical(@valley.known, old @valley.known)
+  }
+
+  claim if succeeds {
+    if old @date.winter == winters {
+      @phase == :finished
+    } else {
+      @phase == :morning and @date.winter == old @date.winter + 1 and @date.day == 1
+    }
+  }
 
   if @phase != :spring { fail Refusal.out_of_season }
   @years.push(@this_year())

@@ -94,11 +94,22 @@ fn share_out(grass: Size, animals: [Bison]) -> List<Int> {
 // The calves that the herd's fat would make if spring came now.
 pub fn Herd.calves_due(self) -> Int { (@total_fat() + @spare) / fat_per_calf }
 
+pub spec fn Herd.has_summered(self, in_spring: Herd) -> Bool {
+  every number, animal in @animals {
+    if in_spring.animals.get(number) is some(earlier) {
+      earlier.fat.amount == 0 or animal.has_summered(earlier)
+    } else {
+      animal.is_newborn()
+    }
+  }
+}
+
 // All the fat that's left becomes calves. Then the survivors grow a year older, and fatten again.
 pub fn Herd.pass_summer(edit self, spring: Date) {
   claim (@animals.size - old @animals.size) * fat_per_calf + @spare == old @wealth() + old @spare
   claim 0 <= @spare < fat_per_calf
   claim @continues(old self)
+  claim @has_summered(old self)
 
   calves = @calves_due()
   @spare = (@total_fat() + @spare) % fat_per_calf

@@ -15,6 +15,9 @@ pub fn Pasture.grass_at(self, place: Place) -> Size { @grass[place] }
 
 pub fn Pasture.eat(edit self, place: Place, eaten: Int) {
   require 0 <= eaten <= @grass_at(place)
+  claim every other: Place {
+    @grass_at(other) == old @grass_at(other) - (if other == place { eaten } else { 0 })
+  }
 
   @grass[place] -= eaten
 }
