@@ -27,9 +27,17 @@ pub spec fn Fat.listed(self, reason: Reason) -> Int {
   @entries.sum(entry => if entry.reason == reason { entry.change } else { 0 })
 }
 
+// Whether this is `earlier` after one change, which is listed under this reason and no other.
+pub spec fn Fat.follows(self, earlier: Fat, change: Int, reason: Reason) -> Bool {
+  @amount == earlier.amount + change and every other: Reason {
+    @listed(other) == earlier.listed(other) + (if other == reason { change } else { 0 })
+  }
+}
+
 pub fn Fat.gain(edit self, gained: Int, reason: Reason, date: Date) {
   require gained >= 0
   claim @amount == old @amount + gained
+  claim @follows(old self, gained, reason)
   claim if gained == 0 { identical(self, old self) }
   claim if gained > 0 {
     @entries == old @entries + [Entry { date, reason, change: gained }]
@@ -44,6 +52,7 @@ pub fn Fat.gain(edit self, gained: Int, reason: Reason, date: Date) {
 pub fn Fat.spend(edit self, cost: Int, reason: Reason, date: Date) {
   require cost >= 0
   claim @amount == max(old @amount - cost, 0)
+  claim @follows(old self, -min(cost, old @amount), reason)
   claim if @amount == old @amount { identical(self, old self) }
   claim if @amount < old @amount {
     @entries == old @entries + [Entry { date, reason, change: -min(cost, old @amount) }]

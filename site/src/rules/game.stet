@@ -1,12 +1,12 @@
 // A whole game: five winters, with a morning's march and an evening's on each day.
 import ./bison { Kind }
-import ./fat { Date }
+import ./fat { Date, Reason }
 import ./grid { Place }
 import ./herd { Herd, fat_per_calf }
 import ./land { Land }
 import ./pasture { Pasture }
 import ./snowpack { Snowpack }
-import ./valley { Journey, Valley }
+import ./valley { Journey, Toll, Valley }
 import ./weather { Weather, winter_days }
 
 pub const winters = 5
@@ -33,12 +33,14 @@ pub type Game {
   // No move loses an animal or a line of its ledger, or brings back the dead.
   claim every method { @herd.continues(old @herd) }
   claim every method { identical(@valley.land, old @valley.land) }
-  // Eaten grass stays gone until spring, and that's the only time when calves are born.
+  // Eaten grass stays gone until spring, and that's the only time when any is born or ages.
   claim every method except [pass_summer] {
     every place: Place { @pasture.grass_at(place) <= old @pasture.grass_at(place) }
   }
   claim every method except [pass_summer] {
-    @herd.animals.size == old @herd.animals.size and @herd.spare == old @herd.spare
+    @herd.animals.size == old @herd.animals.size
+      and @herd.spare == old @herd.spare
+      and every number, was in old @herd.animals { @herd.animals[number].age == was.age }
   }
 
 pub fn Game.new(seed: Int) -> Game { start(seed, land.generate(seed), herd.founders()) }
@@ -102,6 +104,22 @@ pub fn Game.breaking_cost(self, leader: Kind, goal: Place) -> Int? {
   journey.toll.breaking
 }
 
+// What one animal owes for a march, under one reason. Each cost comes out of what the last one
+// left.
+spec fn Game.owed(self, number: Int, reason: Reason, leader: Int, goal: Place, toll: Toll) -> Int {
+  animal = @herd.animals.get(number) else return 0
+  breaking: Int = if number == leader { toll.breaking } else { 0 }
+  walking = min(toll.stride, animal.fat.amount - breaking)
+  left = animal.fat.amount - breaking - walking
+  match reason {
+    :breaking => breaking
+    :walking => walking
+    :sweeping if @phase == :morning => min(@valley.snow.cover(@valley.land, goal), max(left - 1, 0))
+    :cold if @phase == :dusk => min(@nights[@date.day - 1].cold(@valley.ground(goal)), left)
+    else => 0
+  }
+}
+
 // Takes the herd to `goal`, which may be where it stands. In the morning it grazes there, and at
 // dusk it sleeps there.
 pub fn Game.march(edit self, leader: Int, goal: Place) -> ignorable Journey {
@@ -113,14 +131,49 @@ pub fn Game.march(edit self, leader: Int, goal: Place) -> ignorable Journey {
   // No fat comes from nowhere: the herd gains no more than the grass that's gone from where it is.
   claim @herd.wealth() + @pasture.grass_at(goal) <= old @herd.wealth() + old @pasture.grass_at(goal)
 
+  // Each animal pays just what it owes, and eats only in the morning. Nobody pays to sweep grass
+  // that's left buried.
+  claim if succeeds {
+    every number, was in old @herd.animals {
+      every reason: Reason {
+        paid = was.fat.listed(reason) - @herd.animals[number].fat.listed(reason)
+        match reason {
+          :grazing if old @phase == :morning => 0 <= -paid <= was.kind().appetite
+          :sweeping if not @valley.snow.swept.has(goal) => paid == 0
+          else => paid == (old self).owed(number, reason, leader, goal, result.toll)
+        }
+      }
+    }
+  }
+
   journey = @plan(leader, goal)
-  @valley.tread(journey.path, @herd.animals[leader].kind().sight)
-  @herd.animals[leader].fat.spend(journey.toll.breaking, :breaking, @date)
-  @herd.charge_each(journey.toll.stride, :walking, @date)
+  @walk(leader, journey)
   @place = goal
   if @phase == :morning { @feed() } else { @sleep() }
   if @herd.head_count() == 0 { @phase = :lost }
   journey
+}
+
+fn Game.walk(edit self, leader: Int, journey: Journey) {
+  claim identical(self, Game { ..old self, herd: @herd, valley: @valley })
+  claim @valley.snow.storms == old @valley.snow.storms
+  claim identical(@valley.snow.swept, old @valley.snow.swept)
+  claim every number, was in old @herd.animals {
+    fat = @herd.animals[number].fat
+    breaking: Int = if number == leader { min(journey.toll.breaking, was.fat.amount) } else { 0 }
+    walking = min(journey.toll.stride, was.fat.amount - breaking)
+    fat.amount == was.fat.amount - breaking - walking and every reason: Reason {
+      was.fat.listed(reason) - fat.listed(reason) == match reason {
+        :breaking => breaking
+        :walking => walking
+        else => 0
+      }
+    }
+  }
+
+  @valley.tread(journey.path, @herd.animals[leader].kind().sight)
+  @herd.animals[leader].fat.spend(journey.toll.breaking, :breaking, @date)
+  @herd.charge_each(journey.toll.stride, :walking, @date)
 }
 
 // The herd leaves grass buried if it would cost as much to sweep as it would give.
@@ -131,6 +184,23 @@ pub fn Game.is_worth_grazing(self, place: Place) -> Bool {
 fn Game.feed(edit self) {
   claim @herd.wealth() + @pasture.grass_at(old @place)
     <= old @herd.wealth() + old @pasture.grass_at(@place)
+  claim identical(@herd, old @herd) or @valley.snow.swept.has(old @place)
+  claim every number, was in old @herd.animals {
+    cover = if old @is_worth_grazing(@place) {
+      old @valley.snow.cover(@valley.land, @place)
+    } else {
+      0
+    }
+
+    every reason: Reason {
+      paid = was.fat.listed(reason) - @herd.animals[number].fat.listed(reason)
+      match reason {
+        :sweeping => paid == min(cover, max(was.fat.amount - 1, 0))
+        :grazing => 0 <= -paid <= was.kind().appetite
+        else => paid == 0
+      }
+    }
+  }
 
   @phase = :dusk
   if not @is_worth_grazing(@place) { return }
@@ -142,6 +212,10 @@ fn Game.feed(edit self) {
 
 fn Game.sleep(edit self) {
   claim @herd.wealth() <= old @herd.wealth() and identical(@pasture, old @pasture)
+  claim every number, was in old @herd.animals {
+    cold = old @tonight().cold(@valley.ground(@place))
+    @herd.animals[number].fat.follows(was.fat, -min(cold, was.fat.amount), :cold)
+  }
 
   night = @tonight()
   @herd.charge_each(night.cold(@valley.ground(@place)), :cold, @date)

@@ -47,6 +47,9 @@ pub fn Herd.charge_each(edit self, cost: Int, reason: Reason, date: Date) {
   require cost >= 0
   claim @continues(old self)
   claim @wealth() <= old @wealth()
+  claim every number, was in old @animals {
+    @animals[number].fat.follows(was.fat, -min(cost, was.fat.amount), reason)
+  }
 
   for edit animal in @animals { animal.fat.spend(cost, reason, date) }
 }
@@ -56,6 +59,9 @@ pub fn Herd.sweep(edit self, depth: Int, date: Date) {
   require depth >= 0
   claim @continues(old self)
   claim @wealth() <= old @wealth()
+  claim every number, was in old @animals {
+    @animals[number].fat.follows(was.fat, -min(depth, max(was.fat.amount - 1, 0)), :sweeping)
+  }
 
   for edit animal in @animals {
     if animal.is_alive() {
@@ -69,6 +75,10 @@ pub fn Herd.graze(edit self, grass: Size, date: Date) -> Int {
   claim 0 <= result <= grass
   claim @continues(old self)
   claim @wealth() == old @wealth() + result
+  claim every number, was in old @animals {
+    portion = @animals[number].fat.amount - was.fat.amount
+    0 <= portion <= was.hunger() and @animals[number].fat.follows(was.fat, portion, :grazing)
+  }
 
   portions = share_out(grass, @animals)
   for number, portion in portions { @animals[number].fat.gain(portion, :grazing, date) }

@@ -115,6 +115,8 @@ fn Valley.follow(self, walk: [Step], from: Place, leader: Kind, head_count: Size
 
 // Opens a trail along a path, and learns the ground that can be seen from it.
 pub fn Valley.tread(edit self, path: [Place], sight: Int) {
+  claim @snow.storms == old @snow.storms and identical(@snow.swept, old @snow.swept)
+
   for index, place in path {
     if index > 0 { @snow.open_trail(path[index - 1], place) }
     for seen in grid.within(sight, place) { @known.add(seen) }
