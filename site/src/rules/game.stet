@@ -5,7 +5,7 @@ import ./grid { Place }
 import ./herd { Herd, fat_per_calf }
 import ./land { Land }
 import ./pasture { Pasture }
-import ./snowpack { Snowpack }
+import ./snowpack { Link, Snowpack }
 import ./valley { Journey, Toll, Valley }
 import ./weather { Weather, winter_days }
 
@@ -32,7 +32,11 @@ pub type Game {
   claim @nights.size == winter_days and 1 <= @date.day <= winter_days
   // No move loses an animal or a line of its ledger, or brings back the dead.
   claim every method { @herd.continues(old @herd) }
+  // The land never changes, and the herd forgets none of it.
   claim every method { identical(@valley.land, old @valley.land) }
+  claim every method {
+    every place in old @valley.known { @valley.known.has(place) }
+  }
   // Eaten grass stays gone until spring, and that's the only time when any is born or ages.
   claim every method except [pass_summer] {
     every place: Place { @pasture.grass_at(place) <= old @pasture.grass_at(place) }
@@ -146,6 +150,40 @@ pub fn Game.march(edit self, leader: Int, goal: Place) -> ignorable Journey {
     }
   }
 
+  // The steps that were walked are opened, and no others. After a march at dusk, the night has its
+  // way.
+  spec weather_after = if old @phase == :dusk { old @nights[@date.day - 1] } else { Weather.calm }
+  claim if succeeds {
+    every step: Link {
+      snow = old @valley.snow
+      trodden = if valley.takes_step(result.path, step) { some(0) } else { snow.trails.get(step) }
+      @valley.snow.trails.get(step) == snow.drift_after(weather_after, @valley.land, step, trodden)
+    }
+  }
+
+  // A swept meadow stays swept until a storm.
+  claim if succeeds {
+    every place in old @valley.snow.swept {
+      @valley.snow.swept.has(place) == (weather_after != :storm)
+    }
+  }
+
+  // Each march takes half a day, and the game is lost just when the last animal dies.
+  claim if succeeds {
+    is_new_day = old @phase == :dusk and old @date.day < winter_days
+    next: Phase = if old @phase == :morning {
+      :dusk
+    } else if is_new_day {
+      :morning
+    } else {
+      :spring
+    }
+
+    @date.winter == old @date.winter
+      and @date.day == old @date.day + (if is_new_day { 1 } else { 0 })
+      and @phase == if any animal in @herd.animals { animal.fat.amount > 0 } { next } else { :lost }
+  }
+
   journey = @plan(leader, goal)
   @walk(leader, journey)
   @place = goal
@@ -158,6 +196,12 @@ fn Game.walk(edit self, leader: Int, journey: Journey) {
   claim identical(self, Game { ..old self, herd: @herd, valley: @valley })
   claim @valley.snow.storms == old @valley.snow.storms
   claim identical(@valley.snow.swept, old @valley.snow.swept)
+  claim every step: Link {
+    is_walked = valley.takes_step(journey.path, step)
+    @valley.snow.trails.get(step)
+      == if is_walked { some(0) } else { (old @valley.snow.trails).get(step) }
+  }
+
   claim every number, was in old @herd.animals {
     fat = @herd.animals[number].fat
     breaking: Int = if number == leader { min(journey.toll.breaking, was.fat.amount) } else { 0 }

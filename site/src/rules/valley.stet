@@ -3,7 +3,7 @@ import ./bison { Kind }
 import ./grid { Place }
 import ./land { Ground, Land }
 import ./routes { Step }
-import ./snowpack { Snowpack }
+import ./snowpack { Link, Snowpack }
 
 pub data Valley { land: Land, snow: Snowpack, known: Set<Place> }
 
@@ -113,9 +113,17 @@ fn Valley.follow(self, walk: [Step], from: Place, leader: Kind, head_count: Size
   journey
 }
 
+pub spec fn takes_step(path: [Place], step: Link) -> Bool {
+  any index in 1..path.size { snowpack.link(path[index - 1], path[index]) == step }
+}
+
 // Opens a trail along a path, and learns the ground that can be seen from it.
 pub fn Valley.tread(edit self, path: [Place], sight: Int) {
   claim @snow.storms == old @snow.storms and identical(@snow.swept, old @snow.swept)
+  claim every step: Link {
+    @snow.trails.get(step)
+      == if takes_step(path, step) { some(0) } else { (old @snow.trails).get(step) }
+  }
 
   for index, place in path {
     if index > 0 { @snow.open_trail(path[index - 1], place) }
