@@ -108,6 +108,13 @@ pub fn Game.breaking_cost(self, leader: Kind, goal: Place) -> Int? {
   journey.toll.breaking
 }
 
+// The price beside an animal in the roster is the one that it pays if it's given the lead.
+pub proof fn leader_pays_its_price(game: Game, leader: Int, goal: Place) {
+  claim if game.plan(leader, goal) returns journey {
+    game.breaking_cost(game.herd.animals[leader].kind(), goal) == journey.toll.breaking
+  }
+}
+
 // What one animal owes for a march, under one reason. Each cost comes out of what the last one
 // left.
 spec fn Game.owed(self, number: Int, reason: Reason, leader: Int, goal: Place, toll: Toll) -> Int {

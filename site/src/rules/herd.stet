@@ -35,6 +35,13 @@ pub spec fn Herd.wealth(self) -> Int { @animals.sum(animal => animal.fat.amount)
 
 // The chosen animal leads while it can, and then the fattest that can. A calf is the last resort.
 pub fn Herd.leader(self, chosen: Int) -> Int {
+  claim if @animals.get(chosen) is some(named) and named.can_break_trail() { result == chosen }
+
+  // While any animal lives, the herd has a living leader.
+  claim if any animal in @animals { animal.fat.amount > 0 } {
+    @animals.get(result) is some(leading) and leading.fat.amount > 0
+  }
+
   numbers = List.filled_by(@animals.size, number => number)
   numbers.max_by(number => {
     animal = @animals[number]

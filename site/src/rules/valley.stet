@@ -21,6 +21,11 @@ pub fn Valley.toll(self, from: Place, to: Place, leader: Kind) -> Toll? {
   claim if not @known.has(to) or @ground(to) == :crag { result is none }
   claim if @known.has(to) and @ground(to) != :crag and leader != :calf { result is not none }
 
+  // An open trail costs the leader nothing extra, and snow always costs it something.
+  claim if result is some(toll) {
+    (toll.breaking > 0) == (@snow.depth_between(@land, from, to) > 0)
+  }
+
   if not @known.has(to) { return none }
   breaking = try leader.breaking_cost(@snow.depth_between(@land, from, to))
   Toll { breaking, stride: try @ground(to).stride }
@@ -69,6 +74,18 @@ spec fn Journey.follows(self, from: Place, walk: [Step]) -> Bool {
     and every index in 0..walk.size { @path[index + 1] == walk[index].to }
 }
 
+// Whether the leader's part of a toll, and each animal's, are both the sums of their steps.
+spec fn Valley.is_toll_for(self, toll: Toll, walk: [Step], leader: Kind) -> Bool {
+  toll.breaking == walk.sum(step => Int(@toll_of(step, leader).breaking))
+    and toll.stride == walk.sum(step => Int(@toll_of(step, leader).stride))
+}
+
+spec fn Valley.toll_of(self, step: Step, leader: Kind) -> Toll {
+  from = Place.of(step.from) else return Toll {}
+  to = Place.of(step.to) else return Toll {}
+  @toll(from, to, leader) else Toll {}
+}
+
 // The least tiring journey over known ground, if there's any.
 pub fn Valley.journey(self, from: Place, to: Place, leader: Kind, head_count: Size) -> Journey? {
   spec allowed = @network(leader, head_count)
@@ -79,6 +96,7 @@ pub fn Valley.journey(self, from: Place, to: Place, leader: Kind, head_count: Si
       routes.is_walk(walk, allowed, from, to)
         and found.follows(from, walk)
         and found.effort(head_count) == routes.cost_of(walk)
+        and @is_toll_for(found.toll, walk, leader)
     }
   }
 
@@ -100,6 +118,7 @@ pub fn Valley.journey(self, from: Place, to: Place, leader: Kind, head_count: Si
 fn Valley.follow(self, walk: [Step], from: Place, leader: Kind, head_count: Size) -> Journey {
   proved require every step in walk { @allows(step, leader, head_count) }
   claim result.follows(from, walk) and result.effort(head_count) == routes.cost_of(walk)
+  claim @is_toll_for(result.toll, walk, leader)
 
   var journey = Journey { path: [from], toll: Toll {} }
   for step in walk {
