@@ -157,6 +157,17 @@ pub fn Game.march(edit self, leader: Int, goal: Place) -> ignorable Journey {
     }
   }
 
+  // Grass goes only from where the herd stops in the morning.
+  claim every place: Place {
+    (place == goal and old @phase == :morning)
+      or @pasture.grass_at(place) == old @pasture.grass_at(place)
+  }
+
+  // In the morning, none goes hungry beside swept grass.
+  claim if succeeds and old @phase == :morning and @valley.snow.swept.has(goal) {
+    @pasture.grass_at(goal) == 0 or @herd.has_eaten_its_fill(old @herd)
+  }
+
   // The steps that were walked are opened, and no others. After a march at dusk, the night has its
   // way.
   spec weather_after = if old @phase == :dusk { old @nights[@date.day - 1] } else { Weather.calm }
@@ -235,6 +246,10 @@ pub fn Game.is_worth_grazing(self, place: Place) -> Bool {
 fn Game.feed(edit self) {
   claim @herd.wealth() + @pasture.grass_at(old @place)
     <= old @herd.wealth() + old @pasture.grass_at(@place)
+  claim if @valley.snow.swept.has(@place) and @pasture.grass_at(@place) > 0 {
+    @herd.has_eaten_its_fill(old @herd)
+  }
+
   claim identical(@herd, old @herd) or @valley.snow.swept.has(old @place)
   claim every number, was in old @herd.animals {
     cover = if old @is_worth_grazing(@place) {

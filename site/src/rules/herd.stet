@@ -77,6 +77,15 @@ pub fn Herd.sweep(edit self, depth: Int, date: Date) {
   }
 }
 
+// Whether each living animal has had a whole day's meal since `earlier`, or can hold no more.
+pub spec fn Herd.has_eaten_its_fill(self, earlier: Herd) -> Bool {
+  @animals.size == earlier.animals.size and every number, was in earlier.animals {
+    fat = @animals[number].fat
+    meal = fat.listed(:grazing) - was.fat.listed(:grazing)
+    fat.amount == 0 or meal == was.kind().appetite or fat.amount >= was.kind().most_fat
+  }
+}
+
 // Returns how much of the grass was eaten.
 pub fn Herd.graze(edit self, grass: Size, date: Date) -> Int {
   claim 0 <= result <= grass
@@ -85,6 +94,11 @@ pub fn Herd.graze(edit self, grass: Size, date: Date) -> Int {
   claim every number, was in old @animals {
     portion = @animals[number].fat.amount - was.fat.amount
     0 <= portion <= was.hunger() and @animals[number].fat.follows(was.fat, portion, :grazing)
+  }
+
+  // None goes hungry while there's grass left.
+  claim result == grass or every number, was in old @animals {
+    @animals[number].fat.amount == was.fat.amount + was.hunger()
   }
 
   portions = share_out(grass, @animals)
@@ -96,6 +110,8 @@ pub fn Herd.graze(edit self, grass: Size, date: Date) -> Int {
 fn share_out(grass: Size, animals: [Bison]) -> List<Int> {
   claim result.size == animals.size and 0 <= result.sum() <= grass
   claim every number, portion in result { 0 <= portion <= animals[number].hunger() }
+  claim result.sum() == grass
+    or every number, portion in result { portion == animals[number].hunger() }
 
   var portions = List.filled(animals.size, 0)
   numbers = List.filled_by(animals.size, number => number)
