@@ -1,0 +1,302 @@
+// The whole game again, written plainly and with its own prices. It takes a valley's land and its
+// weather from the real code, and nothing else. So don't have it call the rules that it checks.
+import random { Rng }
+import ./fat { Date, Entry, Reason }
+import ./game { Game, Phase, Refusal, Year }
+import ./grid { Place }
+import ./herd
+import ./land { Land }
+import ./weather
+
+data Animal { age: Int, is_male: Bool, fat: Int = 0, ledger: List<Entry> = [] }
+
+data Build { autumn_fat: Int, most_fat: Int, appetite: Int }
+
+table build(age: Int, is_male: Bool) -> Build {
+  0     | _     => Build { autumn_fat: 60, most_fat: 80, appetite: 18 }
+  1     | _     => Build { autumn_fat: 80, most_fat: 110, appetite: 20 }
+  2..=8 | false => Build { autumn_fat: 100, most_fat: 140, appetite: 22 }
+  2..=8 | true  => Build { autumn_fat: 120, most_fat: 160, appetite: 24 }
+  _     | _     => Build { autumn_fat: 90, most_fat: 120, appetite: 20 }
+}
+
+fn Animal.price_of(self, feet: Int) -> Int? {
+  if feet == 0 { return 0 }
+  match @age {
+    0 => none
+    1 => 4 + 12 * (feet - 1)
+    2..=8 => if @is_male { 11 + 4 * (feet - 1) } else { 7 + 7 * (feet - 1) }
+    else => 9 + 7 * (feet - 1)
+  }
+}
+
+fn Animal.note(edit self, wanted: Int, reason: Reason, date: Date) {
+  change = max(wanted, -@fat)
+  @fat += change
+  if change != 0 { @ledger.push(Entry { date, reason, change }) }
+}
+
+fn touches(a: Place, b: Place) -> Bool {
+  half_steps = (2 * (a % 13) + a / 13 % 2) - (2 * (b % 13) + b / 13 % 2)
+  ((a / 13 - b / 13).abs(), half_steps.abs()) is (0, 2) | (1, 1)
+}
+
+const beside: List<List<Place>> = grid.places.map(a => grid.places.filter(b => touches(a, b)))
+
+// `drifts` has each open step twice, once in each direction.
+data Model {
+  seed: Int,
+  land: Land,
+  place: Place,
+  date: Date = Date { winter: 1, day: 1 },
+  phase: Phase = :morning,
+  animals: List<Animal> = [],
+  spare: Int = 0,
+  autumn_heads: Int = 6,
+  years: List<Year> = [],
+  storms: Int = 0,
+  drifts: Map<(Place, Place), Int> = Map(),
+  swept: Set<Place> = Set(),
+  known: Set<Place> = Set(),
+  eaten: Map<Place, Int> = Map(),
+}
+
+fn Model.new(seed: Int, land: Land) -> Model {
+  var model = Model { seed, land, place: land.home }
+  for age in [4, 3, 1, 4, 9, 0] { model.add_animal(age, 1) }
+  model.look(land.home, 4)
+  model
+}
+
+fn Model.add_animal(edit self, age: Int, winter: Int) {
+  var animal = Animal { age, is_male: @animals.size % 2 == 0 }
+  animal.note(build(age, animal.is_male).autumn_fat, :summer, Date { winter, day: 0 })
+  @animals.push(animal)
+}
+
+fn Model.look(edit self, from: Place, steps: Int) {
+  @known.add(from)
+  if steps == 0 { return }
+  for next in beside[from] { @look(next, steps - 1) }
+}
+
+fn Model.heads(self) -> Int { @animals.count(animal => animal.fat > 0) }
+
+fn Model.grass(self, place: Place) -> Int { @land.sites[place].grass - (@eaten.get(place) else 0) }
+
+fn Model.fallen(self, place: Place) -> Int {
+  site = @land.sites[place]
+  if site.ground is :vent | :creek { return 0 }
+  site.snow + (if site.ground == :pines { @storms / 2 } else { @storms })
+}
+
+fn Model.unbroken(self, a: Place, b: Place) -> Int { (@fallen(a) + @fallen(b)).ceil_div(2) }
+
+// What the leader pays for a step, and what each animal does.
+fn Model.toll(self, leader: Animal, from: Place, to: Place) -> (Int, Int)? {
+  ground = @land.sites[to].ground
+  if not touches(from, to) or not @known.has(to) or ground == :crag { return none }
+  feet = @drifts.get((from, to)) else @unbroken(from, to)
+  (try leader.price_of(feet), if ground == :creek { 2 } else { 1 })
+}
+
+// This is Dijkstra's method, which the game doesn't use.
+fn Model.least_effort(self, leader: Animal, goal: Place) -> Int? {
+  var settled = Set<Place>(), waiting: List<(Int, Place)> = [(0, @place)]
+  while waiting.min() is some((effort, place)) {
+    if place == goal { return effort }
+    settled.add(place)
+    for next in beside[place] {
+      (breaking, stride) = @toll(leader, place, next) else continue
+      waiting.push((effort + breaking + stride * @heads(), next))
+    }
+
+    waiting.retain(it => not settled.has(it.1))
+  }
+
+  none
+}
+
+// Two ways may be as tiring as each other, so this takes the game's, and checks that it's a best
+// one.
+fn Model.march(edit self, number: Int, goal: Place, path: [Place]) -> Refusal? {
+  if @phase is not (:morning | :dusk) { return :out_of_season }
+  leader = copy @animals.get(number) else return :no_leader
+  if leader.fat == 0 { return :no_leader }
+  least = @least_effort(leader, goal) else return :no_route
+  expect path.first() == @place and path.last() == goal
+  steps = List.filled_by(path.size - 1, index => (path[index], path[index + 1]))
+  tolls = steps.map(((from, to)) => @toll(leader, from, to) else panic("that step can't be taken"))
+  (breaking, stride) = (tolls.sum(toll => toll.0), tolls.sum(toll => toll.1))
+  expect breaking + stride * @heads() == least
+  if breaking > 0 and leader.fat <= breaking + stride { return :leader_too_thin(breaking + stride) }
+
+  for (from, to) in steps {
+    @drifts[(from, to)] = 0
+    @drifts[(to, from)] = 0
+  }
+
+  for place in path {
+    @look(place, if leader.age > 8 { 3 } else { 2 })
+  }
+
+  @animals[number].note(-breaking, :breaking, @date)
+  for edit animal in @animals { animal.note(-stride, :walking, @date) }
+  @place = goal
+  if @phase == :morning { @feed() } else { @sleep() }
+  if @heads() == 0 { @phase = :lost }
+  none
+}
+
+fn Model.feed(edit self) {
+  @phase = :dusk
+  feet = if @swept.has(@place) { 0 } else { @fallen(@place) }
+  if @grass(@place) <= feet * @heads() { return }
+  @swept.add(@place)
+
+  // Each mouthful that's wanted is listed by how fat its animal would be by then.
+  var wanted = List<(Int, Int)>()
+  for number, edit animal in @animals {
+    if animal.fat == 0 { continue }
+    animal.note(max(-feet, 1 - animal.fat), :sweeping, @date)
+    limits = build(animal.age, animal.is_male)
+    for fat in animal.fat..min(animal.fat + limits.appetite, limits.most_fat) {
+      wanted.push((fat, number))
+    }
+  }
+
+  served = wanted.sorted()[..min(wanted.size, @grass(@place))]
+  for number, edit animal in @animals {
+    animal.note(served.count(it => it.1 == number), :grazing, @date)
+  }
+
+  @eaten.get_or_insert(@place, 0) += served.size
+}
+
+fn Model.sleep(edit self) {
+  night = weather.forecast(@seed, @date.winter)[@date.day - 1]
+  (at_vent, in_pines, in_open) = match night {
+    :calm => (7, 10, 11)
+    :wind => (7, 11, 15)
+    :frost => (8, 15, 19)
+    :storm => (10, 17, 27)
+  }
+
+  ground = @land.sites[@place].ground
+  cold = if ground == :vent { at_vent } else if ground == :pines { in_pines } else { in_open }
+  for edit animal in @animals { animal.note(-cold, :cold, @date) }
+  if night == :storm { (@storms, @drifts, @swept) = (@storms + 1, Map(), Set()) }
+  if night == :wind {
+    for (a, b), feet in copy @drifts {
+      if [a, b].any(end => @land.sites[end].ground == :pines) { continue }
+      @drifts[(a, b)] = min(feet + 1, @unbroken(a, b))
+    }
+  }
+
+  @phase = if @date.day == 16 { :spring } else { :morning }
+  @date.day = min(@date.day + 1, 16)
+}
+
+fn Model.pass_summer(edit self) {
+  (winter, survivors, fat_left) = (@date.winter, @heads(), @animals.sum(animal => animal.fat))
+  for edit animal in @animals {
+    if animal.fat == 0 { continue }
+    animal.note(-animal.fat, :calving, Date { winter, day: 17 })
+    animal.age += 1
+    animal.note(build(animal.age, animal.is_male).autumn_fat, :summer, Date {
+      winter: winter + 1,
+      day: 0,
+    })
+  }
+
+  @spare += fat_left
+  while @spare >= 160 {
+    @spare -= 160
+    @add_animal(0, winter + 1)
+  }
+
+  @years.push(Year {
+    survivors,
+    deaths: @autumn_heads - survivors,
+    fat_left,
+    calves: @heads() - survivors,
+  })
+
+  (@storms, @drifts, @swept, @eaten) = (0, Map(), Set(), Map())
+  (@autumn_heads, @place) = (@heads(), @land.home)
+  @phase = if winter == 5 { :finished } else { :morning }
+  if winter < 5 { @date = Date { winter: winter + 1, day: 1 } }
+}
+
+fn Model.expect_same(self, played: Game) {
+  expect (played.date, played.phase, played.place) == (@date, @phase, @place)
+  expect played.years == @years and played.herd.spare == @spare
+  expect played.herd.animals.size == @animals.size
+  for number, real in played.herd.animals {
+    animal = @animals[number]
+    expect (real.age, real.is_male, real.fat.amount) == (animal.age, animal.is_male, animal.fat)
+    expect real.fat.entries == animal.ledger
+  }
+
+  snow = played.valley.snow
+  expect played.valley.known == @known and snow.swept == @swept
+  for place in grid.places {
+    expect played.pasture.grass_at(place) == @grass(place)
+    for next in beside[place] {
+      expect snow.depth_between(@land, place, next)
+        == (@drifts.get((place, next)) else @unbroken(place, next))
+    }
+  }
+}
+
+// Gives one order to both, which have to refuse it for the same reason or else end up the same.
+fn march_both(edit played: Game, edit model: Model, leader: Int, goal: Place) {
+  kind = played.herd.animals.get(leader)?.kind() else :calf
+  way = played.valley.journey(played.place, goal, kind, played.herd.head_count())
+  if model.march(leader, goal, way?.path else []) is some(reason) {
+    expect played.march(leader, goal) fails given and given == reason
+  } else {
+    played.march(leader, goal)
+  }
+
+  model.expect_same(played)
+}
+
+// Plays to the end. Half of the orders are for home, and the rest go up to `reach` steps from it.
+// Any animal may be asked to lead, even one that's dead or was never born.
+fn play_both(seed: Int, land: Land, reach: Int) -> Game {
+  var played = game.start(seed, land, herd.founders()), model = Model(seed, land)
+  var rng = random.new(seed)
+  goals = grid.within(reach, land.home)
+  while played.is_winter() {
+    goal = if rng.below(2) == 0 { land.home } else { goals[rng.below(goals.size)] }
+    march_both(edit played, edit model, rng.below(model.animals.size + 2) - 1, goal)
+    if played.is_winter() { continue }
+    march_both(edit played, edit model, played.herd.leader(0), played.place)
+    if played.phase == :spring {
+      played.pass_summer()
+      model.pass_summer()
+      model.expect_same(played)
+    }
+  }
+
+  played
+}
+
+expect grid.neighbors == beside
+
+test "the game agrees with the model while a herd wanders and starves" {
+  set_time_limit(120s)
+  seed = each(0..60)
+  expect play_both(seed, land.generate(seed), 9).phase == :lost
+}
+
+// Random orders lose a real herd in its first winter, so these valleys have grass everywhere.
+test "the game agrees with the model through all five winters" {
+  set_time_limit(120s)
+  seed = each(0..6)
+  var lush = land.generate(seed)
+  for edit site in lush.sites { site.grass = 500 }
+  lush.sites[lush.home].grass = 6000
+  expect play_both(seed, lush, 2).phase == :finished
+}
