@@ -14,6 +14,9 @@ live saved = storage.slot("winter-herd", Diary { seed: first_valley }, on.outsid
 var history = Diary { seed: first_valley }
 pub var played = Game(first_valley)
 
+// Whatever a handler does to the game, it saves. A reload would otherwise undo it.
+tested claim @history == @saved.value
+
 // The map shows the route to a place that's pointed at, but only the chosen one can be marched to.
 pub var pointed: Place? = none
 pub var chosen: Place? = none

@@ -1,3 +1,5 @@
+import ./player
+
 test "a replay gives the game that was played" {
   var played = Game(4), diary = Diary { seed: 4, moves: [:march(0, 43), :march(3, 69)] }
   played.march(0, 43)
@@ -20,4 +22,11 @@ test "going back to autumn keeps the earlier winters" {
   expect Diary { seed: 4, moves: [:march(0, 1)] }.back_to_autumn().moves.is_empty()
   moves: List<Move> = [:march(0, 1), :summer, :march(0, 2), :summer, :march(0, 3)]
   expect Diary { seed: 4, moves }.back_to_autumn().moves == moves[..4]
+}
+
+test "a whole game comes back from its saved text, with every move" {
+  set_time_limit(120s)
+  var loaded = json.decode<Diary>(json.encode(player.diary_of(4, 5 * 33)))
+  expect loaded.replay() == player.play_out(4, it => player.choose_goal(it))
+  expect loaded.moves.size == 5 * 33
 }

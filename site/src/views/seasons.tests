@@ -21,6 +21,21 @@ test "spring turns the fat that's left into calves, who join the next winter" {
   expect tab.is_disabled("Thunder leads") and not tab.is_disabled("Clover leads")
 }
 
+test "a double click on a winter's last march stops at the spring, or at the loss" {
+  (saved, heading) = each(
+    (player.diary_of(4, 31), "Spring has come"),
+    (Diary { seed: 4, moves: List.filled(31, Move.march(0, 69)) }, "The herd is lost"),
+  )
+  tab = open_saved(saved)
+  tab.click(css("#march"))
+  tab.click(css(".outcome button"))
+  expect tab.is_visible(heading)
+  wait(450ms)
+  tab.click(css(".outcome button"))
+  tab.reload()
+  expect tab.is_visible("Graze here")
+}
+
 test "the fifth spring ends the game with a chronicle" {
   set_time_limit(120s)
   tab = open_saved(player.diary_of(4, 5 * 33 - 1))
