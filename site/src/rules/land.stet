@@ -95,15 +95,25 @@ fn open_vents(edit sites: List<Site>, edit rng: Rng) -> List<Place> {
 fn sow_meadows(edit sites: List<Site>, vents: [Place], edit rng: Rng) {
   var meadows = List<Place>()
   for name in meadow_names {
-    meadow = pick_open(sites, edit rng, it => {
-      is_near_home = distance(it, vents[0]) == 2
-      is_near_home == (meadows.size < 2) and nearest(it, vents) >= 2 and nearest(it, meadows) >= 3
-    }) else break
+    var found = pick_open(sites, edit rng, it => suits_meadow(it, vents, meadows, gap: 3))
 
+    // The creek may leave no room to keep the two by home apart, and then they lie closer.
+    if found is none and meadows.size < 2 {
+      found = pick_open(sites, edit rng, it => suits_meadow(it, vents, meadows, gap: 1))
+    }
+
+    meadow = found else break
     grass = 160 * min(nearest(meadow, vents), 5) + 20 * rng.below(5)
     sites[meadow] = Site { ground: :meadow, snow: min(sites[meadow].snow, 3), grass, name }
     meadows.push(meadow)
   }
+}
+
+fn suits_meadow(place: Place, vents: [Place], meadows: [Place], gap: Int) -> Bool {
+  is_near_home = distance(place, vents[0]) == 2
+  is_near_home == (meadows.size < 2)
+    and nearest(place, vents) >= 2
+    and nearest(place, meadows) >= gap
 }
 
 // No two crags touch, so they can't wall off any part of the valley.

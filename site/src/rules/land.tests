@@ -15,6 +15,13 @@ test "every valley starts the herd at a vent, with two meadows in sight and more
   expect meadows.size >= 9 and places_of(land, :vent).size >= 2
 }
 
+// These are some of the 71 valleys that used to get just one meadow.
+test "a valley gets all its meadows, even if the creek crowds those by home" {
+  land = generate(each(673, 2651, 3315, 31423))
+  meadows = places_of(land, :meadow)
+  expect meadows.count(meadow => distance(meadow, land.home) <= 2) == 2 and meadows.size >= 9
+}
+
 test "crags cut nothing off" {
   land = generate(each(0..40))
   var reached = Set<Place>(), waiting: List<Place> = [land.home]
