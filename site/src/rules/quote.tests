@@ -9,14 +9,17 @@ test "a quote lists each cost of a morning" {
 
 test "every march does just what was quoted" (seed: u8, orders: List<(u8, u8)>) {
   var played = Game(seed)
-  for (animal, pick) in orders {
+  for (number, pick) in orders {
     known = grid.places.filter(place => played.valley.known.has(place))
-    (leader, goal) = (Int(animal) % 6, known[Int(pick) % known.size])
+    (leader, goal) = (Int(number) % 6, known[Int(pick) % known.size])
     :quoted(quote) = offer(played, leader, goal) else continue
     (fat, heads) = (played.herd.total_fat(), played.herd.head_count())
+    living = played.herd.animals.filter(animal => animal.is_alive()).map(animal => animal.name)
     expect played.march(leader, goal).path == quote.path
     expect fat_of(played) == quote.fat_after
     expect played.herd.total_fat() == fat + quote.total()
     expect played.herd.head_count() == heads - quote.deaths.size
+    died = played.herd.animals.filter(animal => not animal.is_alive() and living.has(animal.name))
+    expect died.map(animal => animal.name) == quote.deaths
   }
 }
