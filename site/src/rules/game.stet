@@ -163,13 +163,16 @@ pub fn Game.march(edit self, leader: Int, goal: Place) -> ignorable Journey {
       or @pasture.grass_at(place) == old @pasture.grass_at(place)
   }
 
-  // In the morning, none goes hungry beside swept grass.
+  // In the morning, grass that's worth it is swept, and none goes hungry beside swept grass.
+  claim if succeeds and old @phase == :morning and old @is_worth_grazing(goal) {
+    @valley.snow.swept.has(goal)
+  }
+
   claim if succeeds and old @phase == :morning and @valley.snow.swept.has(goal) {
     @pasture.grass_at(goal) == 0 or @herd.has_eaten_its_fill(old @herd)
   }
 
-  // The steps that were walked are opened, and no others. After a march at dusk, the night has its
-  // way.
+  // The steps that were walked are opened, and no others. At dusk, the night's weather follows.
   spec weather_after = if old @phase == :dusk { old @nights[@date.day - 1] } else { Weather.calm }
   claim if succeeds {
     every step: Link {
@@ -212,6 +215,7 @@ pub fn Game.march(edit self, leader: Int, goal: Place) -> ignorable Journey {
 
 fn Game.walk(edit self, leader: Int, journey: Journey) {
   claim identical(self, Game { ..old self, herd: @herd, valley: @valley })
+  claim @herd.head_count() <= old @herd.head_count()
   claim @valley.snow.storms == old @valley.snow.storms
   claim identical(@valley.snow.swept, old @valley.snow.swept)
   claim every step: Link {
