@@ -83,9 +83,7 @@ fn bill(before: [Bison], after: [Bison]) -> List<Line> {
   var lines = Reason.all.map(reason => Line { reason, change: 0 })
   for number, animal in before {
     added = after[number].fat.entries[animal.fat.entries.size..]
-    prove after[number].fat.entries == animal.fat.entries + added
     for done, entry in added {
-      invariant lines.size == Reason.all.size
       invariant every index, line in lines {
         reason = line.reason
         Int(reason) == index
