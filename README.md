@@ -31,35 +31,69 @@ It's written in Stet, whose pages are experimental. This one has only been tried
 
 ## What's proved
 
-These hold for every call that returns. The claims are in site/src/rules.
+These hold for every call that returns, so they don't rule out a panic. The claims are in
+site/src/rules, and reach as far as the functions that make the page's moves and bills:
+`Game.march`, `Game.pass_summer` and `quote.offer`. Nothing about the page itself is proved.
 
 - **Fat is a whole number, with each gain and loss listed.** It's never negative, it always equals
-  the sum of the animal's ledger, and each gain or loss adds just one entry.
+  the sum of the animal's ledger, and each gain or loss adds just one entry. No march or summer
+  removes an animal, changes an earlier entry or brings back the dead. The entries' dates are only
+  tested.
+- **A march is made just when the rules allow it.** That takes winter, a living leader, and a route
+  that the leader can break and live. A living leader can always stay where it is, and a march
+  that's refused changes nothing. Which reason a refusal gives is only tested.
 - **The herd takes the least tiring known route.** No other way from neighbor to neighbor costs
   less, the search finds a route whenever there is one, and no step is onto a crag or unseen ground.
-  The route's toll is the sum of its steps. Which places are neighbors or have been seen, the price
-  of a step, and charging the toll to the right animals are only tested.
-- **Eaten grass stays gone until spring.** No march, with its meal or its night, adds grass anywhere,
-  and the herd never gains more fat than the grass that goes from where it stops.
-- **Trails last until the weather shuts them.** A step that's opened has no snow in either
-  direction, a calm or frosty night leaves the snow as it was, and a storm leaves no trail or swept
-  meadow. Drifting, and that the game opens the steps it walks and applies each night, are only
+  The route's toll is the sum of its steps. Which places are neighbors or have been seen, and the
+  price of a step, are only tested.
+- **Each animal pays what it owes.** The chosen animal leads if it can break trail. It alone pays
+  for that, at the price that's worked out for the roster. All pay to walk, to sweep in the morning
+  and for the cold at dusk, as far as their fat goes, and none spends its last on sweeping. The
+  depth of the snow and the price of a night are only tested.
+- **The cost that's quoted is the cost that's paid.** Every march that's allowed has a bill. Its
+  route, its lines, their sum and each animal's fat afterward are those of the march itself, and it
+  names every animal that would die. That it names no others is only tested.
+- **Eaten grass stays gone until spring.** No march adds grass anywhere. It goes only from where the
+  herd stops in the morning, and the herd never gains more fat than the grass that goes. Grass
+  that's worth it is swept, and then each animal eats its fill unless the grass runs out. Which
+  grass is worth it, and who gets it when it's scarce, are only tested.
+- **Trails last until the weather shuts them.** A march opens the steps that it walks, both ways,
+  and no others, and a step with no snow costs the leader nothing extra. A calm or frosty night
+  leaves them open, wind drifts a foot into each that no pines shelter, and a storm fills them all.
+  A swept meadow stays swept until a storm.
+- **All that's left becomes calves, in every spring.** The calves and the remainder account exactly
+  for the herd's fat and the last remainder, and the new remainder is too little for another. The
+  chronicle gets that number of calves. Each survivor lists what it gave, grows a year older and
+  fattens again. All the grass comes back, the storms' snow and the trails go, and the herd
+  remembers the valley.
+- **Time moves on.** Each march takes half a day, spring follows the last night, and the fifth
+  summer ends the game. A march loses the game just when it leaves no animal alive.
+- **A second try drops just this winter's moves.** That the page replays and saves the rest is only
   tested.
-- **All that's left becomes calves.** The calves and the remainder account exactly for the herd's
-  fat, and the remainder is too little for another.
-- **A march that's refused changes nothing.**
 
 ## What's only tested
 
-- **The cost is shown first.** The bill is read from a trial run of the same march, and generated
-  games check that the two agree.
-- The prices, the sharing of grass, growing up, the weather and the laying out of valleys.
-- The balance. In the valleys that are tried, a herd that stays at its vent or always sleeps on the
-  meadows is lost, and a simple player that links the two grows it.
-- All that the page shows and does. Its tests read back the bills, the roster, the ledgers and the
-  spring's sums, and try reloads, a second tab, a damaged save and double clicks. On the canvas they
-  sample the pixels of routes, trails and swept grass. Its labels are checked before they're drawn,
-  and the rest of the picture only by eye.
+- **The prices, the snow's depth, sight, the sharing of grass and growing up.** rules/model.tests
+  has the whole game written again, with its own numbers. Random orders, some of them against the
+  rules, go to both for up to five winters, and every ledger, trail and meadow is compared after
+  each.
+- **The weather and the laying out of valleys,** in a sample of the valleys. The model takes both
+  from the real code.
+- **The balance.** In the valleys that are tried, a herd that stays at its vent or always sleeps on
+  the meadows is lost, and a simple player that links the two grows it.
+- **Saving.** After each event of each page test, a tested claim compares the save with the moves
+  that have been made. Other tests load a whole game, and try reloads, a second tab, a damaged save
+  and a second try at the third winter.
+- **All that the page shows and does.** Its tests read back the bills, the roster, the ledgers and
+  the spring's sums, and try double clicks. On the canvas they sample the pixels of routes, trails
+  and swept grass. Its labels are checked before they're drawn, and the rest of the picture only by
+  eye.
+
+## What's checked as it runs
+
+A save is replayed through the rules whenever it's loaded, and is cut short at the first move that
+they refuse. Indexes, sums and `require` lines that the compiler can't prove are guarded, and a
+guard that fails ends that event.
 
 ## The code
 
