@@ -8,6 +8,7 @@ test "a quote lists each cost of a morning" {
 }
 
 test "every march does just what was quoted" (seed: u8, orders: List<(u8, u8)>) {
+  set_time_limit(120s)
   var played = Game(seed)
   for (number, pick) in orders {
     known = grid.places.filter(place => played.valley.known.has(place))

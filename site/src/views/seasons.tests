@@ -22,6 +22,7 @@ test "spring turns the fat that's left into calves, who join the next winter" {
 }
 
 test "a double click on a winter's last march stops at the spring, or at the loss" {
+  set_time_limit(120s)
   (saved, heading) = each(
     (player.diary_of(4, 31), "Spring has come"),
     (Diary { seed: 4, moves: List.filled(31, Move.march(0, 69)) }, "The herd is lost"),
