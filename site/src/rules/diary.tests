@@ -1,4 +1,7 @@
+import ./fixtures
+import ./land
 import ./player
+import ./weather
 
 test "a replay gives the game that was played" {
   var played = Game(4), diary = Diary { seed: 4, moves: [:march(0, 43), :march(3, 69)] }
@@ -29,4 +32,29 @@ test "a whole game comes back from its saved text, with every move" {
   var loaded = json.decode<Diary>(json.encode(player.diary_of(4, 5 * 33)))
   expect loaded.replay() == player.play_out(4, it => player.choose_goal(it))
   expect loaded.moves.size == 5 * 33
+}
+
+// If either of these two fails, the change would alter the games that people have saved.
+test "a game that was saved by an earlier version plays out as it did then" {
+  var saved = fixtures.saved_game(5 * 33)
+  played = saved.replay()
+  expect played.phase == :finished and saved.moves.size == 5 * 33
+  expect played.years.map(year => (year.deaths, year.fat_left, year.calves))
+    == [(0, 462, 2), (0, 656, 4), (0, 272, 2), (3, 277, 2), (2, 405, 2)]
+}
+
+test "a valley's number gives the land and the weather that it always has" {
+  var numbers = List<Int>()
+  for seed in 1..100_000 by 672 {
+    laid_out = land.generate(seed)
+    numbers.push(laid_out.home)
+    for site in laid_out.sites { numbers.extend([Int(site.ground), site.snow, site.grass]) }
+    for winter in 1..=5 {
+      numbers.extend(weather.forecast(seed, winter).map(night => Int(night)))
+    }
+  }
+
+  var checksum = 0
+  for number in numbers { checksum = (31 * checksum + number) % 1_000_000_007 }
+  expect checksum == 146_568_283
 }

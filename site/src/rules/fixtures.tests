@@ -1,4 +1,6 @@
-// A small, plain world, in which a test's sums can be done by hand.
+// A small, plain world, in which a test's sums can be done by hand, and a real save.
+import json
+import ./diary { Diary }
 import ./game { Game }
 import ./grid
 import ./herd
@@ -15,7 +17,17 @@ pub fn plain_land() -> Land {
   Land { sites, home: 0 }
 }
 
-// The founders have 130, 100, 70, 100, 90 and 50 fat.
+// The founders have 120, 100, 80, 100, 90 and 60 fat.
 pub fn plain_game() -> Game { game.start(1, plain_land(), herd.founders()) }
 
 pub fn fat_of(played: Game) -> List<Int> { played.herd.animals.map(animal => animal.fat.amount) }
+
+// This stands for the saves in players' browsers, so don't write it again when the rules change.
+const whole_game: Str = embed "samples/whole_game.json"
+
+// The first moves of a game that was saved in valley 4. Each year has 33.
+pub fn saved_game(length: Int) -> Diary {
+  var saved = json.decode<Diary>(whole_game)
+  saved.moves.truncate(length)
+  saved
+}

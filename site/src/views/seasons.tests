@@ -1,13 +1,14 @@
 import json
 import test_tabs { css, wait }
 import ../rules/diary { Diary, Move }
+import ../rules/fixtures { saved_game }
 import ../rules/player
 import ../steps { bill, march, open_saved, standing }
 
 with test_tabs
 
 test "spring turns the fat that's left into calves, who join the next winter" {
-  tab = open_saved(player.diary_of(4, 32))
+  tab = open_saved(saved_game(32))
   expect tab.texts(css(".animal .fat")).sum(fat => fat.to_int() else 0) == 462
   expect tab.texts(css(".outcome p"))[..3] == [
     "2 calves",
@@ -24,7 +25,7 @@ test "spring turns the fat that's left into calves, who join the next winter" {
 test "a double click on a winter's last march stops at the spring, or at the loss" {
   set_time_limit(120s)
   (saved, heading) = each(
-    (player.diary_of(4, 31), "Spring has come"),
+    (saved_game(31), "Spring has come"),
     (Diary { seed: 4, moves: List.filled(31, Move.march(0, 69)) }, "The herd is lost"),
   )
   tab = open_saved(saved)
@@ -39,7 +40,7 @@ test "a double click on a winter's last march stops at the spring, or at the los
 
 test "the fifth spring ends the game with a chronicle" {
   set_time_limit(120s)
-  tab = open_saved(player.diary_of(4, 5 * 33 - 1))
+  tab = open_saved(saved_game(5 * 33 - 1))
   tab.click("Count the herd")
   expect tab.is_visible("13 bison")
   expect tab.texts(css(".outcome tbody td")).chunks(5).map(cells => cells.join(" "))
@@ -62,7 +63,7 @@ test "deaths are foretold, the dead keep their ledgers, and a lost winter can be
 
 test "trying again goes back to the start of the winter that was lost, in every tab and for good" {
   set_time_limit(120s)
-  autumn = player.diary_of(4, 2 * 33)
+  autumn = saved_game(2 * 33)
   var doomed = copy autumn
   var played = doomed.replay()
   while played.is_winter() {
@@ -89,7 +90,7 @@ test "trying again goes back to the start of the winter that was lost, in every 
 }
 
 test "fat that's too little for a calf counts toward the next spring's" {
-  tab = open_saved(player.diary_of(4, 33 + 32))
+  tab = open_saved(saved_game(33 + 32))
   expect tab.is_visible(
     "8 bison came through with 656 fat, and 142 was carried over from last spring. Each calf takes 160, which leaves 158 toward the next."
   )
