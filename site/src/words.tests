@@ -10,5 +10,14 @@ test "the map's caption prices a march, and gives away nothing that's in the mis
   expect caption_of(99) == ["Unknown ground", "Walk closer to see it"]
 }
 
+test "the button says that the herd will graze, if a death on the way makes the grass worth it" {
+  var land = fixtures.plain_land()
+  land.sites[2].grass = 12
+  var played = game.start(1, land, fixtures.founders_with([120, 100, 80, 100, 90, 1]))
+  expect order(played, 2) == "Go and graze"
+  played.march(1, 2)
+  expect played.pasture.grass_at(2) == 0
+}
+
 expect listed(["Sage"]) == "Sage"
 expect listed(["Sage", "Flint", "Willow"]) == "Sage, Flint and Willow"

@@ -1,9 +1,10 @@
 // A small, plain world, in which a test's sums can be done by hand, and a real save.
 import json
 import ./diary { Diary }
+import ./fat { Date }
 import ./game { Game }
 import ./grid
-import ./herd
+import ./herd { Herd }
 import ./land { Land, Site }
 
 // Snow lies two feet deep. The top row begins with a vent, open snow, a meadow and pines, and under
@@ -19,6 +20,16 @@ pub fn plain_land() -> Land {
 
 // The founders have 120, 100, 80, 100, 90 and 60 fat.
 pub fn plain_game() -> Game { game.start(1, plain_land(), herd.founders()) }
+
+// The founders, thinned down to this much fat.
+pub fn founders_with(amounts: [Int]) -> Herd {
+  var thinned = herd.founders()
+  for number, edit animal in thinned.animals {
+    animal.fat.spend(animal.fat.amount - amounts[number], :cold, Date { winter: 1, day: 0 })
+  }
+
+  thinned
+}
 
 pub fn fat_of(played: Game) -> List<Int> { played.herd.animals.map(animal => animal.fat.amount) }
 

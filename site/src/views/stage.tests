@@ -9,6 +9,7 @@ const elk_park: Place = 43
 const creek: Place = 56
 const crag: Place = 94
 const mist: Place = 12
+const hidden_meadow: Place = 99
 
 test "pointing draws a route, a click chooses it, and a second click takes it" {
   tab = open_game()
@@ -41,6 +42,12 @@ test "the herd won't march onto a crag or into the mist" {
     expect bill(tab) == "The herd knows no way there that Boulder can lead."
     expect tab.is_disabled(css("#march")) and tab.is_visible("Where will the herd graze?")
   }
+}
+
+test "the button doesn't offer to graze a meadow that's hidden in the mist" {
+  tab = open_game()
+  click_map(tab, center(hidden_meadow))
+  expect tab.texts(css("#march")) == ["Can't go there"]
 }
 
 // Snow is bluish, and bare earth is brown. A drifted trail is patchy, so this looks along it.
