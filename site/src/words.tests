@@ -19,5 +19,20 @@ test "the button says that the herd will graze, if a death on the way makes the 
   expect played.pasture.grass_at(2) == 0
 }
 
+type Scraps = Int where 1 <= it <= 30
+
+test "the button says what a morning's march then does" (fat: [Scraps; 6], grass: Scraps) {
+  var land = fixtures.plain_land()
+  land.sites[1].grass = grass
+  var played = game.start(1, land, fixtures.founders_with(fat.map(amount => Int(amount))))
+  said = order(played, 1)
+  played.march(1, 1) catch _ {
+    expect said == "Can't go there"
+    return
+  }
+
+  expect said == if played.pasture.grass_at(1) < grass { "Go and graze" } else { "Go, unfed" }
+}
+
 expect listed(["Sage"]) == "Sage"
 expect listed(["Sage", "Flint", "Willow"]) == "Sage, Flint and Willow"

@@ -1,5 +1,7 @@
 import test_tabs { BrowserTab, css, wait }
 import ../paint/geometry { center }
+import ../rules/game { Game }
+import ../rules/land { Ground }
 import ../steps { bill, click_map, map_color, march, march_to, open_game, point_on_map }
 
 with test_tabs
@@ -48,6 +50,22 @@ test "the button doesn't offer to graze a meadow that's hidden in the mist" {
   tab = open_game()
   click_map(tab, center(hidden_meadow))
   expect tab.texts(css("#march")) == ["Can't go there"]
+}
+
+test "the page reads the same for a place in the mist, whatever its ground" {
+  set_time_limit(120s)
+  tab = open_game()
+  if each(false, true) { march(tab) }
+  valley = Game(4).valley
+  hidden = grid.places.filter(place => not valley.known.has(place))
+  var screens = Set<Text>()
+  for ground in Ground.all {
+    place = hidden.first_where(it => valley.ground(it) == ground) else panic("valley 4 hides each")
+    click_map(tab, center(place))
+    screens.add(tab.screen())
+  }
+
+  expect screens.size == 1 and tab.is_visible("Unknown ground")
 }
 
 // Snow is bluish, and bare earth is brown. A drifted trail is patchy, so this looks along it.
