@@ -1,6 +1,6 @@
 // What the page says about the game.
 import ./rules/fat { Date }
-import ./rules/game { Game, Refusal }
+import ./rules/game { Game, Phase, Refusal }
 import ./rules/grid { Place }
 import ./rules/quote { Offer }
 import ./rules/weather { winter_days }
@@ -66,13 +66,14 @@ pub fn caption(game: Game, leader: Int, goal: Place, offer: Offer) -> List<Text>
 }
 
 // The words on the button that makes the march.
-pub fn order(game: Game, goal: Place) -> Text {
-  is_here = goal == game.place
-  if game.phase == :dusk {
+pub fn order(phase: Phase, offer: Offer) -> Text {
+  :quoted(quote) = offer else return "Can't go there"
+  is_here = quote.path.size == 1
+  if phase == :dusk {
     return if is_here { "Sleep here" } else { "Go and sleep" }
   }
 
-  if game.is_worth_grazing(goal) {
+  if quote.lines.any(line => line.reason == :grazing) {
     return if is_here { "Graze here" } else { "Go and graze" }
   }
 

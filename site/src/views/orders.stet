@@ -38,7 +38,7 @@ pub view Orders() {
       disabled={session.offer is :refused(_)}
       on.click={session.march()}
     >
-      {words.order(session.played, session.goal)}
+      {words.order(session.played.phase, session.offer)}
     </button>
   </section>
 }
