@@ -1,4 +1,6 @@
+import json
 import test_tabs { css }
+import ./rules/fixtures { saved_game }
 import ./steps { bill, choose, march, march_to, open_game, standing }
 
 with test_tabs
@@ -61,6 +63,14 @@ test "a march in another tab is followed, and clears a choice that's out of date
   expect first.is_visible("Sleep here")
   march_to(first, "Old Kettle")
   expect standing(second)[1..4] == ["2 of 16", "6", "565"]
+}
+
+test "a march in a tab that has been asleep doesn't erase the days played in another" {
+  tab = open_game()
+  later = json.encode(saved_game(20))
+  tab.store(:local, "winter-herd", later, is_heard: false)
+  march(tab)
+  expect tab.stored(:local, "winter-herd") == later and standing(tab)[1] == "11 of 16"
 }
 
 test "a save that can't be read gives a new game" {
