@@ -1,7 +1,8 @@
 import json
-import test_tabs { css }
+import test_tabs { css, wait }
+import ./rules/diary { Diary, Move }
 import ./rules/fixtures { saved_game }
-import ./steps { bill, choose, march, march_to, open_game, standing }
+import ./steps { bill, choose, march, march_to, open_game, open_saved, standing }
 
 with test_tabs
 
@@ -71,6 +72,43 @@ test "a march in a tab that has been asleep doesn't erase the days played in ano
   tab.store(:local, "winter-herd", later, is_heard: false)
   march(tab)
   expect tab.stored(:local, "winter-herd") == later and standing(tab)[1] == "11 of 16"
+}
+
+test "whatever is pressed in a tab that's behind, it catches up and saves nothing" {
+  set_time_limit(120s)
+  lost = Diary { seed: 4, moves: List.filled(32, Move.march(0, 69)) }
+  (shown, button) = each(
+    (saved_game(0), "Graze here"),
+    (saved_game(32), "On to winter 2"),
+    (lost, "Try this winter again"),
+    (saved_game(0), "Start"),
+  )
+  tab = open_saved(shown)
+  if button == "Start" { tab.click("New valley") }
+  elsewhere = json.encode(saved_game(41))
+  tab.store(:local, "winter-herd", elsewhere, is_heard: false)
+  tab.double_click(button)
+  expect tab.stored(:local, "winter-herd") == elsewhere
+  expect standing(tab)[..2] == ["2 of 5", "5 of 16"]
+  expect tab.texts(css(".news")) == ["The game had moved on in another tab. This is how it stands."]
+
+  // From there, it plays on as usual.
+  wait(1s)
+  march(tab)
+  expect tab.is_visible("Sleep here") and not tab.has_text(css(".news"), "another tab")
+}
+
+test "the game goes on while it can't be saved, and is saved whole once it can" {
+  tab = open_game()
+  march(tab)
+  tab.set_storage_full(true)
+  for _ in 0..3 { march(tab) }
+  expect standing(tab)[1] == "3 of 16"
+  expect tab.is_visible("Your changes couldn't be saved on this device.")
+  tab.set_storage_full(false)
+  march(tab)
+  tab.reload()
+  expect standing(tab)[1] == "3 of 16" and tab.is_visible("Sleep here")
 }
 
 test "a save that can't be read gives a new game" {
