@@ -13,6 +13,9 @@ import ./views/roster { Roster }
 import ./views/seasons { Outcome }
 import ./views/stage { Stage }
 
+// No handler writes over a save that it hasn't just read.
+claim never uses Storage.set except [session.change_game]
+
 type Sheet = help | new_valley
 
 view Page() {
@@ -33,7 +36,7 @@ view Page() {
     <div class="valley">
       <Calendar/>
       <Stage/>
-      <p class="news" role="status">{news.headline(session.played)}</p>
+      <p class="news" role="status">{session.notice else news.headline(session.played)}</p>
     </div>
     <div class="sidebar">
       if session.played.is_winter() {

@@ -17,6 +17,9 @@ pub var played = Game(first_valley)
 // Whatever a handler does to the game, it saves. A reload would otherwise undo it.
 tested claim @history == @saved.value
 
+// What the player has to be told about the save. It replaces the news until the next move.
+pub var notice: Text? = none
+
 // The map shows the route to a place that's pointed at, but only the chosen one can be marched to.
 pub var pointed: Place? = none
 pub var chosen: Place? = none
@@ -46,7 +49,27 @@ action play_back(scenes: List<Scene>) {
 
 task open { load() }
 
-fn load() { resume(@saved.value) }
+fn load() {
+  resume(@saved.value)
+  @notice = none
+}
+
+// Makes a change and saves it. But a tab that has been asleep may have missed another's saves, and
+// then it only catches up, since the change was meant for a game that has moved on.
+fn change_game<E>(change: fn() fails E) {
+  expected = copy @saved.value
+  @saved.read_again()
+  if @saved.value != expected {
+    load()
+    @notice = "The game had moved on in another tab. This is how it stands."
+    pause()
+    return
+  }
+
+  change()
+  @saved.set(@history)
+  @notice = none
+}
 
 fn resume(take from: Diary) {
   @played = from.replay()
@@ -59,7 +82,6 @@ fn resume(take from: Diary) {
 fn make(move: Move) {
   move.make(edit @played)
   @history.moves.push(move)
-  @saved.set(@history)
   choose(none)
   pause()
 }
@@ -83,23 +105,23 @@ action pause() {
 pub fn march() {
   if pause.running { return }
   :quoted(agreed) = @offer else return
-  play_back(scene.of_march(@played, @leader, agreed.path))
-  make(:march(@leader, @goal))
+  change_game(() => {
+    play_back(scene.of_march(@played, @leader, agreed.path))
+    make(:march(@leader, @goal))
+  })
 }
 
 pub fn pass_summer() {
   if pause.running or @played.phase != :spring { return }
-  play_back([])
-  make(:summer)
+  change_game(() => {
+    play_back([])
+    make(:summer)
+  })
 }
 
-pub fn start_over(seed: Int) {
-  resume(Diary { seed })
-  @saved.set(@history)
-}
+pub fn start_over(seed: Int) { change_game(() => resume(Diary { seed })) }
 
 pub fn retry_winter() {
   if pause.running { return }
-  resume(@history.back_to_autumn())
-  @saved.set(@history)
+  change_game(() => resume(@history.back_to_autumn()))
 }
