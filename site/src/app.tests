@@ -119,6 +119,14 @@ test "a save that can't be read gives a new game" {
   expect standing(tab)[3] == "550" and tab.is_visible("Graze here")
 }
 
+test "a save that's cut short isn't thrown away by the next march" {
+  var damaged = saved_game(40)
+  damaged.moves[2] = :summer
+  tab = open_saved(damaged)
+  march(tab)
+  expect tab.stored(:local, "winter-herd.uncut") == json.encode(damaged)
+}
+
 test "the page fits a phone" {
   tab = open_game()
   tab.resize(360, 740)
