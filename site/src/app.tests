@@ -127,6 +127,34 @@ test "a save that's cut short isn't thrown away by the next march" {
   expect tab.stored(:local, "winter-herd.uncut") == json.encode(damaged)
 }
 
+fn with_refused_move(index: Int) -> Text {
+  var damaged = saved_game(40)
+  damaged.moves[index] = :march(-1, 69)
+  json.encode(damaged)
+}
+
+test "however a save is damaged, the player is told, can play on, and loses none of its text" {
+  set_time_limit(120s)
+  unread: Text = "The saved game couldn't be read, so this is a new one."
+  (damaged, notice) = each(
+    (with_refused_move(0), "The saved game could only be followed for 0 of its 40 moves."),
+    (with_refused_move(39), "The saved game could only be followed for 39 of its 40 moves."),
+    (json.encode(saved_game(40)).replace("summer", "autumn"), unread),
+    (json.encode(saved_game(40)).replace("]}]}", ""), unread),
+  )
+  tab = open_game()
+  tab.store(:local, "winter-herd", damaged)
+  expect tab.texts(css(".news")) == [notice]
+  tab.reload()
+  expect tab.texts(css(".news")) == [notice] and tab.stored(:local, "winter-herd") == damaged
+  march(tab)
+  expect not tab.has_text(css(".news"), "saved game")
+  after_march = tab.screen()
+  tab.reload()
+  expect tab.screen() == after_march
+  expect tab.stored_keys(:local).any(key => tab.stored(:local, key) == damaged)
+}
+
 test "the page fits a phone" {
   tab = open_game()
   tab.resize(360, 740)
