@@ -144,7 +144,9 @@ test "however a save is damaged, the player is told, can play on, and loses none
   )
   tab = open_game()
   tab.store(:local, "winter-herd", damaged)
-  expect tab.texts(css(".news")) == [notice]
+
+  // A tab that's open keeps its game if it can't read the new one, so it has nothing to tell yet.
+  expect (tab.texts(css(".news")) == [notice]) == (notice != unread)
   tab.reload()
   expect tab.texts(css(".news")) == [notice] and tab.stored(:local, "winter-herd") == damaged
   march(tab)

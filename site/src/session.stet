@@ -1,4 +1,5 @@
 // The game that's being played, and the march that the player is considering.
+import json
 import storage
 import ./paint/scene { Scene }
 import ./rules/diary { Diary, Move }
@@ -14,8 +15,11 @@ live saved = storage.slot("winter-herd", Diary { seed: first_valley }, on.outsid
 var history = Diary { seed: first_valley }
 pub var played = Game(first_valley)
 
+// The rest of the save, if the rules refused one of its moves.
+var unfollowed: List<Move> = []
+
 // Whatever a handler does to the game, it saves. A reload would otherwise undo it.
-tested claim @history == @saved.value
+tested claim @saved.value == Diary { ..@history, moves: @history.moves + @unfollowed }
 
 // What the player has to be told about the save. It replaces the news until the next move.
 pub var notice: Text? = none
@@ -51,7 +55,15 @@ task open { load() }
 
 fn load() {
   resume(@saved.value)
-  @notice = none
+  (followed, moves) = (@history.moves.size, @saved.value.moves)
+  @unfollowed = moves[followed..]
+  @notice = if @saved.is_unreadable {
+    "The saved game couldn't be read, so this is a new one."
+  } else if followed < moves.size {
+    "The saved game could only be followed for {followed} of its {moves.size} moves."
+  } else {
+    none
+  }
 }
 
 // Makes a change and saves it. But a tab that has been asleep may have missed another's saves, and
@@ -67,7 +79,14 @@ fn change_game<E>(change: fn() fails E) {
   }
 
   change()
+
+  // Another version of the page may be able to follow it. The slot does this for unreadable text.
+  if not @unfollowed.is_empty() {
+    _ = Storage.set(:local, "winter-herd.uncut", json.encode(expected))
+  }
+
   @saved.set(@history)
+  @unfollowed = []
   @notice = none
 }
 
