@@ -47,6 +47,12 @@ pub fn click_map(tab: BrowserTab, point: Point) {
   tab.pointer_up()
 }
 
+pub fn tap_map(tab: BrowserTab, point: Point) {
+  at = on_screen(tab, point)
+  tab.finger_down(css("canvas"), at.x, at.y)
+  tab.finger_up()
+}
+
 pub fn map_color(tab: BrowserTab, point: Point) -> (Int, Int, Int) {
   at = on_screen(tab, point)
   color = tab.color_at(css("canvas"), at.x, at.y)

@@ -2,7 +2,7 @@ import test_tabs { BrowserTab, css, wait }
 import ../paint/geometry { center }
 import ../rules/game { Game }
 import ../rules/land { Ground }
-import ../steps { bill, click_map, map_color, march, march_to, open_game, point_on_map }
+import ../steps { bill, click_map, map_color, march, march_to, open_game, point_on_map, tap_map }
 
 with test_tabs
 
@@ -26,6 +26,12 @@ test "pointing draws a route, a click chooses it, and a second click takes it" {
   click_map(tab, center(elk_park))
   expect tab.attribute(css("canvas"), "aria-label")
     == "A map of the valley. The herd is at: Elk Park."
+}
+
+test "a double tap shows a march's cost, and doesn't pay it" {
+  tab = open_game()
+  for _ in 0..2 { tap_map(tab, center(elk_park)) }
+  expect tab.is_visible("Go and graze")
 }
 
 test "a click elsewhere only changes the choice, and one on the sky clears it" {
