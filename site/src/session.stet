@@ -112,6 +112,17 @@ pub fn choose(place: Place?) {
   @pointed = none
 }
 
+// The first click shows the cost, and a second on the same place pays it. A finger can't point, so
+// unless pointing has already shown the cost, there's a pause in which to read it.
+pub fn click(place: Place?) {
+  if place is not none and place == @chosen {
+    march()
+  } else {
+    if place != @pointed { pause() }
+    choose(place)
+  }
+}
+
 pub fn choose_leader(number: Int) { @chosen_leader = number }
 
 // While this runs, no move is made. So a double click can't spend a second march unseen.

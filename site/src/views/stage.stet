@@ -34,15 +34,6 @@ fn place_under(event: PointerEvent) -> Place? {
   geometry.place_under(Point { x: event.x * scale, y: event.y * scale })
 }
 
-// The first click shows the cost, and a second on the same place pays it.
-fn click(place: Place?) {
-  if place is not none and place == session.chosen {
-    session.march()
-  } else {
-    session.choose(place)
-  }
-}
-
 fn pixels_across(canvas: HTMLCanvasElement) -> Int {
   (F64(canvas.client_width) * window.device_pixel_ratio).to_int_clamped(300, 2160)
 }
@@ -95,6 +86,6 @@ pub view Stage() {
       event.prevent_default()
       if not event.repeat { session.march() }
     }
-    on.click={click(place_under(event))}
+    on.click={session.click(place_under(event))}
   ></canvas>
 }
