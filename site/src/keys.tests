@@ -1,4 +1,4 @@
-import test_tabs { css }
+import test_tabs { css, role, wait }
 import ./steps { bill, open_game, standing }
 
 with test_tabs
@@ -29,4 +29,14 @@ test "the arrow keys still move among the leaders when one has the focus" {
   tab = open_game()
   tab.press_in("Boulder leads", "down")
   expect tab.is_checked("Sage leads") and tab.is_visible("Graze here")
+}
+
+// The calendar is left out, as sixteen more stops would slow Tab down. The help has its prices.
+test "every tooltip outside the calendar can be reached by the keyboard" {
+  tab = open_game()
+  expect tab.texts(css(`[data-tip]:not(.night, button, [tabindex="0"])`)).is_empty()
+  tab.press("tab")
+  wait(1s)
+  expect tab.texts(role(:tooltip))
+    == ["In spring, every 160 fat becomes a calf. 0 is carried over from last spring."]
 }
