@@ -6,6 +6,7 @@ import widgets/shortcuts
 import ../keys
 import ../rules/bison { Kind }
 import ../rules/herd { fat_per_calf }
+import ../rules/weather { Weather }
 
 pub view Help(on.close) {
   <dialog.Dialog aria-label="The rules" on.close={on.close()}>
@@ -29,8 +30,14 @@ pub view Help(on.close) {
       <b>"Warmth and food lie apart. "</b>
       "A night costs least at a vent, more in pines and most in the open. Eaten grass stays gone until spring, when every {fat_per_calf} fat that's left becomes a calf."
     </p>
-    <h3>"What a leader pays for one step, by the depth of the snow"</h3>
-    <Prices/>
+    <section class="leaders">
+      <h3>"What a leader pays for one step, by the depth of the snow"</h3>
+      <Prices/>
+    </section>
+    <section class="nights">
+      <h3>"What a night costs each animal"</h3>
+      <Nights/>
+    </section>
     <h3>"Keys"</h3>
     <shortcuts.Sheet commands={keys.commands}/>
   </dialog.Dialog>
@@ -61,4 +68,26 @@ view Prices() {
   live table = data_table.table(@rows, row => row.leader, @columns)
 
   <data_table.Table table={@table} label="The cost of breaking trail" cards={false}/>
+}
+
+data Night { weather: Text, at_vent: Int, in_pines: Int, in_open: Int }
+pub Night is fields.Fields
+
+view Nights() {
+  live columns = [
+    data_table.column("weather", "Weather"),
+    data_table.column("at_vent", "At a vent"),
+    data_table.column("in_pines", "In pines"),
+    data_table.column("in_open", "In the open"),
+  ]
+  live rows = Weather.all.map(it => Night {
+    weather: it.label,
+    at_vent: it.at_vent,
+    in_pines: it.in_pines,
+    in_open: it.in_open,
+  })
+
+  live table = data_table.table(@rows, row => row.weather, @columns)
+
+  <data_table.Table table={@table} label="The cost of a night" cards={false}/>
 }

@@ -10,7 +10,7 @@ fn rows_of(tab: BrowserTab, section: Str, columns: Int) -> List<Text> {
 test "the help lists what each leader pays" {
   tab = open_game()
   tab.click("How to play")
-  expect tab.texts(css("dialog tbody td")).chunks(5).map(cells => cells.join(" "))
+  expect rows_of(tab, "leaders", 5)
     == ["yearling 4 16 28 52", "cow 7 14 21 35", "bull 11 15 19 27", "elder 9 16 23 37"]
 }
 

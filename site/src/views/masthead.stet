@@ -16,6 +16,7 @@ pub view Masthead(children: view()) {
       <div><dt>"Fat"</dt><dd>"{@played.herd.total_fat()}"</dd></div>
       <div
         class="calves"
+        tabindex="0"
         hidden={@played.phase == :finished}
         data-tip="In spring, every {fat_per_calf} fat becomes a calf. {@played.herd.spare} is carried over from last spring."
       >
