@@ -1,6 +1,8 @@
 import test_tabs { BrowserTab, css }
 import ../paint/geometry { center }
-import ../steps { bill, choose, click_map, lead_with, march, open_game }
+import ../rules/diary { Diary, Move }
+import ../rules/fixtures { saved_game }
+import ../steps { bill, choose, click_map, lead_with, march, open_game, open_saved }
 
 with test_tabs
 
@@ -39,6 +41,20 @@ test "a leader that's too thin is refused, and another can take over" {
   expect tab.is_disabled(css("#march"))
   lead_with(tab, "Boulder")
   expect bill(tab) == "Boulder breaks trail −19 Walking 1 step −6 The herd's fat −25"
+}
+
+test "no price is shown for a lead that would be refused" {
+  // After eight days at the vent, Flint hasn't the fat to break this step.
+  tab = open_saved(Diary { seed: 4, moves: List.filled(16, Move.march(0, 69)) })
+  click_map(tab, center(68))
+  expect tab.texts(css(".animal small"))[..3]
+    == ["bull · leads for 19", "cow · leads for 21", "yearling · can't lead there"]
+}
+
+test "no price is shown in spring" {
+  tab = open_saved(saved_game(32))
+  click_map(tab, center(68))
+  expect tab.texts(css(".animal small"))[..3] == ["bull", "cow", "yearling"]
 }
 
 // The width of each part of the leader's bar, as a percentage of the whole.
