@@ -113,6 +113,11 @@ pub proof fn leader_pays_its_price(game: Game, leader: Int, goal: Place) {
   claim if game.plan(leader, goal) returns journey {
     game.breaking_cost(game.herd.animals[leader].kind(), goal) == journey.toll.breaking
   }
+
+  // There's no price for a lead that would be refused.
+  claim if game.herd.animals.get(leader) is some(animal) {
+    game.allows(leader, goal) or game.breaking_cost(animal.kind(), goal) is none
+  }
 }
 
 // What one animal owes for a march, under one reason. Each cost comes out of what the last one
