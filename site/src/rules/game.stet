@@ -1,5 +1,4 @@
 // A whole game: five winters, with a morning's march and an evening's on each day.
-import ./bison { Kind }
 import ./fat { Date, Reason }
 import ./grid { Place }
 import ./herd { Herd, fat_per_calf }
@@ -102,22 +101,14 @@ pub fn Game.plan(self, leader: Int, goal: Place) -> Journey {
   journey
 }
 
-// What a leader of this kind would pay to break the trail. Each kind may go by a different route.
-pub fn Game.breaking_cost(self, leader: Kind, goal: Place) -> Int? {
-  journey = try @valley.journey(@place, goal, leader, @herd.head_count())
-  journey.toll.breaking
-}
+// The price beside an animal in the roster, which is what it pays if it's given the lead. It's none
+// if the march would be refused. Each leader may go by a different route.
+pub fn Game.breaking_cost(self, leader: Int, goal: Place) -> Int? {
+  claim if @plan(leader, goal) returns journey { result == journey.toll.breaking }
+  claim @allows(leader, goal) or result is none
 
-// The price beside an animal in the roster is the one that it pays if it's given the lead.
-pub proof fn leader_pays_its_price(game: Game, leader: Int, goal: Place) {
-  claim if game.plan(leader, goal) returns journey {
-    game.breaking_cost(game.herd.animals[leader].kind(), goal) == journey.toll.breaking
-  }
-
-  // There's no price for a lead that would be refused.
-  claim if game.herd.animals.get(leader) is some(animal) {
-    game.allows(leader, goal) or game.breaking_cost(animal.kind(), goal) is none
-  }
+  planned = @plan(leader, goal) catch _ { return none }
+  planned.toll.breaking
 }
 
 // What one animal owes for a march, under one reason. Each cost comes out of what the last one

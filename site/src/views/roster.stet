@@ -11,7 +11,6 @@ const full_bar = Kind.bull.most_fat
 pub view Roster() {
   var open_ledger: Int? = none
   live herd = session.played.herd
-  live lead_costs = Kind.all.map(kind => session.played.breaking_cost(kind, session.goal))
 
   <section class="roster panel" aria-labelledby="who-leads">
     <header>
@@ -23,12 +22,7 @@ pub view Roster() {
     <div class="animals" role="radiogroup" aria-labelledby="who-leads">
       for number, animal in @herd.animals key number {
         if animal.is_alive() {
-          <Card
-            number={number}
-            animal={animal}
-            lead_cost={@lead_costs[Int(animal.kind())]}
-            on.open={@open_ledger = number}
-          />
+          <Card number={number} animal={animal} on.open={@open_ledger = number}/>
         }
       }
     </div>
@@ -36,12 +30,14 @@ pub view Roster() {
   if @open_ledger is some(number) { <Ledger first={number} on.close={@open_ledger = none}/> }
 }
 
-fn role_of(kind: Kind, lead_cost: Int?) -> Text {
+fn role_of(kind: Kind, lead_cost: Int?, is_winter: Bool) -> Text {
   if kind == :calf { return "calf · can't lead yet" }
+  if is_winter and lead_cost is none { return "{kind.name} · can't lead there" }
   if lead_cost is some(cost) and cost > 0 { "{kind.name} · leads for {cost}" } else { kind.name }
 }
 
-view Card(number: Int, animal: Bison, lead_cost: Int?, on.open) {
+view Card(number: Int, animal: Bison, on.open) {
+  live lead_cost = session.played.breaking_cost(number, session.goal)
   live fat = animal.fat.amount
   live fat_after: Int = if session.offer is :quoted(quote) {
     quote.fat_after.get(number) else @fat
@@ -66,7 +62,7 @@ view Card(number: Int, animal: Bison, lead_cost: Int?, on.open) {
         "{@fat} "
         if @fat_after != @fat { <Change amount={@fat_after - @fat}/> }
       </span>
-      <small>{role_of(animal.kind(), lead_cost)}</small>
+      <small>{role_of(animal.kind(), @lead_cost, session.played.is_winter())}</small>
       <Bar fat={@fat} fat_after={@fat_after} most={animal.kind().most_fat}/>
     </label>
     <button
