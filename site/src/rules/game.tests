@@ -49,6 +49,23 @@ test "a leader is never sent to its death" {
   expect game.march(bull, 13) fails Refusal.no_route
 }
 
+test "a leader that can't break the straight way to a meadow goes round by the creek" {
+  // In the fourth winter, the straight way to Elk Park would take 109 of the cow's 79 fat.
+  var saved = fixtures.saved_game(3 * 33 + 20)
+  var game = saved.replay()
+  path = game.march(cow, 43).path
+  expect path.any(place => game.valley.ground(place) == :creek) and game.herd.head_count() == 14
+}
+
+test "of two ways that are as tiring, the herd takes one that its leader survives" {
+  // The short cut costs the cow 14 + 1, and the open trail costs each of the fourteen 2.
+  var large = fixtures.founders_with([120, 15, 80, 100, 90, 60])
+  large.animals.grow_by(8, copy large.animals[bull])
+  var game = start(1, Land { ..fixtures.plain_land(), home: 1 }, large)
+  game.valley.tread([1, 14, 2], 0)
+  expect game.march(cow, 2).path == [1, 14, 2]
+}
+
 test "the dead can't lead, even where there's no trail to break" {
   var game = plain_game()
   game.march(cow, 1)
