@@ -100,21 +100,23 @@ fn Model.toll(self, leader: Animal, from: Place, to: Place) -> (Int, Int)? {
   (try leader.price_of(feet), if ground == :creek { 2 } else { 1 })
 }
 
-// This is Dijkstra's method, which the game doesn't use.
-fn Model.least_effort(self, leader: Animal, goal: Place) -> Int? {
-  var settled = Set<Place>(), waiting: List<(Int, Place)> = [(0, @place)]
-  while waiting.min() is some((effort, place)) {
-    if place == goal { return effort }
-    settled.add(place)
+// The tolls of the ways to `goal`, in order of what each animal pays. A way is left out unless it's
+// easier on the leader than all those before it.
+fn Model.tolls_to(self, leader: Animal, goal: Place) -> List<(Int, Int)> {
+  var tolls = List<(Int, Int)>(), least_breaking = Map<Place, Int>()
+  var waiting: List<(Int, Int, Place)> = [(0, 0, @place)]
+  while waiting.min() is some((stride, breaking, place)) {
+    if place == goal { tolls.push((breaking, stride)) }
+    least_breaking[place] = breaking
+    waiting.retain(it => it.2 != place or it.1 < breaking)
     for next in beside[place] {
-      (breaking, stride) = @toll(leader, place, next) else continue
-      waiting.push((effort + breaking + stride * @heads(), next))
+      more = @toll(leader, place, next) else continue
+      if least_breaking.get(next) is some(least) and least <= breaking + more.0 { continue }
+      waiting.push((stride + more.1, breaking + more.0, next))
     }
-
-    waiting.retain(it => not settled.has(it.1))
   }
 
-  none
+  tolls
 }
 
 // Two ways may be as tiring as each other, so this takes the game's, and checks that it's a best
@@ -123,13 +125,15 @@ fn Model.march(edit self, number: Int, goal: Place, path: [Place]) -> Refusal? {
   if @phase is not (:morning | :dusk) { return :out_of_season }
   leader = copy @animals.get(number) else return :no_leader
   if leader.fat == 0 { return :no_leader }
-  least = @least_effort(leader, goal) else return :no_route
+  ways = @tolls_to(leader, goal)
+  needed = ways.map(way => way.0 + way.1).min() else return :no_route
+  bearable = ways.filter(way => way.0 == 0 or way.0 + way.1 < leader.fat)
+  least = bearable.map(way => way.0 + way.1 * @heads()).min() else return :leader_too_thin(needed)
   expect path.first() == @place and path.last() == goal
   steps = List.filled_by(path.size - 1, index => (path[index], path[index + 1]))
   tolls = steps.map(((from, to)) => @toll(leader, from, to) else panic("that step can't be taken"))
   (breaking, stride) = (tolls.sum(toll => toll.0), tolls.sum(toll => toll.1))
-  expect breaking + stride * @heads() == least
-  if breaking > 0 and leader.fat <= breaking + stride { return :leader_too_thin(breaking + stride) }
+  expect breaking + stride * @heads() == least and bearable.has((breaking, stride))
 
   for (from, to) in steps {
     @drifts[(from, to)] = 0
@@ -251,9 +255,8 @@ fn Model.expect_same(self, played: Game) {
 
 // Gives one order to both, which have to refuse it for the same reason or else end up the same.
 fn march_both(edit played: Game, edit model: Model, leader: Int, goal: Place) {
-  kind = played.herd.animals.get(leader)?.kind() else :calf
-  way = played.valley.journey(played.place, goal, kind, played.herd.head_count())
-  if model.march(leader, goal, way?.path else []) is some(reason) {
+  path: List<Place> = (played.plan(leader, goal).path) catch _ { [] }
+  if model.march(leader, goal, path) is some(reason) {
     expect played.march(leader, goal) fails given and given == reason
   } else {
     played.march(leader, goal)
@@ -299,4 +302,28 @@ test "the game agrees with the model through all five winters" {
   for edit site in lush.sites { site.grass = 500 }
   lush.sites[lush.home].grass = 6000
   expect play_both(seed, lush, 2).phase == :finished
+}
+
+// The more that follow, the more often the least tiring way is one that would kill the leader.
+test "the game agrees with the model for a large herd with thin leaders" {
+  set_time_limit(120s)
+  seed = each(0..30)
+  laid_out = land.generate(seed)
+  var crowd = herd.founders(), model = Model(seed, laid_out), rng = random.new(seed)
+  for number in 0..rng.below(20) {
+    crowd.animals.push(copy crowd.animals[number])
+    model.animals.push(copy model.animals[number])
+  }
+
+  for number, edit animal in crowd.animals {
+    loss = rng.below(animal.fat.amount)
+    animal.fat.spend(loss, :cold, model.date)
+    model.animals[number].note(-loss, :cold, model.date)
+  }
+
+  var played = game.start(seed, laid_out, crowd)
+  goals = grid.within(4, laid_out.home)
+  for _ in 0..30 {
+    march_both(edit played, edit model, rng.below(model.animals.size), goals[rng.below(goals.size)])
+  }
 }
