@@ -85,6 +85,6 @@ pub fn refusal(reason: Refusal, leader: Str) -> Text {
     :out_of_season => "The winter is over."
     :no_leader => "There's nobody to lead."
     :no_route => "The herd knows no way there that {leader} can lead."
-    :leader_too_thin(cost) => "{leader} needs more than {cost} fat to break this trail. Choose another leader, or a nearer place."
+    :leader_too_thin(cost) => "{leader} needs more than {cost} fat to break a trail there. Choose another leader, or a nearer place."
   }
 }

@@ -1,11 +1,14 @@
 // A whole game: five winters, with a morning's march and an evening's on each day.
+import ./bison { Bison }
+import ./detours
 import ./fat { Date, Reason }
 import ./grid { Place }
 import ./herd { Herd, fat_per_calf }
 import ./land { Land }
 import ./pasture { Pasture }
+import ./routes { Step, Toll }
 import ./snowpack { Link, Snowpack }
-import ./valley { Journey, Toll, Valley }
+import ./valley { Journey, Valley }
 import ./weather { Weather, winter_days }
 
 pub const winters = 5
@@ -72,8 +75,12 @@ pub fn Game.tonight(self) -> Weather { @nights[@date.day - 1] }
 pub spec fn Game.allows(self, leader: Int, goal: Place) -> Bool {
   animal = @herd.animals.get(leader) else return false
   if @phase is not (:morning | :dusk) or animal.fat.amount == 0 { return false }
-  way = @valley.journey(@place, goal, animal.kind(), @herd.head_count()) else return false
-  way.toll.breaking == 0 or animal.fat.amount - way.toll.breaking - way.toll.stride > 0
+  any walk: List<Step> { @can_lead(animal, walk, goal) }
+}
+
+spec fn Game.can_lead(self, leader: Bison, walk: [Step], goal: Place) -> Bool {
+  routes.is_walk(walk, @valley.network(leader.kind(), @herd.head_count()), @place, goal)
+    and detours.is_bearable(walk, leader.fat.amount)
 }
 
 // The way that the herd would go behind this leader, who has to be able to pay for it and live.
@@ -81,9 +88,19 @@ pub fn Game.plan(self, leader: Int, goal: Place) -> Journey {
   claim succeeds == @allows(leader, goal)
   claim if succeeds {
     chosen = @herd.animals[leader]
-    @valley.journey(@place, goal, chosen.kind(), @herd.head_count()) == result
+    @valley.bearable_journey(@place, goal, chosen.kind(), chosen.fat.amount, @herd.head_count())
+        == result
       and (result.toll.breaking == 0
         or chosen.fat.amount - result.toll.breaking - result.toll.stride > 0)
+  }
+
+  // No way that it can lead is less tiring.
+  claim if succeeds {
+    every walk: List<Step> {
+      if @can_lead(@herd.animals[leader], walk, goal) {
+        result.effort(@herd.head_count()) <= routes.cost_of(walk)
+      }
+    }
   }
 
   // The dead never lead, and the living are never stuck, since they can always stay where they are.
@@ -94,11 +111,12 @@ pub fn Game.plan(self, leader: Int, goal: Place) -> Journey {
   if not @is_winter() { fail Refusal.out_of_season }
   animal = @herd.animals.get(leader) else fail Refusal.no_leader
   if not animal.is_alive() { fail Refusal.no_leader }
-  journey =
-    @valley.journey(@place, goal, animal.kind(), @herd.head_count()) else fail Refusal.no_route
-  cost: Int = journey.toll.breaking + journey.toll.stride
-  if journey.toll.breaking > 0 and cost >= animal.fat.amount { fail Refusal.leader_too_thin(cost) }
-  journey
+  way = @valley.bearable_journey(@place, goal, animal.kind(), animal.fat.amount, @herd.head_count())
+  if way is some(journey) { return journey }
+
+  // The way that's easiest on the leader is the one that it would take alone.
+  easiest = @valley.journey(@place, goal, animal.kind(), 1) else fail Refusal.no_route
+  fail Refusal.leader_too_thin(easiest.toll.breaking + easiest.toll.stride)
 }
 
 // The price beside an animal in the roster, which is what it pays if it's given the lead. It's none

@@ -1,6 +1,10 @@
-// The cheapest routes through a network of steps. This file knows nothing of snow or bison.
+// The cheapest routes through a network of steps. This file knows nothing of snow or ground.
 
-pub data Step { from: Int, to: Int, cost: Size }
+// What a step or a route costs in fat. The leader pays `breaking`, and each animal pays `stride`.
+pub data Toll { breaking: Size = 0, stride: Size = 0 }
+
+// `cost` is what the toll comes to for the whole herd.
+pub data Step { from: Int, to: Int, cost: Size, toll: Toll = Toll {} }
 
 pub data Route { steps: List<Step> = [], cost: Int = 0 }
 
@@ -13,6 +17,10 @@ pub spec fn is_walk(walk: [Step], network: [Step], start: Int, goal: Int) -> Boo
 }
 
 pub spec fn cost_of(walk: [Step]) -> Int { walk.sum(step => Int(step.cost)) }
+
+pub spec fn breaking_of(walk: [Step]) -> Int { walk.sum(step => Int(step.toll.breaking)) }
+
+pub spec fn stride_of(walk: [Step]) -> Int { walk.sum(step => Int(step.toll.stride)) }
 
 // Whether this step reaches a new place, or reaches one more cheaply.
 fn is_shortcut(step: Step, routes: Map<Int, Route>) -> Bool {

@@ -1,8 +1,9 @@
 // The valley as the herd knows it, and what it costs to get about.
 import ./bison { Kind }
+import ./detours
 import ./grid { Place }
 import ./land { Ground, Land }
-import ./routes { Step }
+import ./routes { Step, Toll }
 import ./snowpack { Link, Snowpack }
 
 pub data Valley { land: Land, snow: Snowpack, known: Set<Place> }
@@ -12,9 +13,6 @@ pub fn Valley.new(land: Land) -> Valley {
 }
 
 pub fn Valley.ground(self, place: Place) -> Ground { @land.sites[place].ground }
-
-// What a step or a journey costs in fat. The leader pays `breaking`, and each animal pays `stride`.
-pub data Toll { breaking: Size = 0, stride: Size = 0 }
 
 // This is none if the herd can't take the step behind this leader.
 pub fn Valley.toll(self, from: Place, to: Place, leader: Kind) -> Toll? {
@@ -34,7 +32,7 @@ pub fn Valley.toll(self, from: Place, to: Place, leader: Kind) -> Toll? {
 // How tiring a step is goes by all the fat that the herd would spend on it.
 fn Valley.step(self, from: Place, to: Place, leader: Kind, head_count: Size) -> Step? {
   toll = try @toll(from, to, leader)
-  Step { from, to, cost: toll.breaking + toll.stride * head_count }
+  Step { from, to, cost: toll.breaking + toll.stride * head_count, toll }
 }
 
 spec fn Valley.allows(self, step: Step, leader: Kind, head_count: Size) -> Bool {
@@ -44,7 +42,7 @@ spec fn Valley.allows(self, step: Step, leader: Kind, head_count: Size) -> Bool 
 }
 
 // Lists every step that the herd knows it can take, and no others.
-fn Valley.network(self, leader: Kind, head_count: Size) -> List<Step> {
+pub fn Valley.network(self, leader: Kind, head_count: Size) -> List<Step> {
   claim every step: Step { result.has(step) == @allows(step, leader, head_count) }
 
   var steps = List<Step>()
@@ -66,24 +64,17 @@ fn Valley.network(self, leader: Kind, head_count: Size) -> List<Step> {
 // `path` has each place on the way, including both ends.
 pub data Journey { path: List<Place>, toll: Toll }
 
-spec fn Journey.effort(self, head_count: Size) -> Int { @toll.breaking + @toll.stride * head_count }
+pub spec fn Journey.effort(self, head_count: Size) -> Int {
+  @toll.breaking + @toll.stride * head_count
+}
 
+// Whether the journey takes these steps, and each part of its toll is the sum of theirs.
 spec fn Journey.follows(self, from: Place, walk: [Step]) -> Bool {
   @path.size == walk.size + 1
     and @path[0] == from
+    and @toll.breaking == routes.breaking_of(walk)
+    and @toll.stride == routes.stride_of(walk)
     and every index in 0..walk.size { @path[index + 1] == walk[index].to }
-}
-
-// Whether the leader's part of a toll, and each animal's, are both the sums of their steps.
-spec fn Valley.is_toll_for(self, toll: Toll, walk: [Step], leader: Kind) -> Bool {
-  toll.breaking == walk.sum(step => Int(@toll_of(step, leader).breaking))
-    and toll.stride == walk.sum(step => Int(@toll_of(step, leader).stride))
-}
-
-spec fn Valley.toll_of(self, step: Step, leader: Kind) -> Toll {
-  from = Place.of(step.from) else return Toll {}
-  to = Place.of(step.to) else return Toll {}
-  @toll(from, to, leader) else Toll {}
 }
 
 // The least tiring journey over known ground, if there's any.
@@ -96,7 +87,6 @@ pub fn Valley.journey(self, from: Place, to: Place, leader: Kind, head_count: Si
       routes.is_walk(walk, allowed, from, to)
         and found.follows(from, walk)
         and found.effort(head_count) == routes.cost_of(walk)
-        and @is_toll_for(found.toll, walk, leader)
     }
   }
 
@@ -115,14 +105,48 @@ pub fn Valley.journey(self, from: Place, to: Place, leader: Kind, head_count: Si
   @follow(route.steps, from, leader, head_count)
 }
 
+// The least tiring journey of those that a leader with this much fat can bear, if there's any.
+pub fn Valley.bearable_journey(
+  self,
+  from: Place,
+  to: Place,
+  leader: Kind,
+  fat: Int,
+  head_count: Size,
+) -> Journey? {
+  spec allowed = @network(leader, head_count)
+  claim if result is some(found) {
+    any walk: List<Step> {
+      routes.is_walk(walk, allowed, from, to)
+        and detours.is_bearable(walk, fat)
+        and found.follows(from, walk)
+        and found.effort(head_count) == routes.cost_of(walk)
+    }
+  }
+
+  claim every walk: List<Step> {
+    if routes.is_walk(walk, allowed, from, to) and detours.is_bearable(walk, fat) {
+      result is some(found) and found.effort(head_count) <= routes.cost_of(walk)
+    }
+  }
+
+  claim if from == to { result is not none }
+
+  // The two searches settle ties differently, and saved games depend on this one's choices.
+  best = try @journey(from, to, leader, head_count)
+  if best.toll.breaking == 0 or best.toll.breaking + best.toll.stride < fat { return best }
+  detour = try detours.cheapest_bearable(from, to, @network(leader, head_count), fat)
+  proof routes.walk_keeps_to_network(detour, allowed, from, to)
+  @follow(detour, from, leader, head_count)
+}
+
 fn Valley.follow(self, walk: [Step], from: Place, leader: Kind, head_count: Size) -> Journey {
   proved require every step in walk { @allows(step, leader, head_count) }
   claim result.follows(from, walk) and result.effort(head_count) == routes.cost_of(walk)
-  claim @is_toll_for(result.toll, walk, leader)
 
   var journey = Journey { path: [from], toll: Toll {} }
   for step in walk {
-    toll = @toll(step.from, step.to, leader) else panic("a route has only steps that can be taken")
+    toll = step.toll
     prove step.cost == toll.breaking + toll.stride * head_count
     journey.path.push(step.to)
     journey.toll.breaking += toll.breaking

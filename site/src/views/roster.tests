@@ -37,7 +37,7 @@ test "a leader that's too thin is refused, and another can take over" {
   lead_with(tab, "Flint")
   click_map(tab, center(68))
   expect bill(tab)
-    == "Flint needs more than 29 fat to break this trail. Choose another leader, or a nearer place."
+    == "Flint needs more than 29 fat to break a trail there. Choose another leader, or a nearer place."
   expect tab.is_disabled(css("#march"))
   lead_with(tab, "Boulder")
   expect bill(tab) == "Boulder breaks trail −19 Walking 1 step −6 The herd's fat −25"
