@@ -26,7 +26,12 @@ fn Herd.add(edit self, age: Int, autumn: Date) {
   @animals.push(animal)
 }
 
-pub fn Herd.head_count(self) -> Int { @animals.count(animal => animal.is_alive()) }
+pub fn Herd.head_count(self) -> Int {
+  // The claims about routes and sweeping use this count too, so they wouldn't notice a slip in it.
+  claim result == @animals.count(animal => animal.fat.amount > 0)
+
+  @animals.count(animal => animal.is_alive())
+}
 
 pub fn Herd.total_fat(self) -> Int { @animals.sum(animal => animal.fat.amount) }
 
@@ -40,6 +45,11 @@ pub fn Herd.leader(self, chosen: Int) -> Int {
   // While any animal lives, the herd has a living leader.
   claim if any animal in @animals { animal.fat.amount > 0 } {
     @animals.get(result) is some(leading) and leading.fat.amount > 0
+  }
+
+  // The herd is never stuck behind a calf while an older animal lives.
+  claim if any animal in @animals { animal.fat.amount > 0 and animal.age > 0 } {
+    @animals.get(result) is some(leading) and leading.age != 0
   }
 
   numbers = List.filled_by(@animals.size, number => number)
