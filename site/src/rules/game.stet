@@ -171,6 +171,9 @@ pub fn Game.march(edit self, leader: Int, goal: Place) -> ignorable Journey {
     }
   }
 
+  // All the grass that goes is eaten.
+  claim @herd.grazed() + @pasture.grass_at(goal) == old @herd.grazed() + old @pasture.grass_at(goal)
+
   // Grass goes only from where the herd stops in the morning.
   claim every place: Place {
     (place == goal and old @phase == :morning)
@@ -203,6 +206,17 @@ pub fn Game.march(edit self, leader: Int, goal: Place) -> ignorable Journey {
     }
   }
 
+  // Nothing is swept but where the herd stops in the morning.
+  claim every place in @valley.snow.swept {
+    (old @valley.snow.swept).has(place) or (place == goal and old @phase == :morning)
+  }
+
+  // The forecast holds, and each of its storms falls once.
+  claim identical(@nights, old @nights)
+  claim if succeeds {
+    @valley.snow.storms == old @valley.snow.storms + (if weather_after == :storm { 1 } else { 0 })
+  }
+
   // Each march takes half a day, and the game is lost just when the last animal dies.
   claim if succeeds {
     is_new_day = old @phase == :dusk and old @date.day < winter_days
@@ -230,6 +244,7 @@ pub fn Game.march(edit self, leader: Int, goal: Place) -> ignorable Journey {
 fn Game.walk(edit self, leader: Int, journey: Journey) {
   claim identical(self, Game { ..old self, herd: @herd, valley: @valley })
   claim @herd.head_count() <= old @herd.head_count()
+  claim @herd.grazed() == old @herd.grazed()
   claim @valley.snow.storms == old @valley.snow.storms
   claim identical(@valley.snow.swept, old @valley.snow.swept)
   claim every step: Link {
@@ -262,6 +277,8 @@ pub fn Game.is_worth_grazing(self, place: Place) -> Bool {
 }
 
 fn Game.feed(edit self) {
+  claim @herd.grazed() + @pasture.grass_at(old @place)
+    == old @herd.grazed() + old @pasture.grass_at(@place)
   claim @herd.wealth() + @pasture.grass_at(old @place)
     <= old @herd.wealth() + old @pasture.grass_at(@place)
   claim if @valley.snow.swept.has(@place) and @pasture.grass_at(@place) > 0 {
@@ -295,6 +312,7 @@ fn Game.feed(edit self) {
 }
 
 fn Game.sleep(edit self) {
+  claim @herd.grazed() == old @herd.grazed()
   claim @herd.wealth() <= old @herd.wealth() and identical(@pasture, old @pasture)
   claim every number, was in old @herd.animals {
     cold = old @tonight().cold(@valley.ground(@place))

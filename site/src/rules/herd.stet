@@ -38,6 +38,9 @@ pub fn Herd.total_fat(self) -> Int { @animals.sum(animal => animal.fat.amount) }
 // The same total for claims to use, in which it can't overflow.
 pub spec fn Herd.wealth(self) -> Int { @animals.sum(animal => animal.fat.amount) }
 
+// All the grass that the ledgers list as eaten.
+pub spec fn Herd.grazed(self) -> Int { @animals.sum(animal => animal.fat.listed(:grazing)) }
+
 // The chosen animal leads while it can, and then the fattest that can. A calf is the last resort.
 pub fn Herd.leader(self, chosen: Int) -> Int {
   claim if @animals.get(chosen) is some(named) and named.can_break_trail() { result == chosen }
@@ -64,6 +67,7 @@ pub fn Herd.charge_each(edit self, cost: Int, reason: Reason, date: Date) {
   require cost >= 0
   claim @continues(old self)
   claim @wealth() <= old @wealth()
+  claim reason == :grazing or @grazed() == old @grazed()
   claim every number, was in old @animals {
     @animals[number].fat.follows(was.fat, -min(cost, was.fat.amount), reason)
   }
@@ -76,6 +80,7 @@ pub fn Herd.sweep(edit self, depth: Int, date: Date) {
   require depth >= 0
   claim @continues(old self)
   claim @wealth() <= old @wealth()
+  claim @grazed() == old @grazed()
   claim every number, was in old @animals {
     @animals[number].fat.follows(was.fat, -min(depth, max(was.fat.amount - 1, 0)), :sweeping)
   }
@@ -101,6 +106,7 @@ pub fn Herd.graze(edit self, grass: Size, date: Date) -> Int {
   claim 0 <= result <= grass
   claim @continues(old self)
   claim @wealth() == old @wealth() + result
+  claim @grazed() == old @grazed() + result
   claim every number, was in old @animals {
     portion = @animals[number].fat.amount - was.fat.amount
     0 <= portion <= was.hunger() and @animals[number].fat.follows(was.fat, portion, :grazing)
