@@ -84,8 +84,7 @@ fn worthwhile_ways(start: Int, network: [Step], fat: Int) -> List<Way> {
 
   var found: List<Way> = [Way { end: start }], done = 0
   while done < found.size {
-    invariant found.has(Way { end: start }) and 0 <= done <= found.size
-    invariant every way in found { way.is_sound(network, start, fat) }
+    // The ways before `done` have been tried with every step. New ones join the end.
     invariant every index in 0..done {
       every step in network { is_settled(found[index], step, found, fat) }
     }
@@ -97,6 +96,7 @@ fn worthwhile_ways(start: Int, network: [Step], fat: Int) -> List<Way> {
   found
 }
 
+// Adds each way that's one step longer than this one, and worth keeping.
 fn branch(way: Way, edit found: List<Way>, network: [Step], start: Int, fat: Int) {
   proved require way.is_sound(network, start, fat)
   proved require every other in found { other.is_sound(network, start, fat) }
@@ -135,7 +135,6 @@ proof fn no_walk_is_better(
 
   if walk.last() is some(last) and is_walk(walk, network, start, goal) and is_bearable(walk, fat) {
     shorter = walk[..walk.size - 1]
-    prove is_bearable(shorter, fat)
     no_walk_is_better(shorter, network, start, last.from, fat, found)
     if found.first_where(it => it.is_as_good_as(shorter, last.from)) is some(way) {
       prove is_settled(way, last, found, fat)
