@@ -44,7 +44,8 @@ pub fn route(pen: Pen, proposal: Proposal, is_chosen: Bool, time: F64) {
 pub fn caption(pen: Pen, proposal: Proposal, text_size: F64) {
   goal = center(proposal.goal)
   tall = label_height(proposal.caption.size, text_size)
-  is_from_north = proposal.path.first() is some(start) and center(start).y < goal.y
+  is_from_north =
+    proposal.path.get(proposal.path.size - 2) is some(before) and center(before).y < goal.y
   offset = if is_from_north and goal.y + 46.0 + tall < height { 46.0 + tall } else { -44.0 }
   paper = if proposal.is_perilous { "rgb(112 30 22 / 0.93)" } else { "rgb(20 30 50 / 0.9)" }
   label(pen, goal.plus(0.0, offset), proposal.caption, 1.15 * text_size, paper, "#fff")

@@ -35,7 +35,7 @@ pub view Help(on.close) {
       <Prices/>
     </section>
     <section class="nights">
-      <h3>"What a night costs each animal"</h3>
+      <h3>"What a night costs each animal, by where it sleeps"</h3>
       <Nights/>
     </section>
     <h3>"Keys"</h3>
@@ -76,9 +76,9 @@ pub Night is fields.Fields
 view Nights() {
   live columns = [
     data_table.column("weather", "Weather"),
-    data_table.column("at_vent", "At a vent"),
-    data_table.column("in_pines", "In pines"),
-    data_table.column("in_open", "In the open"),
+    data_table.column("at_vent", "Vent"),
+    data_table.column("in_pines", "Pines"),
+    data_table.column("in_open", "Open"),
   ]
   live rows = Weather.all.map(it => Night {
     weather: it.label,

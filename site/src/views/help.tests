@@ -20,3 +20,11 @@ test "the help lists what each night costs" {
   expect rows_of(tab, "nights", 4)
     == ["Calm 7 10 11", "Wind 7 11 15", "Deep frost 8 15 19", "Storm 10 17 27"]
 }
+
+test "the help's tables fit a phone" {
+  tab = open_game()
+  tab.resize(360, 740)
+  tab.click("How to play")
+  room = tab.bounding_box(css("dialog .nights")).width
+  expect tab.bounding_boxes(css("dialog table")).all(box => box.width <= room + 1.0)
+}
