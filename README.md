@@ -16,12 +16,28 @@ It's written in Stet, whose pages are experimental. This one has only been tried
     stet prove
     stet release        # writes the site to site/dist
 
+## Questions for the owner
+
+- **Should the herd go round to spare its leader?** It does, at a cost that's shown first. Read
+  strictly, the brief allows only the least tiring route, and such a march would be refused.
+- **Should it sweep scraps to save a life?** It doesn't. Six bison leave 12 grass under two feet of
+  snow, even when their calf dies that night for want of it. With 13 they sweep, and the calf lives.
+  A change would alter saved games.
+- **Should calves need a cow?** They don't, so a herd of bulls has them too.
+- **Should a save outlive a change to the rules?** It's only the valley's number and the moves, so
+  it may play out differently with no warning. The alternative is to save the whole state.
+- **Should a save outlive a crash?** A browser that's killed may lose the last minute's marches.
+  Stet's `:unsent` storage would keep them, but today's saves would have to be moved there.
+
 ## Where the brief was open
 
 - **Least tiring** means the least fat for the whole herd, so the route depends on who leads and on
   how many follow. **Known** ground is what the herd has seen, in this winter or an earlier one.
-- If breaking that route would kill the leader, the march is refused. The herd doesn't look for a
-  dearer route that would spare it. Any other death is allowed, and is named beforehand.
+- If breaking that route would kill the leader, the herd takes the least tiring one that it can
+  bear: one that the leader can break and live, or one with no snow to break. If there's none, the
+  march is refused. Any other death is allowed, and is named beforehand.
+- **The cost is shown first,** so a double tap on the map only chooses. A mouse's double click also
+  goes, if pointing has shown the cost.
 - An animal dies when its fat reaches 0, though it never spends its last on sweeping. Scarce grass
   goes to the thinnest. Grass that would cost as much to sweep as it gives is left buried.
 - In spring the herd's fat is pooled, whoever carries it. Each 160 makes a calf, and the remainder
@@ -33,34 +49,36 @@ It's written in Stet, whose pages are experimental. This one has only been tried
 
 These hold for every call that returns, so they don't rule out a panic. The claims are in
 site/src/rules, and reach as far as the functions that make the page's moves and bills:
-`Game.march`, `Game.pass_summer` and `quote.offer`. Nothing about the page itself is proved.
+`Game.march`, `Game.pass_summer` and `quote.offer`. Nothing that the page shows is proved.
 
 - **Fat is a whole number, with each gain and loss listed.** It's never negative, it always equals
   the sum of the animal's ledger, and each gain or loss adds just one entry. No march or summer
   removes an animal, changes an earlier entry or brings back the dead. The entries' dates are only
   tested.
-- **A march is made just when the rules allow it.** That takes winter, a living leader, and a route
-  that the leader can break and live. A living leader can always stay where it is, and a march
-  that's refused changes nothing. Which reason a refusal gives is only tested.
-- **The herd takes the least tiring known route.** No other way from neighbor to neighbor costs
-  less, the search finds a route whenever there is one, and no step is onto a crag or unseen ground.
+- **A march is made just when the rules allow it.** That takes winter, a living leader, and any
+  known route that the leader can bear. A living leader can always stay where it is, and a march
+  that's refused changes nothing. A refusal's reason, and the fat that it asks for, are only tested.
+- **The herd takes the least tiring known route that its leader can bear.** No other such way from
+  neighbor to neighbor costs the living animals less, and no step is onto a crag or unseen ground.
   The route's toll is the sum of its steps. Which places are neighbors or have been seen, and the
   price of a step, are only tested.
-- **Each animal pays what it owes.** The chosen animal leads if it can break trail. It alone pays
-  for that, at the price that's worked out for the roster. All pay to walk, to sweep in the morning
-  and for the cold at dusk, as far as their fat goes, and none spends its last on sweeping. The
-  depth of the snow and the price of a night are only tested.
+- **Each animal pays what it owes.** The chosen animal leads if it can break trail, and a calf is
+  picked only when no older animal lives. The leader alone pays to break trail, at the price that's
+  worked out for the roster, and a lead that would be refused has no price. All pay to walk, to
+  sweep in the morning and for the cold at dusk, as far as their fat goes, and none spends its last
+  on sweeping. The depth of the snow and the price of a night are only tested.
 - **The cost that's quoted is the cost that's paid.** Every march that's allowed has a bill. Its
   route, its lines, their sum and each animal's fat afterward are those of the march itself, and it
   names every animal that would die. That it names no others is only tested.
 - **Eaten grass stays gone until spring.** No march adds grass anywhere. It goes only from where the
-  herd stops in the morning, and the herd never gains more fat than the grass that goes. Grass
-  that's worth it is swept, and then each animal eats its fill unless the grass runs out. Which
-  grass is worth it, and who gets it when it's scarce, are only tested.
+  herd stops in the morning, all that goes is listed as eaten, and the herd gains no more fat than
+  that. Grass that's worth it is swept, and then each animal eats its fill unless the grass runs
+  out. Which grass is worth it, and who gets it when it's scarce, are only tested.
 - **Trails last until the weather shuts them.** A march opens the steps that it walks, both ways,
   and no others, and a step with no snow costs the leader nothing extra. A calm or frosty night
   leaves them open, wind drifts a foot into each that no pines shelter, and a storm fills them all.
-  A swept meadow stays swept until a storm.
+  Only the morning's meadow is swept, and it stays so until a storm. No march changes the forecast,
+  and each of its storms is counted once.
 - **All that's left becomes calves, in every spring.** The calves and the remainder account exactly
   for the herd's fat and the last remainder, and the new remainder is too little for another. The
   chronicle gets that number of calves. Each survivor lists what it gave, grows a year older and
@@ -82,24 +100,32 @@ site/src/rules, and reach as far as the functions that make the page's moves and
 - **The balance.** In the valleys that are tried, a herd that stays at its vent or always sleeps on
   the meadows is lost, and a simple player that links the two grows it.
 - **Saving.** After each event of each page test, a tested claim compares the save with the moves
-  that have been made. Other tests load a whole game, and try reloads, a second tab, a damaged save
-  and a second try at the third winter.
+  that have been made. Other tests try reloads, a second tab, a tab that has missed a save, damaged
+  saves, a full store and a second try at the third winter. One real save, and the land and weather
+  of 149 valleys, are pinned, so a change that alters those fails a test.
 - **All that the page shows and does.** Its tests read back the bills, the roster, the ledgers and
-  the spring's sums, and try double clicks. On the canvas they sample the pixels of routes, trails
-  and swept grass. Its labels are checked before they're drawn, and the rest of the picture only by
-  eye.
+  the spring's sums, try double clicks and taps, and check that no words give away the mist. On the
+  canvas they sample the pixels of routes, trails and swept grass. Its labels are checked before
+  they're drawn, and the rest of the picture only by eye.
 
 ## What's checked as it runs
 
 A save is replayed through the rules whenever it's loaded, and is cut short at the first move that
-they refuse. Indexes, sums and `require` lines that the compiler can't prove are guarded, and a
-guard that fails ends that event.
+they refuse. The player is told of that, or of a save that can't be read. If there's room, the next
+move keeps the old one in the browser's storage, as "winter-herd.uncut" or "winter-herd.unread". The
+page has no way to bring those back.
+
+The compiler checks that only `session.change_game` writes the save. That reads it again first, and
+if another tab has moved on, it catches up and drops the move. Two tabs that save within a few
+milliseconds of each other can still lose one of the two moves.
+
+Indexes, sums and `require` lines that the compiler can't prove are guarded, and a guard that fails
+ends that event.
 
 ## The code
 
 In site/src, rules/ is the game, with no vars or views. session.stet holds the game that's being
-played, views/ has the panels, and paint/ draws the canvas. A save is the valley's number and the
-moves that were made, so a change to the rules changes saved games, and may cut them short.
+played, views/ has the panels, and paint/ draws the canvas.
 
 The page uses Stet's look, icons, dialog, tooltips, shortcuts and data_table. It leaves out:
 
