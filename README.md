@@ -16,26 +16,44 @@ It's written in Stet, whose pages are experimental. This one has only been tried
     stet prove
     stet release        # writes the site to site/dist
 
-## Questions for the owner
+## Sharing the lead
 
-- **Should the herd go round to spare its leader?** It does, at a cost that's shown first. Read
-  strictly, the brief allows only the least tiring route, and such a march would be refused.
-- **Should it sweep scraps to save a life?** It doesn't. Six bison leave 12 grass under two feet of
-  snow, even when their calf dies that night for want of it. With 13 they sweep, and the calf lives.
-  A change would alter saved games.
-- **Should calves need a cow?** They don't, so a herd of bulls has them too.
-- **Should a save outlive a change to the rules?** It's only the valley's number and the moves, so
-  it may play out differently with no warning. The alternative is to save the whole state.
-- **Should a save outlive a crash?** A browser that's killed may lose the last minute's marches.
-  Stet's `:unsent` storage would keep them, but today's saves would have to be moved there.
+- **A team** is one or more living animals, none a calf. A calf leads alone as the last resort.
+- **A step costs** the highest price that any member would pay for that depth alone.
+- **The route's whole cost of breaking is paid before the walking,** one fat at a time, by whichever
+  member then has the most. Ties go to the earliest in the roster. Each share above 0 is one entry.
+- **A member can spare** its fat, less its own walking, less 1, and never less than 0. The team can
+  bear a route if together they can spare its cost of breaking. So none that pays a share dies of
+  the breaking and walking, but one with nothing to spare may die of the walk like any follower.
+- **The herd sees** as far as the team's farthest-seeing member.
+- **Clicking a card, or L,** makes one animal lead alone. A card's checkbox joins or leaves the team,
+  though the last member can't leave. One press picks all the bulls, all the cows, all the yearlings
+  or everyone who can lead. An elder counts only in the last of those.
+- **The team stays** from march to march and over summer, and a reload brings back the last march's.
+  The dead drop out. If none is left, the fattest that can lead takes over, and once it has led a
+  march, it stays as any team does.
+
+## What the owner has decided
+
+- **The herd goes round to spare its leaders,** at a cost that's shown first.
+- **Scraps stay buried,** even to save a life. Six bison leave 12 grass under two feet of snow,
+  though their calf may die that night for want of it.
+- **Calves need no cow,** so a herd of bulls has them too.
+- **A save is its moves,** and the valley's number. So a change to the rules mustn't alter how an
+  old move plays out.
+- **A crash may lose a minute** of marches, if the browser is killed.
 
 ## Where the brief was open
 
 - **Least tiring** means the least fat for the whole herd, so the route depends on who leads and on
   how many follow. **Known** ground is what the herd has seen, in this winter or an earlier one.
-- If breaking that route would kill the leader, the herd takes the least tiring one that it can
-  bear: one that the leader can break and live, or one with no snow to break. If there's none, the
-  march is refused. Any other death is allowed, and is named beforehand.
+- If the team can't bear that route, the herd takes the least tiring one that it can. If there's
+  none, the march is refused. Any death is named beforehand.
+- The suggestions, with "Stay here" among them, are ranked by the fewest deaths and then by the most
+  fat. One that would be refused comes last.
+- The map gives the feet of snow on each step of a route that needs breaking. It names the known
+  meadows and vents, in spring too, but leaves out a name that would cover another label.
+- The news advises camping only while two calm nights in a row remain, counting tonight.
 - **The cost is shown first,** so a double tap on the map only chooses. A mouse's double click also
   goes, if pointing has shown the cost.
 - An animal dies when its fat reaches 0, though it never spends its last on sweeping. Scarce grass
