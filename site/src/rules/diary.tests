@@ -1,4 +1,7 @@
+import random
+import ./fat { Date }
 import ./fixtures
+import ./herd
 import ./land
 import ./player
 import ./weather
@@ -34,7 +37,7 @@ test "a whole game comes back from its saved text, with every move" {
   expect loaded.moves.size == 5 * 33
 }
 
-// If either of these two fails, the change would alter the games that people have saved.
+// If any of the rest fails, the change would alter the games that people have saved.
 test "a game that was saved by an earlier version plays out as it did then" {
   var saved = fixtures.saved_game(5 * 33)
   played = saved.replay()
@@ -57,4 +60,29 @@ test "a valley's number gives the land and the weather that it always has" {
   var checksum = 0
   for number in numbers { checksum = (31 * checksum + number) % 1_000_000_007 }
   expect checksum == 146_568_283
+}
+
+// A save doesn't hold its routes, so even the choice between two that are as tiring has to last.
+// This checksum was taken before there were teams.
+test "a lone leader takes the routes that it always has, however thin it is" {
+  set_time_limit(120s)
+  var checksum = 0
+  for seed in 0..40 {
+    var rng = random.new(seed), crowd = herd.founders()
+    for number in 0..rng.below(20) { crowd.animals.push(copy crowd.animals[number]) }
+    for edit animal in crowd.animals {
+      animal.fat.spend(rng.below(animal.fat.amount), :cold, Date { winter: 1, day: 0 })
+    }
+
+    var played = game.start(seed, land.generate(seed), crowd)
+    for _ in 0..30 {
+      (leader, goals) = (rng.below(played.herd.animals.size), grid.within(4, played.place))
+      path: List<Place> = (played.march(leader, goals[rng.below(goals.size)]).path) catch _ { [] }
+      for number in path.map(place => Int(place)) + fixtures.fat_of(played) {
+        checksum = (31 * checksum + number) % 1_000_000_007
+      }
+    }
+  }
+
+  expect checksum == 732_517_344
 }
