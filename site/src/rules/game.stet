@@ -79,8 +79,8 @@ pub spec fn Game.allows(self, leader: Int, goal: Place) -> Bool {
 }
 
 spec fn Game.can_lead(self, leader: Bison, walk: [Step], goal: Place) -> Bool {
-  routes.is_walk(walk, @valley.network(leader.kind(), @herd.head_count()), @place, goal)
-    and detours.is_bearable(walk, leader.fat.amount)
+  routes.is_walk(walk, @valley.network([leader.kind()], @herd.head_count()), @place, goal)
+    and detours.is_bearable(walk, [leader.fat.amount])
 }
 
 // The way that the herd would go behind this leader, who has to be able to pay for it and live.
@@ -88,7 +88,7 @@ pub fn Game.plan(self, leader: Int, goal: Place) -> Journey {
   claim succeeds == @allows(leader, goal)
   claim if succeeds {
     chosen = @herd.animals[leader]
-    @valley.bearable_journey(@place, goal, chosen.kind(), chosen.fat.amount, @herd.head_count())
+    @valley.bearable_journey(@place, goal, [chosen.kind()], [chosen.fat.amount], @herd.head_count())
         == result
       and (result.toll.breaking == 0
         or chosen.fat.amount - result.toll.breaking - result.toll.stride > 0)
@@ -111,11 +111,17 @@ pub fn Game.plan(self, leader: Int, goal: Place) -> Journey {
   if not @is_winter() { fail Refusal.out_of_season }
   animal = @herd.animals.get(leader) else fail Refusal.no_leader
   if not animal.is_alive() { fail Refusal.no_leader }
-  way = @valley.bearable_journey(@place, goal, animal.kind(), animal.fat.amount, @herd.head_count())
+  way = @valley.bearable_journey(
+    @place,
+    goal,
+    [animal.kind()],
+    [animal.fat.amount],
+    @herd.head_count(),
+  )
   if way is some(journey) { return journey }
 
   // The way that's easiest on the leader is the one that it would take alone.
-  easiest = @valley.journey(@place, goal, animal.kind(), 1) else fail Refusal.no_route
+  easiest = @valley.journey(@place, goal, [animal.kind()], 1) else fail Refusal.no_route
   fail Refusal.leader_too_thin(easiest.toll.breaking + easiest.toll.stride)
 }
 

@@ -1,6 +1,6 @@
 // The cheapest routes through a network of steps. This file knows nothing of snow or ground.
 
-// What a step or a route costs in fat. The leader pays `breaking`, and each animal pays `stride`.
+// What a step or a route costs in fat. The leaders share `breaking`, and each animal pays `stride`.
 pub data Toll { breaking: Size = 0, stride: Size = 0 }
 
 // `cost` is what the toll comes to for the whole herd.

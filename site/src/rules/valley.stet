@@ -5,6 +5,7 @@ import ./grid { Place }
 import ./land { Ground, Land }
 import ./routes { Step, Toll }
 import ./snowpack { Link, Snowpack }
+import ./teams
 
 pub data Valley { land: Land, snow: Snowpack, known: Set<Place> }
 
@@ -14,36 +15,36 @@ pub fn Valley.new(land: Land) -> Valley {
 
 pub fn Valley.ground(self, place: Place) -> Ground { @land.sites[place].ground }
 
-// This is none if the herd can't take the step behind this leader.
-pub fn Valley.toll(self, from: Place, to: Place, leader: Kind) -> Toll? {
+// This is none if the herd can't take the step behind these kinds of leader.
+pub fn Valley.toll(self, from: Place, to: Place, leaders: [Kind]) -> Toll? {
   claim if not @known.has(to) or @ground(to) == :crag { result is none }
-  claim if @known.has(to) and @ground(to) != :crag and leader != :calf { result is not none }
+  claim if @known.has(to) and @ground(to) != :crag and not leaders.has(:calf) { result is not none }
 
-  // An open trail costs the leader nothing extra, and snow always costs it something.
-  claim if result is some(toll) {
+  // An open trail costs the leaders nothing extra, and snow always costs them something.
+  claim if result is some(toll) and not leaders.is_empty() {
     (toll.breaking > 0) == (@snow.depth_between(@land, from, to) > 0)
   }
 
   if not @known.has(to) { return none }
-  breaking = try leader.breaking_cost(@snow.depth_between(@land, from, to))
+  breaking = try teams.price(leaders, @snow.depth_between(@land, from, to))
   Toll { breaking, stride: try @ground(to).stride }
 }
 
 // How tiring a step is goes by all the fat that the herd would spend on it.
-fn Valley.step(self, from: Place, to: Place, leader: Kind, head_count: Size) -> Step? {
-  toll = try @toll(from, to, leader)
+fn Valley.step(self, from: Place, to: Place, leaders: [Kind], head_count: Size) -> Step? {
+  toll = try @toll(from, to, leaders)
   Step { from, to, cost: toll.breaking + toll.stride * head_count, toll }
 }
 
-spec fn Valley.allows(self, step: Step, leader: Kind, head_count: Size) -> Bool {
+spec fn Valley.allows(self, step: Step, leaders: [Kind], head_count: Size) -> Bool {
   from = Place.of(step.from) else return false
   to = Place.of(step.to) else return false
-  grid.neighbors[from].has(to) and @step(from, to, leader, head_count) == step
+  grid.neighbors[from].has(to) and @step(from, to, leaders, head_count) == step
 }
 
 // Lists every step that the herd knows it can take, and no others.
-pub fn Valley.network(self, leader: Kind, head_count: Size) -> List<Step> {
-  claim every step: Step { result.has(step) == @allows(step, leader, head_count) }
+pub fn Valley.network(self, leaders: [Kind], head_count: Size) -> List<Step> {
+  claim every step: Step { result.has(step) == @allows(step, leaders, head_count) }
 
   var steps = List<Step>()
   for from in 0..grid.place_count {
@@ -51,10 +52,10 @@ pub fn Valley.network(self, leader: Kind, head_count: Size) -> List<Step> {
       invariant every step: Step {
         is_done = step.from < from
           or (step.from == from and grid.neighbors[from][..index].any(it => it == step.to))
-        steps.has(step) == (is_done and @allows(step, leader, head_count))
+        steps.has(step) == (is_done and @allows(step, leaders, head_count))
       }
 
-      if @step(from, to, leader, head_count) is some(step) { steps.push(step) }
+      if @step(from, to, leaders, head_count) is some(step) { steps.push(step) }
     }
   }
 
@@ -78,8 +79,8 @@ spec fn Journey.follows(self, from: Place, walk: [Step]) -> Bool {
 }
 
 // The least tiring journey over known ground, if there's any.
-pub fn Valley.journey(self, from: Place, to: Place, leader: Kind, head_count: Size) -> Journey? {
-  spec allowed = @network(leader, head_count)
+pub fn Valley.journey(self, from: Place, to: Place, leaders: [Kind], head_count: Size) -> Journey? {
+  spec allowed = @network(leaders, head_count)
 
   // The journey can be walked, and its toll is what its steps add up to.
   claim if result is some(found) {
@@ -100,32 +101,32 @@ pub fn Valley.journey(self, from: Place, to: Place, leader: Kind, head_count: Si
   claim if from == to { result is some(found) and found.toll.breaking == 0 }
 
   prove if from == to { routes.is_walk([], allowed, from, to) }
-  route = try routes.cheapest_from(from, @network(leader, head_count)).get(to)
+  route = try routes.cheapest_from(from, @network(leaders, head_count)).get(to)
   proof routes.walk_keeps_to_network(route.steps, allowed, from, to)
-  @follow(route.steps, from, leader, head_count)
+  @follow(route.steps, from, leaders, head_count)
 }
 
-// The least tiring journey of those that a leader with this much fat can bear, if there's any.
+// The least tiring journey of those that a team with these purses can bear, if there's any.
 pub fn Valley.bearable_journey(
   self,
   from: Place,
   to: Place,
-  leader: Kind,
-  fat: Int,
+  leaders: [Kind],
+  purses: [Int],
   head_count: Size,
 ) -> Journey? {
-  spec allowed = @network(leader, head_count)
+  spec allowed = @network(leaders, head_count)
   claim if result is some(found) {
     any walk: List<Step> {
       routes.is_walk(walk, allowed, from, to)
-        and detours.is_bearable(walk, fat)
+        and detours.is_bearable(walk, purses)
         and found.follows(from, walk)
         and found.effort(head_count) == routes.cost_of(walk)
     }
   }
 
   claim every walk: List<Step> {
-    if routes.is_walk(walk, allowed, from, to) and detours.is_bearable(walk, fat) {
+    if routes.is_walk(walk, allowed, from, to) and detours.is_bearable(walk, purses) {
       result is some(found) and found.effort(head_count) <= routes.cost_of(walk)
     }
   }
@@ -133,15 +134,15 @@ pub fn Valley.bearable_journey(
   claim if from == to { result is not none }
 
   // The two searches settle ties differently, and saved games depend on this one's choices.
-  best = try @journey(from, to, leader, head_count)
-  if best.toll.breaking == 0 or best.toll.breaking + best.toll.stride < fat { return best }
-  detour = try detours.cheapest_bearable(from, to, @network(leader, head_count), fat)
+  best = try @journey(from, to, leaders, head_count)
+  if teams.can_bear(best.toll, purses) { return best }
+  detour = try detours.cheapest_bearable(from, to, @network(leaders, head_count), purses)
   proof routes.walk_keeps_to_network(detour, allowed, from, to)
-  @follow(detour, from, leader, head_count)
+  @follow(detour, from, leaders, head_count)
 }
 
-fn Valley.follow(self, walk: [Step], from: Place, leader: Kind, head_count: Size) -> Journey {
-  proved require every step in walk { @allows(step, leader, head_count) }
+fn Valley.follow(self, walk: [Step], from: Place, leaders: [Kind], head_count: Size) -> Journey {
+  proved require every step in walk { @allows(step, leaders, head_count) }
   claim result.follows(from, walk) and result.effort(head_count) == routes.cost_of(walk)
 
   var journey = Journey { path: [from], toll: Toll {} }
