@@ -31,7 +31,7 @@ var chosen_leader = 0
 
 pub live leader = @played.herd.leader(@chosen_leader)
 pub live goal: Place = @chosen else @played.place
-pub live offer = quote.offer(@played, @leader, @goal)
+pub live offer = quote.offer(@played, [@leader], @goal)
 
 // `cue` goes up whenever the picture moves on to another scene.
 pub var cue = 0

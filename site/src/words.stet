@@ -86,5 +86,7 @@ pub fn refusal(reason: Refusal, leader: Str) -> Text {
     :no_leader => "There's nobody to lead."
     :no_route => "The herd knows no way there that {leader} can lead."
     :leader_too_thin(cost) => "{leader} needs more than {cost} fat to break a trail there. Choose another leader, or a nearer place."
+    :team_too_thin =>
+      "The team is too thin to break a trail there. Choose other leaders, or a nearer place."
   }
 }

@@ -1,7 +1,7 @@
 import ./rules/fixtures { plain_game }
 
 fn caption_of(goal: Place) -> List<Text> {
-  caption(plain_game(), 1, goal, quote.offer(plain_game(), 1, goal))
+  caption(plain_game(), 1, goal, quote.offer(plain_game(), [1], goal))
 }
 
 test "the map's caption prices a march, and gives away nothing that's in the mist" {
@@ -14,8 +14,8 @@ test "the button says that the herd will graze, if a death on the way makes the 
   var land = fixtures.plain_land()
   land.sites[2].grass = 12
   var played = game.start(1, land, fixtures.founders_with([120, 100, 80, 100, 90, 1]))
-  expect order(:morning, quote.offer(played, 1, 2)) == "Go and graze"
-  played.march(1, 2)
+  expect order(:morning, quote.offer(played, [1], 2)) == "Go and graze"
+  played.march([1], 2)
   expect played.pasture.grass_at(2) == 0
 }
 
@@ -25,8 +25,8 @@ test "the button says what a morning's march then does" (fat: [Scraps; 6], grass
   var land = fixtures.plain_land()
   land.sites[1].grass = grass
   var played = game.start(1, land, fixtures.founders_with(fat.map(amount => Int(amount))))
-  said = order(:morning, quote.offer(played, 1, 1))
-  played.march(1, 1) catch _ {
+  said = order(:morning, quote.offer(played, [1], 1))
+  played.march([1], 1) catch _ {
     expect said == "Can't go there"
     return
   }

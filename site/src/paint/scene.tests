@@ -6,7 +6,7 @@ test "a morning's march is a walk, and an evening's ends in a night" {
   var played = plain_game()
   expect of_march(played, 0, [0]).is_empty()
   expect of_march(played, 0, [0, 1]).map(scene => scene.hour) == [:day]
-  played.march(0, 1)
+  played.march([0], 1)
   scenes = of_march(played, 0, [1, 2])
   expect scenes.map(scene => scene.hour) == [:dusk, :night]
   expect scenes[1].path == [2] and scenes[1].valley.snow.trails.size == 2
@@ -33,6 +33,6 @@ test "the calves are in the picture as soon as spring comes" {
 test "the map labels known meadows with the grass that's left" {
   var played = Game(4)
   expect at_rest(played, 0).meadows().map(((_, grass)) => grass) == [400, 360, 720, 320, 680]
-  played.march(0, 43)
+  played.march([0], 43)
   expect at_rest(played, 0).meadows().has((43, 400 - 126))
 }

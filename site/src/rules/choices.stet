@@ -9,16 +9,16 @@ const most_suggestions = 3
 pub data Choice { key place: Place, total: Int?, deaths: Int = 0 }
 
 // Staying put comes last, and the rest go from best to worst.
-pub fn shortlist(game: Game, leader: Int) -> List<Choice> {
+pub fn shortlist(game: Game, team: [Int]) -> List<Choice> {
   if not game.is_winter() { return [] }
   elsewhere = grid.places.filter(place => place != game.place and game.valley.known.has(place))
   candidates = if game.phase == :morning {
     meadows(game, elsewhere)
   } else {
-    shelters(game, leader, elsewhere)
+    shelters(game, team, elsewhere)
   }
 
-  best(most_suggestions, game, leader, candidates) + best(1, game, leader, [game.place])
+  best(most_suggestions, game, team, candidates) + best(1, game, team, [game.place])
 }
 
 fn meadows(game: Game, places: [Place]) -> List<Place> {
@@ -26,22 +26,22 @@ fn meadows(game: Game, places: [Place]) -> List<Place> {
 }
 
 // One grove is as warm as another, so only the best of those nearby is offered.
-fn shelters(game: Game, leader: Int, places: [Place]) -> List<Place> {
+fn shelters(game: Game, team: [Int], places: [Place]) -> List<Place> {
   vents = places.filter(place => game.valley.ground(place) == :vent)
   groves = places.filter(
     place => game.valley.ground(place) == :pines and grid.distance(place, game.place) <= 2
   )
-  vents + best(1, game, leader, groves).map(choice => choice.place)
+  vents + best(1, game, team, groves).map(choice => choice.place)
 }
 
-fn choice_of(game: Game, leader: Int, place: Place) -> Choice {
-  :quoted(found) = quote.offer(game, leader, place) else return Choice { place, total: none }
+fn choice_of(game: Game, team: [Int], place: Place) -> Choice {
+  :quoted(found) = quote.offer(game, team, place) else return Choice { place, total: none }
   Choice { place, total: found.total(), deaths: found.deaths.size }
 }
 
 // A march that kills can look cheap, since the dead stop paying. So lives count before fat.
-fn best(count: Size, game: Game, leader: Int, places: [Place]) -> List<Choice> {
-  var choices = places.map(place => choice_of(game, leader, place))
+fn best(count: Size, game: Game, team: [Int], places: [Place]) -> List<Choice> {
+  var choices = places.map(place => choice_of(game, team, place))
   choices.sort_by(choice => (choice.total is none, choice.deaths, -(choice.total else 0)))
   choices.truncate(min(count, choices.size))
   choices

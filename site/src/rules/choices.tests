@@ -1,17 +1,17 @@
 import ./fixtures { plain_game }
 
 fn listed(game: Game) -> List<(Int, Int?)> {
-  shortlist(game, 1).map(choice => (Int(choice.place), choice.total))
+  shortlist(game, [1]).map(choice => (Int(choice.place), choice.total))
 }
 
 test "the morning offers grass, and the evening offers shelter" {
   var played = plain_game()
   expect listed(played) == [(2, 5), (0, 4)]
-  played.march(1, 2)
+  played.march([1], 2)
 
   // Tonight is frosty. The vent is two open steps away, and the pines cost 14 to break through to.
   expect listed(played) == [(0, -6 * (2 + 8)), (3, -14 - 6 * (1 + 15)), (2, -6 * 19)]
-  played.march(1, 0)
+  played.march([1], 0)
 
   // The meadow has been eaten bare.
   expect listed(played) == [(0, 4)]
@@ -19,9 +19,9 @@ test "the morning offers grass, and the evening offers shelter" {
 
 test "a choice says how many it would kill" {
   var played = plain_game()
-  for _ in 0..7 { played.march(0, 1) }
+  for _ in 0..7 { played.march([0], 1) }
 
   // The calf has 11 fat. A calm night takes 1 + 7 at the vent, 2 + 10 in the pines, and 11 here.
-  expect shortlist(played, 1).map(choice => (choice.place, choice.deaths))
+  expect shortlist(played, [1]).map(choice => (choice.place, choice.deaths))
     == [(0, 0), (3, 1), (1, 1)]
 }

@@ -11,7 +11,7 @@ pub Diary is Json
 
 pub fn Move.make(self, edit played: Game) {
   match self {
-    :march(leader, goal) => { played.march(leader, goal) }
+    :march(leader, goal) => { played.march([leader], goal) }
     :summer => played.pass_summer()
   }
 }

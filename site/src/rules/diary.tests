@@ -8,8 +8,8 @@ import ./weather
 
 test "a replay gives the game that was played" {
   var played = Game(4), diary = Diary { seed: 4, moves: [:march(0, 43), :march(3, 69)] }
-  played.march(0, 43)
-  played.march(3, 69)
+  played.march([0], 43)
+  played.march([3], 69)
   expect diary.replay() == played
   expect diary.moves.size == 2 and diary.last_leader() == 3
 }
@@ -77,7 +77,7 @@ test "a lone leader takes the routes that it always has, however thin it is" {
     var played = game.start(seed, land.generate(seed), crowd)
     for _ in 0..30 {
       (leader, goals) = (rng.below(played.herd.animals.size), grid.within(4, played.place))
-      path: List<Place> = (played.march(leader, goals[rng.below(goals.size)]).path) catch _ { [] }
+      path: List<Place> = (played.march([leader], goals[rng.below(goals.size)]).path) catch _ { [] }
       for number in path.map(place => Int(place)) + fixtures.fat_of(played) {
         checksum = (31 * checksum + number) % 1_000_000_007
       }

@@ -1,5 +1,4 @@
 // A whole game: five winters, with a morning's march and an evening's on each day.
-import ./bison { Bison }
 import ./detours
 import ./fat { Date, Reason }
 import ./grid { Place }
@@ -8,6 +7,7 @@ import ./land { Land }
 import ./pasture { Pasture }
 import ./routes { Step, Toll }
 import ./snowpack { Link, Snowpack }
+import ./teams
 import ./valley { Journey, Valley }
 import ./weather { Weather, winter_days }
 
@@ -15,7 +15,7 @@ pub const winters = 5
 
 pub type Phase = morning | dusk | spring | finished | lost
 
-pub type Refusal = out_of_season | no_leader | no_route | leader_too_thin(cost: Int)
+pub type Refusal = out_of_season | no_leader | no_route | leader_too_thin(cost: Int) | team_too_thin
 
 // How one winter went.
 pub data Year { survivors: Int, deaths: Int, fat_left: Int, calves: Int }
@@ -71,79 +71,75 @@ pub fn Game.is_spring(self) -> Bool { @phase is :spring | :finished }
 
 pub fn Game.tonight(self) -> Weather { @nights[@date.day - 1] }
 
-// A march needs winter, a living leader, and a known way that the leader can break and live.
-pub spec fn Game.allows(self, leader: Int, goal: Place) -> Bool {
-  animal = @herd.animals.get(leader) else return false
-  if @phase is not (:morning | :dusk) or animal.fat.amount == 0 { return false }
-  any walk: List<Step> { @can_lead(animal, walk, goal) }
+// A march needs winter, a team, and a known way that the team can bear.
+pub spec fn Game.allows(self, team: [Int], goal: Place) -> Bool {
+  if @phase is not (:morning | :dusk) or not @herd.is_team(team) { return false }
+  any walk: List<Step> { @can_lead(team, walk, goal) }
 }
 
-spec fn Game.can_lead(self, leader: Bison, walk: [Step], goal: Place) -> Bool {
-  routes.is_walk(walk, @valley.network([leader.kind()], @herd.head_count()), @place, goal)
-    and detours.is_bearable(walk, [leader.fat.amount])
+spec fn Game.can_lead(self, team: [Int], walk: [Step], goal: Place) -> Bool {
+  routes.is_walk(walk, @valley.network(@herd.kinds_in(team), @herd.head_count()), @place, goal)
+    and detours.is_bearable(walk, @herd.purses(team))
 }
 
-// The way that the herd would go behind this leader, who has to be able to pay for it and live.
-pub fn Game.plan(self, leader: Int, goal: Place) -> Journey {
-  claim succeeds == @allows(leader, goal)
+// The way that the herd would go behind this team, which has to be able to spare the cost.
+pub fn Game.plan(self, team: [Int], goal: Place) -> Journey {
+  claim succeeds == @allows(team, goal)
   claim if succeeds {
-    chosen = @herd.animals[leader]
-    @valley.bearable_journey(@place, goal, [chosen.kind()], [chosen.fat.amount], @herd.head_count())
-        == result
-      and (result.toll.breaking == 0
-        or chosen.fat.amount - result.toll.breaking - result.toll.stride > 0)
+    @valley.bearable_journey(
+      @place,
+      goal,
+      @herd.kinds_in(team),
+      @herd.purses(team),
+      @herd.head_count(),
+    ) == result
+      and result.toll.breaking <= teams.spare_between(@herd.purses(team), result.toll.stride)
   }
 
   // No way that it can lead is less tiring.
   claim if succeeds {
     every walk: List<Step> {
-      if @can_lead(@herd.animals[leader], walk, goal) {
-        result.effort(@herd.head_count()) <= routes.cost_of(walk)
-      }
+      if @can_lead(team, walk, goal) { result.effort(@herd.head_count()) <= routes.cost_of(walk) }
     }
   }
 
   // The dead never lead, and the living are never stuck, since they can always stay where they are.
-  spec is_living = @herd.animals.get(leader) is some(named) and named.fat.amount > 0
-  claim is_living or fails
-  claim if is_living and goal == @place and @phase is :morning | :dusk { succeeds }
+  claim fails or every number in team {
+    @herd.animals.get(number) is some(named) and named.fat.amount > 0
+  }
+
+  claim if @herd.is_team(team) and goal == @place and @phase is :morning | :dusk { succeeds }
 
   if not @is_winter() { fail Refusal.out_of_season }
-  animal = @herd.animals.get(leader) else fail Refusal.no_leader
-  if not animal.is_alive() { fail Refusal.no_leader }
-  way = @valley.bearable_journey(
-    @place,
-    goal,
-    [animal.kind()],
-    [animal.fat.amount],
-    @herd.head_count(),
-  )
+  if not @herd.is_team(team) { fail Refusal.no_leader }
+  kinds = @herd.kinds_in(team)
+  way = @valley.bearable_journey(@place, goal, kinds, @herd.purses(team), @herd.head_count())
   if way is some(journey) { return journey }
 
-  // The way that's easiest on the leader is the one that it would take alone.
-  easiest = @valley.journey(@place, goal, [animal.kind()], 1) else fail Refusal.no_route
+  // The way that's easiest on a leader is the one that it would take with no herd behind it.
+  easiest = @valley.journey(@place, goal, kinds, 1) else fail Refusal.no_route
+  if team.size > 1 { fail Refusal.team_too_thin }
   fail Refusal.leader_too_thin(easiest.toll.breaking + easiest.toll.stride)
 }
 
-// The price beside an animal in the roster, which is what it pays if it's given the lead. It's none
-// if the march would be refused. Each leader may go by a different route.
+// The price beside an animal in the roster, which is what it pays if it leads alone. It's none if
+// the march would be refused. Each leader may go by a different route.
 pub fn Game.breaking_cost(self, leader: Int, goal: Place) -> Int? {
-  claim if @plan(leader, goal) returns journey { result == journey.toll.breaking }
-  claim @allows(leader, goal) or result is none
+  claim if @plan([leader], goal) returns journey { result == journey.toll.breaking }
+  claim @allows([leader], goal) or result is none
 
-  planned = @plan(leader, goal) catch _ { return none }
+  planned = @plan([leader], goal) catch _ { return none }
   planned.toll.breaking
 }
 
-// What one animal owes for a march, under one reason. Each cost comes out of what the last one
-// left.
-spec fn Game.owed(self, number: Int, reason: Reason, leader: Int, goal: Place, toll: Toll) -> Int {
+// What one animal owes for a march under one reason, given its share of the breaking. Each cost
+// comes out of what the last one left.
+spec fn Game.owed(self, number: Int, reason: Reason, share: Int, goal: Place, toll: Toll) -> Int {
   animal = @herd.animals.get(number) else return 0
-  breaking: Int = if number == leader { toll.breaking } else { 0 }
-  walking = min(toll.stride, animal.fat.amount - breaking)
-  left = animal.fat.amount - breaking - walking
+  walking = min(toll.stride, animal.fat.amount - share)
+  left = animal.fat.amount - share - walking
   match reason {
-    :breaking => breaking
+    :breaking => share
     :walking => walking
     :sweeping if @phase == :morning => min(@valley.snow.cover(@valley.land, goal), max(left - 1, 0))
     :cold if @phase == :dusk => min(@nights[@date.day - 1].cold(@valley.ground(goal)), left)
@@ -151,13 +147,23 @@ spec fn Game.owed(self, number: Int, reason: Reason, leader: Int, goal: Place, t
   }
 }
 
+// What each animal pays of the breaking, when the team takes a route with this toll.
+pub fn Game.shares(self, team: [Int], toll: Toll) -> List<Int> {
+  // Only members pay, and their shares add up to the cost.
+  claim result.size == @herd.animals.size and result.sum() == toll.breaking
+  claim every number, share in result { share == 0 or (share > 0 and team.has(number)) }
+  claim teams.fattest_paid(result, @herd.purses(team))
+
+  teams.shares(toll, @herd.purses(team))
+}
+
 // Takes the herd to `goal`, which may be where it stands. In the morning it grazes there, and at
 // dusk it sleeps there.
-pub fn Game.march(edit self, leader: Int, goal: Place) -> ignorable Journey {
-  claim succeeds == old @allows(leader, goal)
+pub fn Game.march(edit self, team: [Int], goal: Place) -> ignorable Journey {
+  claim succeeds == old @allows(team, goal)
   claim if fails { identical(self, old self) }
 
-  claim if succeeds { @place == goal and result == old @plan(leader, goal) }
+  claim if succeeds { @place == goal and result == old @plan(team, goal) }
 
   // No fat comes from nowhere: the herd gains no more than the grass that's gone from where it is.
   claim @herd.wealth() + @pasture.grass_at(goal) <= old @herd.wealth() + old @pasture.grass_at(goal)
@@ -165,16 +171,26 @@ pub fn Game.march(edit self, leader: Int, goal: Place) -> ignorable Journey {
   // Each animal pays just what it owes, and eats only in the morning. Nobody pays to sweep grass
   // that's left buried.
   claim if succeeds {
+    shares = (old self).shares(team, result.toll)
     every number, was in old @herd.animals {
       every reason: Reason {
         paid = was.fat.listed(reason) - @herd.animals[number].fat.listed(reason)
         match reason {
           :grazing if old @phase == :morning => 0 <= -paid <= was.kind().appetite
           :sweeping if not @valley.snow.swept.has(goal) => paid == 0
-          else => paid == (old self).owed(number, reason, leader, goal, result.toll)
+          else => paid == (old self).owed(number, reason, shares[number], goal, result.toll)
         }
       }
     }
+  }
+
+  // None that pays for breaking dies of that and the walk, so it lives through a morning's march.
+  claim every number, was in old @herd.animals {
+    fat = @herd.animals[number].fat
+    breaking = was.fat.listed(:breaking) - fat.listed(:breaking)
+    walking = was.fat.listed(:walking) - fat.listed(:walking)
+    breaking == 0
+      or (was.fat.amount > breaking + walking and (fat.amount > 0 or old @phase == :dusk))
   }
 
   // All the grass that goes is eaten.
@@ -239,15 +255,15 @@ pub fn Game.march(edit self, leader: Int, goal: Place) -> ignorable Journey {
       and @phase == if any animal in @herd.animals { animal.fat.amount > 0 } { next } else { :lost }
   }
 
-  journey = @plan(leader, goal)
-  @walk(leader, journey)
+  journey = @plan(team, goal)
+  @walk(journey, @shares(team, journey.toll), @herd.sight(team))
   @place = goal
   if @phase == :morning { @feed() } else { @sleep() }
   if @herd.head_count() == 0 { @phase = :lost }
   journey
 }
 
-fn Game.walk(edit self, leader: Int, journey: Journey) {
+fn Game.walk(edit self, journey: Journey, shares: [Int], sight: Int) {
   claim identical(self, Game { ..old self, herd: @herd, valley: @valley })
   claim @herd.head_count() <= old @herd.head_count()
   claim @herd.grazed() == old @herd.grazed()
@@ -261,7 +277,7 @@ fn Game.walk(edit self, leader: Int, journey: Journey) {
 
   claim every number, was in old @herd.animals {
     fat = @herd.animals[number].fat
-    breaking: Int = if number == leader { min(journey.toll.breaking, was.fat.amount) } else { 0 }
+    breaking = min(shares[number], was.fat.amount)
     walking = min(journey.toll.stride, was.fat.amount - breaking)
     fat.amount == was.fat.amount - breaking - walking and every reason: Reason {
       was.fat.listed(reason) - fat.listed(reason) == match reason {
@@ -272,8 +288,8 @@ fn Game.walk(edit self, leader: Int, journey: Journey) {
     }
   }
 
-  @valley.tread(journey.path, @herd.animals[leader].kind().sight)
-  @herd.animals[leader].fat.spend(journey.toll.breaking, :breaking, @date)
+  @valley.tread(journey.path, sight)
+  @herd.pay_for_breaking(shares, @date)
   @herd.charge_each(journey.toll.stride, :walking, @date)
 }
 

@@ -8,7 +8,7 @@ const elder = 4
 
 test "a day out: break a trail, sweep, graze, and walk back to the vent for nothing but the steps" {
   var game = plain_game()
-  game.march(cow, 2)
+  game.march([cow], 2)
 
   // The cow pays 21 to lead. Each pays 2 to walk and 2 to sweep, and the thinnest share 50 of
   // grass.
@@ -16,7 +16,7 @@ test "a day out: break a trail, sweep, graze, and walk back to the vent for noth
   expect game.pasture.grass_at(2) == 0 and game.phase == :dusk
 
   // Each pays 2 to walk, and 8 for a frosty night at a vent.
-  game.march(cow, 0)
+  game.march([cow], 0)
   expect fat_of(game) == [106, 80, 80, 86, 79, 64]
   expect game.date.day == 2 and game.phase == :morning
 }
@@ -26,7 +26,7 @@ test "a meadow is swept once, and not at all for scraps" {
   land.sites[2].grass = 500
   land.sites[1].grass = 12
   var game = start(1, land, herd.founders())
-  for goal in [1, 1, 2, 2, 2] { game.march(cow, goal) }
+  for goal in [1, 1, 2, 2, 2] { game.march([cow], goal) }
   expect game.pasture.grass_at(1) == 12
   expect game.herd.animals[bull].fat.entries.count(entry => entry.reason == :sweeping) == 1
   expect game.herd.animals[bull].fat.entries.count(entry => entry.reason == :grazing) == 2
@@ -34,26 +34,26 @@ test "a meadow is swept once, and not at all for scraps" {
 
 test "nobody grazes at dusk" {
   var game = plain_game()
-  game.march(cow, 1)
-  game.march(cow, 2)
+  game.march([cow], 1)
+  game.march([cow], 2)
   expect game.pasture.grass_at(2) == 50
 }
 
 test "a leader is never sent to its death" {
   var game = plain_game()
   game.herd.animals[yearling].fat.spend(57, :cold, game.date)
-  expect game.plan(yearling, 2).toll.breaking == 20
+  expect game.plan([yearling], 2).toll.breaking == 20
   game.herd.animals[yearling].fat.spend(1, :cold, game.date)
-  expect game.march(yearling, 2) fails Refusal.leader_too_thin(22)
-  expect game.march(99, 2) fails Refusal.no_leader
-  expect game.march(bull, 13) fails Refusal.no_route
+  expect game.march([yearling], 2) fails Refusal.leader_too_thin(22)
+  expect game.march([99], 2) fails Refusal.no_leader
+  expect game.march([bull], 13) fails Refusal.no_route
 }
 
 test "a leader that can't break the straight way to a meadow goes round by the creek" {
   // In the fourth winter, the straight way to Elk Park would take 109 of the cow's 79 fat.
   var saved = fixtures.saved_game(3 * 33 + 20)
   var game = saved.replay()
-  path = game.march(cow, 43).path
+  path = game.march([cow], 43).path
   expect path.any(place => game.valley.ground(place) == :creek) and game.herd.head_count() == 14
 }
 
@@ -63,14 +63,26 @@ test "of two ways that are as tiring, the herd takes one that its leader survive
   large.animals.grow_by(8, copy large.animals[bull])
   var game = start(1, Land { ..fixtures.plain_land(), home: 1 }, large)
   game.valley.tread([1, 14, 2], 0)
-  expect game.march(cow, 2).path == [1, 14, 2]
+  expect game.march([cow], 2).path == [1, 14, 2]
 }
 
 test "the dead can't lead, even where there's no trail to break" {
   var game = plain_game()
-  game.march(cow, 1)
+  game.march([cow], 1)
   game.herd.animals[cow].fat.spend(999, :cold, game.date)
-  expect game.march(cow, each(0, 1, 2)) fails Refusal.no_leader
+  expect game.march([cow], each(0, 1, 2)) fails Refusal.no_leader
+}
+
+test "a team can't be empty, or have a calf, the dead or a stranger in it" {
+  var game = plain_game()
+  game.herd.animals[elder].fat.spend(999, :cold, game.date)
+  team: List<Int> = each([], [cow, 5], [cow, elder], [cow, 6])
+  expect game.march(team, 0) fails Refusal.no_leader
+}
+
+test "naming a member twice, as a damaged save might, doesn't double what it can spare" {
+  var game = start(1, fixtures.plain_land(), fixtures.founders_with([120, 20, 80, 100, 90, 60]))
+  expect game.march([cow, cow], 2) fails Refusal.team_too_thin
 }
 
 test "a march may cross the whole valley" {
@@ -79,16 +91,16 @@ test "a march may cross the whole valley" {
   game.herd.animals[bull].fat.gain(200, :grazing, game.date)
 
   // The first step is through one foot of snow, and the other 16 are through two.
-  journey = game.march(bull, 129)
+  journey = game.march([bull], 129)
   expect journey.path.size == 18 and game.place == 129
   expect fat_of(game) == [320 - (11 + 16 * 15) - 17, 83, 63, 83, 73, 43]
 }
 
 test "a herd that sleeps in the open with nothing to eat is lost" {
   var game = plain_game()
-  while game.is_winter() { game.march(bull, 1) }
+  while game.is_winter() { game.march([bull], 1) }
   expect game.phase == :lost and game.date.day == 8
-  expect game.march(bull, 1) fails Refusal.out_of_season
+  expect game.march([bull], 1) fails Refusal.out_of_season
   expect game.pass_summer() fails Refusal.out_of_season
 }
 
@@ -96,8 +108,8 @@ test "summer brings calves, grass and bare ground, and the herd remembers the va
   var land = fixtures.plain_land()
   land.sites[0].grass = 5000
   var game = start(1, land, herd.founders())
-  game.march(elder, 2)
-  while game.is_winter() { game.march(bull, 0) }
+  game.march([elder], 2)
+  while game.is_winter() { game.march([bull], 0) }
   expect game.phase == :spring and game.pasture.grass_at(2) == 0
 
   // Each was as fat as it could be, until the last night took 7.

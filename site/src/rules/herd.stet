@@ -1,5 +1,5 @@
 // What the herd does together, and what that does to each animal's fat.
-import ./bison { Bison }
+import ./bison { Bison, Kind }
 import ./fat { Date, Fat, Reason }
 
 pub const fat_per_calf = 160
@@ -60,6 +60,60 @@ pub fn Herd.leader(self, chosen: Int) -> Int {
     animal = @animals[number]
     (animal.can_break_trail(), animal.is_alive() and number == chosen, animal.fat.amount)
   }) else chosen
+}
+
+// A team is a list of its members' numbers. They're all alive, and a calf can only lead alone.
+pub fn Herd.is_team(self, team: [Int]) -> Bool {
+  claim result
+    == (team.size > 0 and every number in team {
+      @animals.get(number) is some(member)
+        and member.fat.amount > 0
+        and (member.age != 0 or team.size == 1)
+    })
+
+  not team.is_empty() and team.all(number => {
+    member = @animals.get(number) else return false
+    if team.size == 1 { member.is_alive() } else { member.can_break_trail() }
+  })
+}
+
+// Each kind is listed once, so a large team's steps are as quick to price as a small one's.
+pub fn Herd.kinds_in(self, team: [Int]) -> List<Kind> {
+  claim every kind: Kind {
+    result.has(kind) == any number in team { @animals.get(number)?.kind() == kind }
+  }
+
+  Kind.all.filter(kind => team.any(number => @animals[number].kind() == kind))
+}
+
+// The fat that each animal has to break trail with, which is 0 unless it's in the team.
+pub fn Herd.purses(self, team: [Int]) -> List<Int> {
+  claim result.size == @animals.size and every number, animal in @animals {
+    result[number] == if team.has(number) { animal.fat.amount } else { 0 }
+  }
+
+  List.filled_by(@animals.size, number => if team.has(number) {
+    @animals[number].fat.amount
+  } else {
+    0
+  })
+}
+
+// The herd sees as far as the team's farthest-seeing member.
+pub fn Herd.sight(self, team: [Int]) -> Int {
+  team.map(number => @animals[number].kind().sight).max() else panic("a team has a member")
+}
+
+pub fn Herd.pay_for_breaking(edit self, shares: [Int], date: Date) {
+  require shares.size == @animals.size and shares.all(share => share >= 0)
+  claim @continues(old self)
+  claim @wealth() <= old @wealth()
+  claim @grazed() == old @grazed()
+  claim every number, was in old @animals {
+    @animals[number].fat.follows(was.fat, -min(shares[number], was.fat.amount), :breaking)
+  }
+
+  for number, edit animal in @animals { animal.fat.spend(shares[number], :breaking, date) }
 }
 
 // Each animal pays this much, and one that can't pay and have some left dies.

@@ -92,17 +92,19 @@ fn Model.fallen(self, place: Place) -> Int {
 
 fn Model.unbroken(self, a: Place, b: Place) -> Int { (@fallen(a) + @fallen(b)).ceil_div(2) }
 
-// What the leader pays for a step, and what each animal does.
-fn Model.toll(self, leader: Animal, from: Place, to: Place) -> (Int, Int)? {
+// What the team pays for a step, and what each animal does.
+fn Model.toll(self, team: [Animal], from: Place, to: Place) -> (Int, Int)? {
   ground = @land.sites[to].ground
   if not touches(from, to) or not @known.has(to) or ground == :crag { return none }
   feet = @drifts.get((from, to)) else @unbroken(from, to)
-  (try leader.price_of(feet), if ground == :creek { 2 } else { 1 })
+  prices = team.filter_map(member => member.price_of(feet))
+  if prices.size < team.size { return none }
+  (try prices.max(), if ground == :creek { 2 } else { 1 })
 }
 
 // The tolls of the ways to `goal`, in order of what each animal pays. A way is left out unless it's
-// easier on the leader than all those before it.
-fn Model.tolls_to(self, leader: Animal, goal: Place) -> List<(Int, Int)> {
+// easier on the team than all those before it.
+fn Model.tolls_to(self, team: [Animal], goal: Place) -> List<(Int, Int)> {
   var tolls = List<(Int, Int)>(), least_breaking = Map<Place, Int>()
   var waiting: List<(Int, Int, Place)> = [(0, 0, @place)]
   while waiting.min() is some((stride, breaking, place)) {
@@ -110,7 +112,7 @@ fn Model.tolls_to(self, leader: Animal, goal: Place) -> List<(Int, Int)> {
     least_breaking[place] = breaking
     waiting.retain(it => it.2 != place or it.1 < breaking)
     for next in beside[place] {
-      more = @toll(leader, place, next) else continue
+      more = @toll(team, place, next) else continue
       if least_breaking.get(next) is some(least) and least <= breaking + more.0 { continue }
       waiting.push((stride + more.1, breaking + more.0, next))
     }
@@ -121,17 +123,19 @@ fn Model.tolls_to(self, leader: Animal, goal: Place) -> List<(Int, Int)> {
 
 // Two ways may be as tiring as each other, so this takes the game's, and checks that it's a best
 // one.
-fn Model.march(edit self, number: Int, goal: Place, path: [Place]) -> Refusal? {
+fn Model.march(edit self, numbers: [Int], goal: Place, path: [Place]) -> Refusal? {
   if @phase is not (:morning | :dusk) { return :out_of_season }
-  leader = copy @animals.get(number) else return :no_leader
-  if leader.fat == 0 { return :no_leader }
-  ways = @tolls_to(leader, goal)
+  team = numbers.filter_map(number => copy @animals.get(number)).filter(member => member.fat > 0)
+  if team.is_empty() or team.size < numbers.size { return :no_leader }
+  if team.size > 1 and team.any(member => member.age == 0) { return :no_leader }
+  ways = @tolls_to(team, goal)
   needed = ways.map(way => way.0 + way.1).min() else return :no_route
-  bearable = ways.filter(way => way.0 == 0 or way.0 + way.1 < leader.fat)
-  least = bearable.map(way => way.0 + way.1 * @heads()).min() else return :leader_too_thin(needed)
+  too_thin: Refusal = if team.size == 1 { :leader_too_thin(needed) } else { :team_too_thin }
+  bearable = ways.filter(way => way.0 <= team.sum(member => max(member.fat - way.1 - 1, 0)))
+  least = bearable.map(way => way.0 + way.1 * @heads()).min() else return too_thin
   expect path.first() == @place and path.last() == goal
   steps = List.filled_by(path.size - 1, index => (path[index], path[index + 1]))
-  tolls = steps.map(((from, to)) => @toll(leader, from, to) else panic("that step can't be taken"))
+  tolls = steps.map(((from, to)) => @toll(team, from, to) else panic("that step can't be taken"))
   (breaking, stride) = (tolls.sum(toll => toll.0), tolls.sum(toll => toll.1))
   expect breaking + stride * @heads() == least and bearable.has((breaking, stride))
 
@@ -141,10 +145,20 @@ fn Model.march(edit self, number: Int, goal: Place, path: [Place]) -> Refusal? {
   }
 
   for place in path {
-    @look(place, if leader.age > 8 { 3 } else { 2 })
+    @look(place, if team.any(member => member.age > 8) { 3 } else { 2 })
   }
 
-  @animals[number].note(-breaking, :breaking, @date)
+  // Each fat that a member has is listed by how much it would have left, and the highest go.
+  var held = List<(Int, Int)>()
+  for number in numbers {
+    for left in 0..@animals[number].fat { held.push((-left, number)) }
+  }
+
+  spent = held.sorted()[..breaking]
+  for number in numbers {
+    @animals[number].note(-spent.count(it => it.1 == number), :breaking, @date)
+  }
+
   for edit animal in @animals { animal.note(-stride, :walking, @date) }
   @place = goal
   if @phase == :morning { @feed() } else { @sleep() }
@@ -254,15 +268,26 @@ fn Model.expect_same(self, played: Game) {
 }
 
 // Gives one order to both, which have to refuse it for the same reason or else end up the same.
-fn march_both(edit played: Game, edit model: Model, leader: Int, goal: Place) {
-  path: List<Place> = (played.plan(leader, goal).path) catch _ { [] }
-  if model.march(leader, goal, path) is some(reason) {
-    expect played.march(leader, goal) fails given and given == reason
+fn march_both(edit played: Game, edit model: Model, team: [Int], goal: Place) {
+  path: List<Place> = (played.plan(team, goal).path) catch _ { [] }
+  if model.march(team, goal, path) is some(reason) {
+    expect played.march(team, goal) fails given and given == reason
   } else {
-    played.march(leader, goal)
+    played.march(team, goal)
   }
 
   model.expect_same(played)
+}
+
+// Half of the time this is one animal, and otherwise it's up to six, in any order.
+fn draw_team(from: [Int], edit rng: Rng) -> List<Int> {
+  rng.sample(from, min(if rng.below(2) == 0 { 1 } else { rng.below(7) }, from.size))
+}
+
+fn Model.trailbreakers(self) -> List<Int> {
+  List
+    .filled_by(@animals.size, number => number)
+    .filter(it => @animals[it].fat > 0 and @animals[it].age > 0)
 }
 
 // Plays to the end. Half of the orders are for home, and the rest go up to `reach` steps from it.
@@ -273,9 +298,11 @@ fn play_both(seed: Int, land: Land, reach: Int) -> Game {
   goals = grid.within(reach, land.home)
   while played.is_winter() {
     goal = if rng.below(2) == 0 { land.home } else { goals[rng.below(goals.size)] }
-    march_both(edit played, edit model, rng.below(model.animals.size + 2) - 1, goal)
+    anyone = List.filled_by(model.animals.size + 2, number => number - 1)
+    team = draw_team(if rng.below(2) == 0 { anyone } else { model.trailbreakers() }, edit rng)
+    march_both(edit played, edit model, team, goal)
     if played.is_winter() { continue }
-    march_both(edit played, edit model, played.herd.leader(0), played.place)
+    march_both(edit played, edit model, [played.herd.leader(0)], played.place)
     if played.phase == :spring {
       played.pass_summer()
       model.pass_summer()
@@ -304,10 +331,10 @@ test "the game agrees with the model through all five winters" {
   expect play_both(seed, lush, 2).phase == :finished
 }
 
-// The more that follow, the more often the least tiring way is one that would kill the leader.
+// The more that follow, the more often the least tiring way is one that the team can't bear.
 test "the game agrees with the model for a large herd with thin leaders" {
   set_time_limit(120s)
-  seed = each(0..30)
+  (seed, is_shared) = (each(0..30), each(false, true))
   laid_out = land.generate(seed)
   var crowd = herd.founders(), model = Model(seed, laid_out), rng = random.new(seed)
   for number in 0..rng.below(20) {
@@ -324,6 +351,12 @@ test "the game agrees with the model for a large herd with thin leaders" {
   var played = game.start(seed, laid_out, crowd)
   goals = grid.within(4, laid_out.home)
   for _ in 0..30 {
-    march_both(edit played, edit model, rng.below(model.animals.size), goals[rng.below(goals.size)])
+    team: List<Int> = if is_shared {
+      draw_team(model.trailbreakers(), edit rng)
+    } else {
+      [rng.below(model.animals.size)]
+    }
+
+    march_both(edit played, edit model, team, goals[rng.below(goals.size)])
   }
 }

@@ -11,7 +11,7 @@ pub fn fattest(played: Game) -> Int {
 }
 
 fn gain(played: Game, goal: Place) -> Int {
-  :quoted(found) = quote.offer(played, fattest(played), goal) else return -9999
+  :quoted(found) = quote.offer(played, [fattest(played)], goal) else return -9999
   found.total() - 100 * found.deaths.size
 }
 
@@ -28,7 +28,7 @@ fn best_bed(played: Game) -> Place {
 
 fn gain_by_dawn(played: Game, meadow: Place) -> Int {
   var trial = copy played
-  trial.march(fattest(played), meadow) catch _ { return -9999 }
+  trial.march([fattest(played)], meadow) catch _ { return -9999 }
   gain(played, meadow) + gain(trial, best_bed(trial))
 }
 
@@ -56,7 +56,7 @@ pub fn play_out(seed: Int, choose: fn(Game) -> Place) -> Game {
     if played.phase == :spring {
       played.pass_summer()
     } else {
-      played.march(fattest(played), choose(played))
+      played.march([fattest(played)], choose(played))
     }
   }
 

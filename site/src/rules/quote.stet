@@ -20,9 +20,9 @@ pub fn Quote.travel_cost(self) -> Int {
 pub type Offer = quoted(Quote) | refused(Refusal)
 
 // The game as it would stand after the real march, for claims to compare with.
-fn marched(game: Game, leader: Int, goal: Place) -> Game? {
+fn marched(game: Game, team: [Int], goal: Place) -> Game? {
   var played = copy game
-  played.march(leader, goal) catch _ { return none }
+  played.march(team, goal) catch _ { return none }
   played
 }
 
@@ -40,12 +40,12 @@ spec fn is_bill(lines: [Line], before: [Bison], after: [Bison]) -> Bool {
   }
 }
 
-pub fn offer(game: Game, leader: Int, goal: Place) -> Offer {
-  claim (result is :quoted(_)) == game.allows(leader, goal)
-  claim if result is :quoted(quote) { quote.path == game.plan(leader, goal).path }
+pub fn offer(game: Game, team: [Int], goal: Place) -> Offer {
+  claim (result is :quoted(_)) == game.allows(team, goal)
+  claim if result is :quoted(quote) { quote.path == game.plan(team, goal).path }
 
   // Each animal ends up with the fat that was shown.
-  claim if result is :quoted(quote) and marched(game, leader, goal) is some(played) {
+  claim if result is :quoted(quote) and marched(game, team, goal) is some(played) {
     quote.fat_after == played.herd.animals.map(animal => animal.fat.amount)
   }
 
@@ -58,13 +58,13 @@ pub fn offer(game: Game, leader: Int, goal: Place) -> Offer {
 
   // Each line of the bill is what the ledgers will show, and they add up to the herd's change in
   // fat.
-  claim if result is :quoted(quote) and marched(game, leader, goal) is some(played) {
+  claim if result is :quoted(quote) and marched(game, team, goal) is some(played) {
     is_bill(quote.lines, game.herd.animals, played.herd.animals)
       and quote.lines.sum(line => line.change) == played.herd.wealth() - game.herd.wealth()
   }
 
   var trial = copy game
-  journey = trial.march(leader, goal) catch refusal { return :refused(refusal) }
+  journey = trial.march(team, goal) catch refusal { return :refused(refusal) }
   (before, after) = (game.herd.animals[..], trial.herd.animals[..])
   :quoted(Quote {
     path: journey.path,

@@ -1,7 +1,7 @@
 import ./fixtures { fat_of, plain_game }
 
 test "a quote lists each cost of a morning" {
-  :quoted(quote) = offer(plain_game(), 1, 2) else panic("the march was refused")
+  :quoted(quote) = offer(plain_game(), [1], 2) else panic("the march was refused")
   expect quote.lines.map(line => (line.reason, line.change))
     == [(:breaking, -21), (:walking, -12), (:sweeping, -12), (:grazing, 50)]
   expect quote.total() == 5 and quote.travel_cost() == 33
@@ -13,10 +13,10 @@ test "every march does just what was quoted" (seed: u8, orders: List<(u8, u8)>) 
   for (number, pick) in orders {
     known = grid.places.filter(place => played.valley.known.has(place))
     (leader, goal) = (Int(number) % 6, known[Int(pick) % known.size])
-    :quoted(quote) = offer(played, leader, goal) else continue
+    :quoted(quote) = offer(played, [leader], goal) else continue
     (fat, heads) = (played.herd.total_fat(), played.herd.head_count())
     living = played.herd.animals.filter(animal => animal.is_alive()).map(animal => animal.name)
-    expect played.march(leader, goal).path == quote.path
+    expect played.march([leader], goal).path == quote.path
     expect fat_of(played) == quote.fat_after
     expect played.herd.total_fat() == fat + quote.total()
     expect played.herd.head_count() == heads - quote.deaths.size

@@ -6,7 +6,7 @@ import ../session
 import ../words
 
 pub view Orders() {
-  live shortlist = choices.shortlist(session.played, session.leader)
+  live shortlist = choices.shortlist(session.played, [session.leader])
   live leader_name = session.played.herd.animals[session.leader].name
   live is_deadly = session.offer is :quoted(quote) and not quote.deaths.is_empty()
 

@@ -16,7 +16,7 @@ fn proposal_for(place: Place?) -> Proposal? {
   goal = try place
   game = session.played
   if not game.is_winter() { return none }
-  offer = quote.offer(game, session.leader, goal)
+  offer = quote.offer(game, [session.leader], goal)
   caption = words.caption(game, session.leader, goal, offer)
   match offer {
     :quoted(found) => Proposal {
