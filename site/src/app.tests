@@ -56,6 +56,14 @@ test "a reload keeps the game and its leader, even in the middle of a walk" {
   expect tab.is_visible("Sleep here") and tab.is_checked("Sage leads")
 }
 
+test "a saved team comes back, and leads the next march" {
+  tab = open_saved(Diary { seed: 4, moves: [:team_march([1, 3], 43)] })
+  expect steps.leaders(tab) == ["Sage", "Willow"]
+  march_to(tab, "Old Kettle")
+  expect tab.stored(:local, "winter-herd")
+    == `{"seed":4,"moves":[{"team_march":[[1,3],43]},{"team_march":[[1,3],69]}]}`
+}
+
 test "a march in another tab is followed, and clears a choice that's out of date" {
   set_time_limit(120s)
   (first, second) = (open_game(), open_game())

@@ -35,8 +35,7 @@ fn look(across: Int, down: Int) {
 
 fn pass_the_lead() {
   animals = session.played.herd.animals
-  in_turn = List.filled_by(animals.size, offset => (session.leader + 1 + offset) % animals.size)
-  session.choose_leader(
-    in_turn.first_where(number => animals[number].can_break_trail()) else return
-  )
+  in_turn = List.filled_by(animals.size, offset => (session.team[0] + 1 + offset) % animals.size)
+  next = in_turn.first_where(number => animals[number].can_break_trail()) else return
+  session.choose_team([next])
 }

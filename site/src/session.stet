@@ -27,16 +27,16 @@ pub var notice: Text? = none
 // The map shows the route to a place that's pointed at, but only the chosen one can be marched to.
 pub var pointed: Place? = none
 pub var chosen: Place? = none
-var chosen_leader = 0
+var chosen_team: List<Int> = [0]
 
-pub live leader = @played.herd.leader(@chosen_leader)
+pub live team = @played.herd.team(@chosen_team)
 pub live goal: Place = @chosen else @played.place
-pub live offer = quote.offer(@played, [@leader], @goal)
+pub live offer = quote.offer(@played, @team, @goal)
 
 // `cue` goes up whenever the picture moves on to another scene.
 pub var cue = 0
 pub var playback: Scene? = none
-pub live showing: Scene = @playback else scene.at_rest(@played, @leader)
+pub live showing: Scene = @playback else scene.at_rest(@played, @team)
 
 action play_back(scenes: List<Scene>) {
   restart if running
@@ -92,7 +92,7 @@ fn change_game<E>(change: fn() fails E) {
 
 fn resume(take from: Diary) {
   @played = from.replay()
-  @chosen_leader = from.last_leader()
+  @chosen_team = from.last_team()
   @history = from
   choose(none)
   play_back([])
@@ -123,7 +123,7 @@ pub fn click(place: Place?) {
   }
 }
 
-pub fn choose_leader(number: Int) { @chosen_leader = number }
+pub fn choose_team(members: [Int]) { @chosen_team = members }
 
 // While this runs, no move is made. So a double click can't spend a second march unseen.
 action pause() {
@@ -136,8 +136,10 @@ pub fn march() {
   if pause.running { return }
   :quoted(agreed) = @offer else return
   change_game(() => {
-    play_back(scene.of_march(@played, @leader, agreed.path))
-    make(:march(@leader, @goal))
+    // An animal that has taken over from the dead keeps the lead, as it would after a reload.
+    choose_team(copy @team)
+    play_back(scene.of_march(@played, @team, agreed.path))
+    make(diary.march_behind(@team, @goal))
   })
 }
 

@@ -19,6 +19,9 @@ pub fn choose(tab: BrowserTab, place: Str) { tab.click(css(".choice strong", tex
 
 pub fn lead_with(tab: BrowserTab, name: Str) { tab.click(css(".animal strong", text: name)) }
 
+// The names on the cards that are marked as leading.
+pub fn leaders(tab: BrowserTab) -> List<Text> { tab.texts(css(".leader strong")) }
+
 pub fn march(tab: BrowserTab) {
   tab.click(css("#march"))
   wait(450ms)

@@ -49,16 +49,21 @@ pub fn prospect(game: Game, place: Place) -> Text {
   "{grass} grass, {snow}"
 }
 
+// Whoever leads, as the subject of a sentence.
+pub fn leader(game: Game, team: [Int]) -> Text {
+  if team is [only] { game.herd.animals[only].name } else { "The team" }
+}
+
 // The lines that the map shows beside a place.
-pub fn caption(game: Game, leader: Int, goal: Place, offer: Offer) -> List<Text> {
+pub fn caption(game: Game, team: [Int], goal: Place, offer: Offer) -> List<Text> {
   var lines: List<Text> = [title(game, goal), prospect(game, goal)]
   match offer {
     :quoted(quote) => {
       lines.push("Route costs {quote.travel_cost()} · {signed(quote.total())} fat in all")
       if not quote.deaths.is_empty() { lines.push("{quote.deaths.size} would die") }
     }
-    :refused(:leader_too_thin(_)) =>
-      lines.push("{game.herd.animals[leader].name} is too thin to lead")
+    :refused(:leader_too_thin(_) | :team_too_thin) =>
+      lines.push("{leader(game, team)} is too thin to lead")
     :refused(_) => {}
   }
 
@@ -80,12 +85,14 @@ pub fn order(phase: Phase, offer: Offer) -> Text {
   if is_here { "Rest here, unfed" } else { "Go, unfed" }
 }
 
-pub fn refusal(reason: Refusal, leader: Str) -> Text {
+pub fn refusal(game: Game, team: [Int], reason: Refusal) -> Text {
+  name = leader(game, team)
   match reason {
     :out_of_season => "The winter is over."
     :no_leader => "There's nobody to lead."
-    :no_route => "The herd knows no way there that {leader} can lead."
-    :leader_too_thin(cost) => "{leader} needs more than {cost} fat to break a trail there. Choose another leader, or a nearer place."
+    :no_route if team.size > 1 => "The herd knows no way there."
+    :no_route => "The herd knows no way there that {name} can lead."
+    :leader_too_thin(cost) => "{name} needs more than {cost} fat to break a trail there. Choose another leader, or a nearer place."
     :team_too_thin =>
       "The team is too thin to break a trail there. Choose other leaders, or a nearer place."
   }

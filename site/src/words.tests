@@ -1,13 +1,20 @@
 import ./rules/fixtures { plain_game }
 
 fn caption_of(goal: Place) -> List<Text> {
-  caption(plain_game(), 1, goal, quote.offer(plain_game(), [1], goal))
+  caption(plain_game(), [1], goal, quote.offer(plain_game(), [1], goal))
 }
 
 test "the map's caption prices a march, and gives away nothing that's in the mist" {
   expect caption_of(2) == ["Meadow", "50 grass, 2 ft of snow", "Route costs 33 · +5 fat in all"]
   expect caption_of(13) == ["Crag", "Too steep to climb"]
   expect caption_of(99) == ["Unknown ground", "Walk closer to see it"]
+}
+
+test "a refusal names a lone leader, or else the team" {
+  played = game.start(1, fixtures.plain_land(), fixtures.founders_with([120, 9, 80, 9, 90, 60]))
+  (team, said): (List<Int>, Text) =
+    each(([1], "Sage is too thin to lead"), ([1, 3], "The team is too thin to lead"))
+  expect caption(played, team, 2, quote.offer(played, team, 2)).last() == said
 }
 
 test "the button says that the herd will graze, if a death on the way makes the grass worth it" {

@@ -20,8 +20,8 @@ pub type Pose = standing | walking | grazing | lying
 
 pub data Figure { kind: Kind, at: Point, faces_west: Bool, pose: Pose, is_leader: Bool }
 
-// `slot` is its place in the huddle, and `rank` its place in the file, where the leader's is 0.
-pub data Actor { kind: Kind, slot: Int, rank: Int }
+// `slot` is its place in the huddle, and `rank` its place in the file, where the first is 0.
+pub data Actor { kind: Kind, slot: Int, rank: Int, is_leader: Bool = false }
 
 // How far along its way an animal is, from 0 to 1. Each sets out a little after the one in front.
 pub fn progress_of(rank: Int, count: Int, steps: Int, progress: F64) -> F64 {
@@ -81,7 +81,7 @@ pub fn figure(actor: Actor, count: Int, path: [Place], progress: F64, rest: Pose
       at.x > center(path[path.size - 1]).x
     },
     pose: if is_walking { :walking } else { rest },
-    is_leader: actor.rank == 0,
+    is_leader: actor.is_leader,
   }
 }
 

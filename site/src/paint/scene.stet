@@ -27,13 +27,15 @@ pub fn Scene.meadows(self) -> List<(Place, Int)> {
   known.map(place => (place, Int(@pasture.grass_at(place)))).filter(((_, grass)) => grass > 0)
 }
 
-fn cast_of(game: Game, leader: Int) -> List<Actor> {
+fn cast_of(game: Game, team: [Int]) -> List<Actor> {
   var cast = List<Actor>()
   for number, animal in game.herd.animals {
     if not animal.is_alive() { continue }
     slot = cast.size
-    rank = if number == leader { 0 } else if number < leader { slot + 1 } else { slot }
-    cast.push(Actor { kind: animal.kind(), slot, rank })
+
+    // The team walks in front, so a follower is also behind the members that are listed after it.
+    rank = team.find(number) else (slot + team.count(member => member > number))
+    cast.push(Actor { kind: animal.kind(), slot, rank, is_leader: team.has(number) })
   }
 
   if game.phase == :spring {
@@ -46,14 +48,14 @@ fn cast_of(game: Game, leader: Int) -> List<Actor> {
 }
 
 // The scene in which the game waits for the player.
-pub fn at_rest(game: Game, leader: Int) -> Scene {
+pub fn at_rest(game: Game, team: [Int]) -> Scene {
   is_dusk = game.phase == :dusk
   is_spring = game.is_spring()
   is_feeding = is_spring or (is_dusk and game.valley.snow.swept.has(game.place))
   Scene {
     valley: game.valley,
     pasture: game.pasture,
-    cast: cast_of(game, leader),
+    cast: cast_of(game, team),
     path: [game.place],
     pose: if is_feeding { :grazing } else { :standing },
     hour: if is_dusk { :dusk } else if game.phase == :lost { :night } else { :day },
@@ -63,15 +65,15 @@ pub fn at_rest(game: Game, leader: Int) -> Scene {
 }
 
 // The walk, if there's any, and then the night, if the march was made at dusk.
-pub fn of_march(before: Game, leader: Int, path: [Place]) -> List<Scene> {
-  var scenes = List<Scene>(), scene = at_rest(before, leader)
+pub fn of_march(before: Game, team: [Int], path: [Place]) -> List<Scene> {
+  var scenes = List<Scene>(), scene = at_rest(before, team)
   if path.size > 1 {
     scenes.push(Scene { ..scene, path, pose: :standing, length: 500ms + 250ms * min(path.size, 8) })
   }
 
   if before.phase != :dusk { return scenes }
 
-  scene.valley.tread(path, before.herd.animals[leader].kind().sight)
+  scene.valley.tread(path, before.herd.sight(team))
   length = if scene.weather == :storm { 2600ms } else { 1400ms }
   scenes + [Scene { ..scene, path: path[path.size - 1..], pose: :lying, hour: :night, length }]
 }

@@ -3,8 +3,13 @@ import json { Json }
 import ./game { Game }
 import ./grid { Place }
 
-pub type Move = march(leader: Int, goal: Place) | summer
+pub type Move = march(leader: Int, goal: Place) | summer | team_march(team: List<Int>, goal: Place)
 pub Move is Json
+
+// A team of one is saved as it was before there were teams, so an older page can still read it.
+pub fn march_behind(team: [Int], goal: Place) -> Move {
+  if team is [leader] { :march(leader, goal) } else { :team_march(team, goal) }
+}
 
 pub data Diary { seed: Int, moves: List<Move> = [] }
 pub Diary is Json
@@ -12,6 +17,7 @@ pub Diary is Json
 pub fn Move.make(self, edit played: Game) {
   match self {
     :march(leader, goal) => { played.march([leader], goal) }
+    :team_march(team, goal) => { played.march(team, goal) }
     :summer => played.pass_summer()
   }
 }
@@ -28,12 +34,13 @@ pub fn Diary.replay(edit self) -> Game {
   played
 }
 
-pub fn Diary.last_leader(self) -> Int {
+pub fn Diary.last_team(self) -> List<Int> {
   for move in reverse @moves {
-    if move is :march(leader, _) { return leader }
+    if move is :march(leader, _) { return [leader] }
+    if move is :team_march(team, _) { return team }
   }
 
-  0
+  [0]
 }
 
 // The diary as it stood when this winter began.

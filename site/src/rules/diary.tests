@@ -11,13 +11,29 @@ test "a replay gives the game that was played" {
   played.march([0], 43)
   played.march([3], 69)
   expect diary.replay() == played
-  expect diary.moves.size == 2 and diary.last_leader() == 3
+  expect diary.moves.size == 2 and diary.last_team() == [3]
+}
+
+test "a team's march is saved with its members, and a lone leader's as it always was" {
+  saved = `{"seed":4,"moves":[{"march":[0,43]},{"team_march":[[1,3],69]}]}`
+  var diary = Diary { seed: 4, moves: [march_behind([0], 43), march_behind([1, 3], 69)] }
+  expect json.encode(diary) == saved and json.decode<Diary>(saved) == diary
+  var played = Game(4)
+  played.march([0], 43)
+  played.march([1, 3], 69)
+  expect diary.replay() == played
+  diary.moves.push(:summer)
+  expect diary.last_team() == [1, 3]
 }
 
 test "a replay stops at a move that breaks the rules" {
   var diary = Diary {
     seed: 4,
-    moves: [:march(0, 43), each(Move.summer, Move.march(-1, 69)), :march(0, 69)],
+    moves: [
+      :march(0, 43),
+      each(Move.summer, Move.march(-1, 69), Move.team_march([], 69), Move.team_march([1, 5], 69)),
+      :march(0, 69),
+    ],
   }
 
   expect diary.replay().place == 43

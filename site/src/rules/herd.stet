@@ -62,6 +62,25 @@ pub fn Herd.leader(self, chosen: Int) -> Int {
   }) else chosen
 }
 
+// The chosen animals that can still lead, in the roster's order. If none can, one leads alone.
+pub fn Herd.team(self, chosen: [Int]) -> List<Int> {
+  spec is_left = any number, animal in @animals { chosen.has(number) and animal.can_break_trail() }
+  claim if is_left {
+    every number, animal in @animals {
+      result.has(number) == (chosen.has(number) and animal.can_break_trail())
+    }
+  } else {
+    result == [@leader(chosen.first() else 0)]
+  }
+
+  // While any animal lives, the herd has a team that the rules accept.
+  claim if any animal in @animals { animal.fat.amount > 0 } { @is_team(result) }
+
+  numbers = List.filled_by(@animals.size, number => number)
+  left = numbers.filter(number => chosen.has(number) and @animals[number].can_break_trail())
+  if left.is_empty() { [@leader(chosen.first() else 0)] } else { left }
+}
+
 // A team is a list of its members' numbers. They're all alive, and a calf can only lead alone.
 pub fn Herd.is_team(self, team: [Int]) -> Bool {
   claim result

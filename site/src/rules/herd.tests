@@ -57,3 +57,15 @@ test "when the leader dies, the fattest trailbreaker takes over" {
   herd.charge_each(40, :cold, today)
   expect herd.leader(1) == 3
 }
+
+test "the dead drop out of a team, and the fattest takes over from the last" {
+  var herd = cows([20, 30, 40, 70, 50])
+  herd.animals[3].age = 0
+  expect herd.team([1, 3, 0, 99]) == [0, 1]
+  herd.charge_each(20, :cold, today)
+  expect herd.team([0, 1]) == [1]
+  herd.charge_each(10, :cold, today)
+  expect herd.team([0, 1]) == [4]
+  herd.charge_each(20, :cold, today)
+  expect herd.team([0, 1]) == [3]
+}

@@ -88,6 +88,7 @@ test "a member with nothing to spare pays no share, and its death is foretold" {
   played.march([sage, willow], place("Elk Park"))
   expect shares(played) == [[], [], [], [35], [], []]
   expect fat_of(played) == [139, 0, 95, 82, 105, 73]
+  expect played.herd.team([sage, willow]) == [willow]
 }
 
 test "a team goes round if it's a little too thin, and is refused if it's thinner still" {

@@ -6,8 +6,8 @@ import ../session
 import ../words
 
 pub view Orders() {
-  live shortlist = choices.shortlist(session.played, [session.leader])
-  live leader_name = session.played.herd.animals[session.leader].name
+  live shortlist = choices.shortlist(session.played, session.team)
+  live leader_name = words.leader(session.played, session.team)
   live is_deadly = session.offer is :quoted(quote) and not quote.deaths.is_empty()
 
   <section class="orders panel" aria-labelledby="question">
@@ -28,7 +28,7 @@ pub view Orders() {
       </h3>
       match session.offer {
         :quoted(quote) => <Bill quote={quote} leader_name={@leader_name}/>
-        :refused(reason) => <p class="peril">{words.refusal(reason, @leader_name)}</p>
+        :refused(reason) => <p class="peril">{words.refusal(session.played, session.team, reason)}</p>
       }
     </div>
     <button

@@ -17,7 +17,7 @@ pub view Roster() {
       <h2 id="who-leads">
         if session.played.is_winter() { "Who takes the lead?" } else { "The herd" }
       </h2>
-      <button class="ghost small" on.click={@open_ledger = session.leader}>"Ledgers"</button>
+      <button class="ghost small" on.click={@open_ledger = session.team[0]}>"Ledgers"</button>
     </header>
     <div class="animals" role="radiogroup" aria-labelledby="who-leads">
       for number, animal in @herd.animals key number {
@@ -45,16 +45,16 @@ view Card(number: Int, animal: Bison, on.open) {
     @fat
   }
 
-  <div class="animal" class.leader={number == session.leader} class.doomed={@fat_after == 0}>
+  <div class="animal" class.leader={session.team.has(number)} class.doomed={@fat_after == 0}>
     <label>
       <input
         type="radio"
         name="leader"
         class="sr-only"
         aria-label="{animal.name} leads"
-        checked={number == session.leader}
+        checked={session.team == [number]}
         disabled={not animal.can_break_trail()}
-        on.change={session.choose_leader(number)}
+        on.change={session.choose_team([number])}
         on.keydown={if event.key.starts_with("Arrow") { event.stop_propagation() }}
       />
       <strong>{animal.name}</strong>

@@ -16,8 +16,8 @@ fn proposal_for(place: Place?) -> Proposal? {
   goal = try place
   game = session.played
   if not game.is_winter() { return none }
-  offer = quote.offer(game, [session.leader], goal)
-  caption = words.caption(game, session.leader, goal, offer)
+  offer = quote.offer(game, session.team, goal)
+  caption = words.caption(game, session.team, goal, offer)
   match offer {
     :quoted(found) => Proposal {
       goal,
