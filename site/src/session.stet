@@ -125,6 +125,12 @@ pub fn click(place: Place?) {
 
 pub fn choose_team(members: [Int]) { @chosen_team = members }
 
+// The last member can't leave.
+pub fn join_or_leave(number: Int) {
+  members = if @team.has(number) { @team.filter(member => member != number) } else { @team + [number] }
+  if not members.is_empty() { choose_team(members) }
+}
+
 // While this runs, no move is made. So a double click can't spend a second march unseen.
 action pause() {
   restart if running

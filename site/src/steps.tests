@@ -19,6 +19,8 @@ pub fn choose(tab: BrowserTab, place: Str) { tab.click(css(".choice strong", tex
 
 pub fn lead_with(tab: BrowserTab, name: Str) { tab.click(css(".animal strong", text: name)) }
 
+pub fn join_or_leave(tab: BrowserTab, name: Str) { tab.click("{name} is in the team") }
+
 // The names on the cards that are marked as leading.
 pub fn leaders(tab: BrowserTab) -> List<Text> { tab.texts(css(".leader strong")) }
 

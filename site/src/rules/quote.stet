@@ -5,9 +5,15 @@ import ./fat { Reason }
 import ./game { Game, Refusal }
 import ./grid { Place }
 
-// `lines` has the herd's gain or loss for each reason, and `fat_after` each animal's fat at the
-// end.
-pub data Quote { path: List<Place>, lines: List<Line>, fat_after: List<Int>, deaths: List<Text> }
+// `lines` has the herd's gain or loss for each reason. `shares` has what each animal pays for
+// breaking, and `fat_after` its fat at the end.
+pub data Quote {
+  path: List<Place>,
+  lines: List<Line>,
+  shares: List<Int>,
+  fat_after: List<Int>,
+  deaths: List<Text>,
+}
 
 pub data Line { key reason: Reason, change: Int }
 
@@ -49,6 +55,14 @@ pub fn offer(game: Game, team: [Int], goal: Place) -> Offer {
     quote.fat_after == played.herd.animals.map(animal => animal.fat.amount)
   }
 
+  // Each animal pays the share that was shown.
+  claim if result is :quoted(quote) and marched(game, team, goal) is some(played) {
+    quote.shares.size == game.herd.animals.size and every number, was in game.herd.animals {
+      quote.shares[number]
+        == was.fat.listed(:breaking) - played.herd.animals[number].fat.listed(:breaking)
+    }
+  }
+
   // Every death is named beforehand.
   claim if result is :quoted(quote) {
     every number, animal in game.herd.animals {
@@ -69,6 +83,7 @@ pub fn offer(game: Game, team: [Int], goal: Place) -> Offer {
   :quoted(Quote {
     path: journey.path,
     lines: bill(before, after),
+    shares: shares(before, after),
     fat_after: after.map(animal => animal.fat.amount),
     deaths: deaths(before, after),
   })
@@ -102,6 +117,13 @@ fn bill(before: [Bison], after: [Bison]) -> List<Line> {
 
   lines.retain(line => line.change != 0)
   lines
+}
+
+fn shares(before: [Bison], after: [Bison]) -> List<Int> {
+  List.filled_by(before.size, number => {
+    added = after[number].fat.entries[before[number].fat.entries.size..]
+    -added.sum(entry => if entry.reason == :breaking { entry.change } else { 0 })
+  })
 }
 
 fn deaths(before: [Bison], after: [Bison]) -> List<Text> {

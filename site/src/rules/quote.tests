@@ -7,16 +7,23 @@ test "a quote lists each cost of a morning" {
   expect quote.total() == 5 and quote.travel_cost() == 33
 }
 
-test "every march does just what was quoted" (seed: u8, orders: List<(u8, u8)>) {
+test "every march does just what was quoted" (seed: u8, orders: List<(u8, u8, u8?)>) {
   set_time_limit(120s)
   var played = Game(seed)
-  for (number, pick) in orders {
+  for (number, pick, partner) in orders {
     known = grid.places.filter(place => played.valley.known.has(place))
-    (leader, goal) = (Int(number) % 6, known[Int(pick) % known.size])
-    :quoted(quote) = offer(played, [leader], goal) else continue
+    goal = known[Int(pick) % known.size]
+    var team: List<Int> = [Int(number) % 6]
+    if partner is some(other) { team.push(Int(other) % 6) }
+    :quoted(quote) = offer(played, team, goal) else continue
     (fat, heads) = (played.herd.total_fat(), played.herd.head_count())
     living = played.herd.animals.filter(animal => animal.is_alive()).map(animal => animal.name)
-    expect played.march([leader], goal).path == quote.path
+    paid_before = played.herd.animals.map(animal => animal.fat.total_for(:breaking))
+    expect played.march(team, goal).path == quote.path
+    for payer, animal in played.herd.animals {
+      expect paid_before[payer] - animal.fat.total_for(:breaking) == quote.shares[payer]
+    }
+
     expect fat_of(played) == quote.fat_after
     expect played.herd.total_fat() == fat + quote.total()
     expect played.herd.head_count() == heads - quote.deaths.size

@@ -16,11 +16,11 @@ header { display: flex; justify-content: space-between; }
   background: var(--raised);
 }
 .animal:has(input:enabled):hover { border-color: var(--faint); }
-.animal:has(input:focus-visible) { outline: 2px solid white; outline-offset: -2px; }
+.animal:has(.face input:focus-visible) { outline: 2px solid white; outline-offset: -2px; }
 .animal.leader:has(input) { border-color: var(--amber); background: var(--chosen); }
 .animal.doomed:has(input) { background: #5c2622; }
 
-label {
+.face {
   display: grid;
   grid-template-columns: 1fr auto;
   gap: 0;
@@ -34,7 +34,7 @@ label {
 }
 label:has(input:disabled) { cursor: default; }
 small { grid-column: 1 / -1; color: var(--faint); font-size: 0.72rem; }
-strong { grid-area: 1 / 1; }
+strong { grid-area: 1 / 1; padding-inline-start: 1.4rem; }
 .fat { grid-area: 1 / 2; font-weight: 700; }
 .fat :global(b) { font-size: 0.75rem; }
 
@@ -50,6 +50,19 @@ strong { grid-area: 1 / 1; }
 .kept { background: #ead9b4; }
 .gained { background: #5fb85a; }
 .lost { background: #ef6248; }
+
+.join {
+  position: absolute;
+  top: 0;
+  left: 0;
+  display: block;
+  width: 2rem;
+  height: 2.25rem;
+  padding: 0.35rem 0.5rem;
+  opacity: 1;
+  cursor: pointer;
+}
+.join input { display: block; margin: 0; }
 
 .open-ledger {
   position: absolute;

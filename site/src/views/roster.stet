@@ -1,6 +1,7 @@
-// The living animals, each with its fat and what it would pay to lead.
+// The living animals, each with its fat and what it would pay to lead, and the choice of a team.
 import icons { Icon }
 import ../rules/bison { Bison, Kind }
+import ../rules/quote { Offer }
 import ../session
 import ./ledger { Ledger }
 import ./orders { Change }
@@ -19,7 +20,7 @@ pub view Roster() {
       </h2>
       <button class="ghost small" on.click={@open_ledger = session.team[0]}>"Ledgers"</button>
     </header>
-    <div class="animals" role="radiogroup" aria-labelledby="who-leads">
+    <div class="animals" role="group" aria-labelledby="who-leads">
       for number, animal in @herd.animals key number {
         if animal.is_alive() {
           <Card number={number} animal={animal} on.open={@open_ledger = number}/>
@@ -36,8 +37,24 @@ fn role_of(kind: Kind, lead_cost: Int?, is_winter: Bool) -> Text {
   if lead_cost is some(cost) and cost > 0 { "{kind.name} · leads for {cost}" } else { kind.name }
 }
 
+fn role_in_team(kind: Kind, number: Int, offer: Offer) -> Text {
+  :quoted(quote) = offer else return "{kind.name} · in the team"
+  "{kind.name} · share {quote.shares[number]}"
+}
+
 view Card(number: Int, animal: Bison, on.open) {
-  live lead_cost = session.played.breaking_cost(number, session.goal)
+  live is_member = session.team.has(number)
+  live is_alone = session.team == [number]
+  live role = if @is_member and not @is_alone {
+    role_in_team(animal.kind(), number, session.offer)
+  } else {
+    role_of(
+      animal.kind(),
+      session.played.breaking_cost(number, session.goal),
+      session.played.is_winter(),
+    )
+  }
+
   live fat = animal.fat.amount
   live fat_after: Int = if session.offer is :quoted(quote) {
     quote.fat_after.get(number) else @fat
@@ -45,14 +62,14 @@ view Card(number: Int, animal: Bison, on.open) {
     @fat
   }
 
-  <div class="animal" class.leader={session.team.has(number)} class.doomed={@fat_after == 0}>
-    <label>
+  <div class="animal" class.leader={@is_member} class.doomed={@fat_after == 0}>
+    <label class="face">
       <input
         type="radio"
         name="leader"
         class="sr-only"
         aria-label="{animal.name} leads"
-        checked={session.team == [number]}
+        checked={@is_alone}
         disabled={not animal.can_break_trail()}
         on.change={session.choose_team([number])}
         on.keydown={if event.key.starts_with("Arrow") { event.stop_propagation() }}
@@ -62,8 +79,17 @@ view Card(number: Int, animal: Bison, on.open) {
         "{@fat} "
         if @fat_after != @fat { <Change amount={@fat_after - @fat}/> }
       </span>
-      <small>{role_of(animal.kind(), @lead_cost, session.played.is_winter())}</small>
+      <small>{@role}</small>
       <Bar fat={@fat} fat_after={@fat_after} most={animal.kind().most_fat}/>
+    </label>
+    <label class="join">
+      <input
+        type="checkbox"
+        aria-label="{animal.name} is in the team"
+        checked={@is_member}
+        disabled={@is_alone or not animal.can_break_trail()}
+        on.change={session.join_or_leave(number)}
+      />
     </label>
     <button
       class="plain open-ledger"

@@ -1,0 +1,99 @@
+// Choosing a team, and what the page then says.
+import test_tabs { BrowserTab, css }
+import ../paint/geometry { center }
+import ../rules/diary { Diary, Move }
+import ../rules/fixtures
+import ../steps {
+  bill, choose, click_map, join_or_leave, lead_with, leaders, march, march_to, open_saved,
+}
+
+with test_tabs
+
+fn open_valley_71() -> BrowserTab { open_saved(Diary { seed: 71 }) }
+
+// The fat on each card, without the change that the next march would make.
+fn fat_shown(tab: BrowserTab) -> Text {
+  tab.texts(css(".animal .fat")).map(text => Text(text.cut(' ').0)).join(" ")
+}
+
+test "a team's shares are shown first, and it stays through a reload and the next march" {
+  tab = open_valley_71()
+  lead_with(tab, "Sage")
+  join_or_leave(tab, "Willow")
+  choose(tab, "Elk Park")
+  expect bill(tab)
+    == "The team breaks trail −35 Walking 2 steps −12 Sweeping snow −18 Grazing +126 The herd's fat +61"
+  expect tab.texts(css(".animal small")) == [
+    "bull · leads for 34", "cow · share 18", "yearling · leads for 44", "cow · share 17",
+    "elder · leads for 39", "calf · can't lead yet",
+  ]
+  march(tab)
+  tab.reload()
+  expect leaders(tab) == ["Sage", "Willow"] and fat_shown(tab) == "139 99 95 100 105 73"
+  march_to(tab, "Old Kettle")
+  expect leaders(tab) == ["Sage", "Willow"] and fat_shown(tab) == "129 89 85 90 95 63"
+}
+
+test "the shortlist is priced for the team" {
+  tab = open_valley_71()
+  choose(tab, "Elk Park")
+  expect tab.texts(css(`.choice[aria-pressed="true"] b`)) == ["+62"]
+  join_or_leave(tab, "Sage")
+  expect tab.texts(css(`.choice[aria-pressed="true"] b`)) == ["+60"]
+}
+
+test "the last member can't leave, and a calf can't join" {
+  tab = open_valley_71()
+  expect tab.is_disabled("Boulder is in the team") and tab.is_disabled("Clover is in the team")
+  join_or_leave(tab, "Grizzle")
+  expect leaders(tab) == ["Boulder", "Grizzle"]
+  join_or_leave(tab, "Boulder")
+  expect leaders(tab) == ["Grizzle"] and tab.is_disabled("Grizzle is in the team")
+  expect tab.is_checked("Grizzle is in the team") and not tab.is_checked("Boulder is in the team")
+}
+
+test "clicking a card makes it lead alone, whether or not it's a member" {
+  name = each("Boulder", "Sage")
+  tab = open_valley_71()
+  join_or_leave(tab, "Willow")
+  lead_with(tab, name)
+  expect leaders(tab) == [name] and not tab.is_checked("Willow is in the team")
+}
+
+test "a finger and the keyboard can change the team too" {
+  tab = open_valley_71()
+  tab.tap("Sage is in the team")
+  tab.press_in("Willow is in the team", "space")
+  expect leaders(tab) == ["Boulder", "Sage", "Willow"]
+  tab.press_in("Sage is in the team", "space")
+  expect leaders(tab) == ["Boulder", "Willow"]
+
+  // The keys go on working, though this disables the checkbox that has the focus.
+  tab.press("l")
+  expect leaders(tab) == ["Sage"]
+  tab.press("g")
+  expect tab.is_visible("Sleep here")
+}
+
+test "a team that's too thin is told so" {
+  // After eleven days at the vent, the two have too little between them.
+  tab = open_saved(Diary { seed: 4, moves: List.filled(22, Move.march(0, 69)) })
+  lead_with(tab, "Sage")
+  join_or_leave(tab, "Willow")
+  click_map(tab, center(123))
+  expect bill(tab)
+    == "The team is too thin to break a trail there. Choose other leaders, or a nearer place."
+  expect tab.is_disabled(css("#march"))
+  expect tab.texts(css(".leader small")) == ["cow · in the team", "cow · in the team"]
+}
+
+test "a team stays over summer, and through a reload in the autumn" {
+  tab = open_saved(fixtures.saved_game(31))
+  lead_with(tab, "Sage")
+  join_or_leave(tab, "Flint")
+  march(tab)
+  tab.click("On to winter 2")
+  expect leaders(tab) == ["Sage", "Flint"]
+  tab.reload()
+  expect leaders(tab) == ["Sage", "Flint"]
+}
