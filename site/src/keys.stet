@@ -1,9 +1,10 @@
 // Playing by the keyboard.
 import widgets/shortcuts { Command }
 import ./rules/grid
+import ./rules/herd { Group }
 import ./session
 
-pub type Action = west | east | north | south | go | stay | next_leader
+pub type Action = west | east | north | south | go | stay | next_leader | pick(Group)
 
 pub const commands: List<Command<Action>> = [
   Command { id: Action.west, label: "Look west", keys: "left" },
@@ -11,7 +12,11 @@ pub const commands: List<Command<Action>> = [
   Command { id: Action.north, label: "Look north", keys: "up" },
   Command { id: Action.south, label: "Look south", keys: "down" },
   Command { id: Action.stay, label: "Look back at the herd", keys: "escape" },
-  Command { id: Action.next_leader, label: "Next leader", keys: "l" },
+  Command { id: Action.next_leader, label: "Next leader, alone", keys: "l" },
+  Command { id: Action.pick(:bulls), label: "All the bulls lead", keys: "b" },
+  Command { id: Action.pick(:cows), label: "All the cows lead", keys: "c" },
+  Command { id: Action.pick(:yearlings), label: "All the yearlings lead", keys: "y" },
+  Command { id: Action.pick(:everyone), label: "Everyone who can leads", keys: "e" },
   Command { id: Action.go, label: "Go", keys: "g" },
 ]
 
@@ -24,6 +29,7 @@ pub fn run(pressed: Action) {
     :south => look(0, 1)
     :stay => session.choose(none)
     :next_leader => pass_the_lead()
+    :pick(group) => session.choose_group(group)
     :go => session.march()
   }
 }

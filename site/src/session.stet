@@ -5,6 +5,7 @@ import ./paint/scene { Scene }
 import ./rules/diary { Diary, Move }
 import ./rules/game { Game }
 import ./rules/grid { Place }
+import ./rules/herd { Group }
 import ./rules/quote
 
 const first_valley = 71
@@ -123,12 +124,14 @@ pub fn click(place: Place?) {
   }
 }
 
-pub fn choose_team(members: [Int]) { @chosen_team = members }
+// A team is never empty, so its last member can't leave, and a group that has died out does nothing.
+pub fn choose_team(members: [Int]) { if not members.is_empty() { @chosen_team = members } }
 
-// The last member can't leave.
+pub fn choose_group(group: Group) { choose_team(@played.herd.members_of(group)) }
+
 pub fn join_or_leave(number: Int) {
-  members = if @team.has(number) { @team.filter(member => member != number) } else { @team + [number] }
-  if not members.is_empty() { choose_team(members) }
+  others = @team.filter(member => member != number)
+  choose_team(if @team.has(number) { others } else { others + [number] })
 }
 
 // While this runs, no move is made. So a double click can't spend a second march unseen.

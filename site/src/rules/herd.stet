@@ -81,6 +81,21 @@ pub fn Herd.team(self, chosen: [Int]) -> List<Int> {
   if left.is_empty() { [@leader(chosen.first() else 0)] } else { left }
 }
 
+// The teams that one press picks.
+pub table Group | label: Str  | kind: Kind? {
+  bulls         | "Bulls"     | :bull
+  cows          | "Cows"      | :cow
+  yearlings     | "Yearlings" | :yearling
+  everyone      | "Everyone"  | none
+}
+
+pub fn Herd.members_of(self, group: Group) -> List<Int> {
+  List.filled_by(@animals.size, number => number).filter(number => {
+    animal = @animals[number]
+    animal.can_break_trail() and (group == :everyone or group.kind == animal.kind())
+  })
+}
+
 // A team is a list of its members' numbers. They're all alive, and a calf can only lead alone.
 pub fn Herd.is_team(self, team: [Int]) -> Bool {
   claim result

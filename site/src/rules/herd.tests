@@ -69,3 +69,10 @@ test "the dead drop out of a team, and the fattest takes over from the last" {
   herd.charge_each(20, :cold, today)
   expect herd.team([0, 1]) == [3]
 }
+
+test "a group has the living of its kind, and an elder counts only among everyone" {
+  var herd = founders()
+  expect Group.all.map(group => herd.members_of(group)) == [[0], [1, 3], [2], [0, 1, 2, 3, 4]]
+  herd.charge_each(80, :cold, today)
+  expect Group.all.map(group => herd.members_of(group)) == [[0], [1, 3], [], [0, 1, 3, 4]]
+}

@@ -1,6 +1,22 @@
 .roster { display: flex; flex-direction: column; gap: 0.5rem; min-height: 0; }
 header { display: flex; justify-content: space-between; }
 
+.groups { display: flex; gap: 4px; }
+.groups button {
+  flex: 1 1 auto;
+  justify-content: center;
+  min-height: 1.6rem;
+  border: 1px solid var(--rule);
+  border-radius: 1rem;
+  font-size: 0.8rem;
+  text-align: center;
+}
+.groups button:enabled:hover { border-color: var(--faint); }
+.groups button:enabled[aria-pressed="true"] { border-color: var(--amber); background: var(--chosen); }
+@media (pointer: coarse) {
+  .groups button { min-height: 2.25rem; }
+}
+
 .animals {
   display: grid;
   grid-template-columns: repeat(auto-fill, minmax(9.5rem, 1fr));

@@ -1,6 +1,7 @@
 // The living animals, each with its fat and what it would pay to lead, and the choice of a team.
 import icons { Icon }
 import ../rules/bison { Bison, Kind }
+import ../rules/herd { Group }
 import ../rules/quote { Offer }
 import ../session
 import ./ledger { Ledger }
@@ -20,6 +21,7 @@ pub view Roster() {
       </h2>
       <button class="ghost small" on.click={@open_ledger = session.team[0]}>"Ledgers"</button>
     </header>
+    if session.played.is_winter() { <Groups/> }
     <div class="animals" role="group" aria-labelledby="who-leads">
       for number, animal in @herd.animals key number {
         if animal.is_alive() {
@@ -29,6 +31,22 @@ pub view Roster() {
     </div>
   </section>
   if @open_ledger is some(number) { <Ledger first={number} on.close={@open_ledger = none}/> }
+}
+
+view Groups() {
+  <div class="groups" role="group" aria-label="Pick a team">
+    for group in Group.all {
+      members = session.played.herd.members_of(group)
+      <button
+        class="plain"
+        aria-pressed={members == session.team}
+        disabled={members.is_empty()}
+        on.click={session.choose_group(group)}
+      >
+        {group.label}
+      </button>
+    }
+  </div>
 }
 
 fn role_of(kind: Kind, lead_cost: Int?, is_winter: Bool) -> Text {

@@ -1,5 +1,5 @@
 // Choosing a team, and what the page then says.
-import test_tabs { BrowserTab, css }
+import test_tabs { BrowserTab, css, wait }
 import ../paint/geometry { center }
 import ../rules/diary { Diary, Move }
 import ../rules/fixtures
@@ -96,4 +96,58 @@ test "a team stays over summer, and through a reload in the autumn" {
   expect leaders(tab) == ["Sage", "Flint"]
   tab.reload()
   expect leaders(tab) == ["Sage", "Flint"]
+}
+
+test "one press picks a group, by mouse, finger or key" {
+  set_time_limit(120s)
+  tab = open_valley_71()
+  for way in 0..3 {
+    for (label, key, names) in [
+      ("Cows", "c", "Sage Willow"),
+      ("Yearlings", "y", "Flint"),
+      ("Everyone", "e", "Boulder Sage Flint Willow Grizzle"),
+      ("Bulls", "b", "Boulder"),
+    ] {
+      match way {
+        0 => tab.click(label)
+        1 => tab.tap(label)
+        else => tab.press(key)
+      }
+
+      expect leaders(tab).join(" ") == names
+      expect tab.texts(css(`.groups [aria-pressed="true"]`)) == [label]
+    }
+  }
+}
+
+test "a game that was saved before teams opens as it stood, and goes on with one" {
+  tab = open_valley_71()
+  tab.store(:local, "winter-herd", `{"seed":71,"moves":[{"march":[0,84]}]}`)
+  tab.reload()
+  expect tab.is_visible("Sleep here") and tab.is_checked("Boulder leads")
+  expect leaders(tab) == ["Boulder"] and fat_shown(tab) == "105 117 95 117 105 73"
+  tab.click("Cows")
+  march_to(tab, "Old Kettle")
+  tab.reload()
+  expect steps.standing(tab)[1] == "2 of 16" and tab.is_visible("Where will the herd graze?")
+  expect leaders(tab) == ["Sage", "Willow"] and fat_shown(tab) == "95 107 85 107 95 63"
+}
+
+test "the dead drop out of the team, and a group that has died out can't be picked" {
+  // Flint is dead, and Grizzle won't live through the twelfth night at the vent.
+  tab = open_saved(Diary { seed: 4, moves: List.filled(23, Move.march(0, 69)) })
+  lead_with(tab, "Sage")
+  join_or_leave(tab, "Grizzle")
+  march(tab)
+  tab.press("y")
+  expect leaders(tab) == ["Sage"] and tab.is_checked("Sage leads") and tab.is_disabled("Yearlings")
+}
+
+test "the fattest takes over from the dead, and stays though the lead makes it the thinnest" {
+  tab = open_saved(Diary { seed: 4, moves: List.filled(24, Move.march(4, 69)) })
+  expect leaders(tab) == ["Boulder"]
+  click_map(tab, center(84))
+  wait(450ms)
+  march(tab)
+  expect fat_shown(tab) == "1 7 7" and leaders(tab) == ["Boulder"]
 }
