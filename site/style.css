@@ -27,8 +27,10 @@ html, body, .game { background: var(--night); }
   --muted: var(--raised);
   --border: var(--rule);
   --muted-foreground: var(--faint);
+  --map: max(34rem, (100dvh - 10.5rem) * 1.5);
+  --sidebar: 24rem;
   display: grid;
-  grid-template: auto minmax(0, 1fr) / minmax(0, max(34rem, (100dvh - 10.5rem) * 1.5)) 24rem;
+  grid-template: auto minmax(0, 1fr) / minmax(0, var(--map)) var(--sidebar);
   justify-content: center;
   gap: 0.6rem 0.9rem;
   height: 100dvh;
@@ -66,6 +68,11 @@ dialog::backdrop { background: rgb(8 14 28 / 0.6); }
 
 .gain { color: var(--gain); }
 .loss { color: var(--loss); }
+
+/* A short window has a small map, so the roster can make up in width what it lacks in height. */
+@media (max-height: 47rem) {
+  .game { --sidebar: clamp(24rem, 100vw - var(--map) - 3rem, 34rem); }
+}
 
 @media (max-width: 56rem) {
   .game { display: flex; flex-direction: column; justify-content: start; height: auto; padding: 0.5rem; }

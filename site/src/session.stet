@@ -124,8 +124,11 @@ pub fn click(place: Place?) {
   }
 }
 
-// A team is never empty, so its last member can't leave, and a group that has died out does nothing.
-pub fn choose_team(members: [Int]) { if not members.is_empty() { @chosen_team = members } }
+// A team is never empty, so its last member can't leave, and a group that has died out does
+// nothing.
+pub fn choose_team(members: [Int]) {
+  if not members.is_empty() { @chosen_team = members }
+}
 
 pub fn choose_group(group: Group) { choose_team(@played.herd.members_of(group)) }
 

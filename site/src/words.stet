@@ -2,6 +2,7 @@
 import ./rules/fat { Date }
 import ./rules/game { Game, Phase, Refusal }
 import ./rules/grid { Place }
+import ./rules/herd { Group }
 import ./rules/quote { Offer }
 import ./rules/weather { winter_days }
 
@@ -52,6 +53,18 @@ pub fn prospect(game: Game, place: Place) -> Text {
 // Whoever leads, as the subject of a sentence.
 pub fn leader(game: Game, team: [Int]) -> Text {
   if team is [only] { game.herd.animals[only].name } else { "The team" }
+}
+
+// Names every member of the team, unless it's a whole group and has too many to take in at a
+// glance.
+pub fn who_leads(game: Game, team: [Int]) -> Text {
+  names = team.map(number => game.herd.animals[number].name)
+  if names is [only] { return "{only} leads alone." }
+  match Group.all.first_where(group => team.size > 3 and game.herd.members_of(group) == team) {
+    some(:everyone) => "All {team.size} that can lead take turns."
+    some(group) => "All {team.size} {group.name} lead."
+    none => "{listed(names)} lead."
+  }
 }
 
 // The lines that the map shows beside a place.

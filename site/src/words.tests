@@ -17,6 +17,16 @@ test "a refusal names a lone leader, or else the team" {
   expect caption(played, team, 2, quote.offer(played, team, 2)).last() == said
 }
 
+test "the leaders are named, or else counted if they're a large group" {
+  var crowd = herd.founders()
+  crowd.animals.grow_by(2, copy crowd.animals[1])
+  played = game.start(1, fixtures.plain_land(), crowd)
+  expect who_leads(played, [2]) == "Flint leads alone."
+  expect who_leads(played, [0, 1, 2, 3]) == "Boulder, Sage, Flint and Willow lead."
+  expect who_leads(played, [1, 3, 6, 7]) == "All 4 cows lead."
+  expect who_leads(played, [0, 1, 2, 3, 4, 6, 7]) == "All 7 that can lead take turns."
+}
+
 test "the button says that the herd will graze, if a death on the way makes the grass worth it" {
   var land = fixtures.plain_land()
   land.sites[2].grass = 12

@@ -110,7 +110,10 @@ fn branch(way: Way, edit found: List<Way>, network: [Step], start: Int, purses: 
 
     if step.from != way.end { continue }
     longer = way.then(step)
-    if not teams.can_bear(Toll { breaking: longer.breaking, stride: longer.stride }, purses) { continue }
+    if not teams.can_bear(Toll { breaking: longer.breaking, stride: longer.stride }, purses) {
+      continue
+    }
+
     if not found.any(other => other.makes_needless(longer)) { found.push(longer) }
   }
 }
@@ -134,7 +137,9 @@ proof fn no_walk_is_better(
     any way in found { way.is_as_good_as(walk, goal) }
   }
 
-  if walk.last() is some(last) and is_walk(walk, network, start, goal) and is_bearable(walk, purses) {
+  if walk.last() is some(last)
+      and is_walk(walk, network, start, goal)
+      and is_bearable(walk, purses) {
     shorter = walk[..walk.size - 1]
     no_walk_is_better(shorter, network, start, last.from, purses, found)
     if found.first_where(it => it.is_as_good_as(shorter, last.from)) is some(way) {

@@ -28,7 +28,9 @@ pub view Orders() {
       </h3>
       match session.offer {
         :quoted(quote) => <Bill quote={quote} leader_name={@leader_name}/>
-        :refused(reason) => <p class="peril">{words.refusal(session.played, session.team, reason)}</p>
+        :refused(reason) => <p class="peril">
+          {words.refusal(session.played, session.team, reason)}
+        </p>
       }
     </div>
     <button

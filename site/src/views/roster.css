@@ -1,7 +1,7 @@
-.roster { display: flex; flex-direction: column; gap: 0.5rem; min-height: 0; }
-header { display: flex; justify-content: space-between; }
+.roster { display: flex; flex-direction: column; gap: 0.4rem; min-height: 0; padding-top: 0.5rem; }
+header { display: flex; flex-wrap: wrap; justify-content: space-between; align-items: center; gap: 0.3rem; }
 
-.groups { display: flex; gap: 4px; }
+.groups { display: flex; flex: 1 1 15rem; gap: 4px; }
 .groups button {
   flex: 1 1 auto;
   justify-content: center;
@@ -16,6 +16,38 @@ header { display: flex; justify-content: space-between; }
 @media (pointer: coarse) {
   .groups button { min-height: 2.25rem; }
 }
+
+/* This comes after the cards, so that they don't move under the pointer as it grows. */
+.leaders {
+  position: sticky;
+  bottom: 0;
+  margin: -0.5rem 0 -0.3rem;
+  padding: 0.25rem 0.75rem;
+  background: var(--night);
+  color: var(--amber);
+  font-size: 0.85rem;
+  font-weight: 600;
+  line-height: 1.2;
+  text-align: center;
+}
+
+.window { position: relative; display: flex; flex-direction: column; min-height: 0; }
+.more {
+  position: absolute;
+  z-index: 1;
+  left: 50%;
+  translate: -50%;
+  padding: 0 0.7rem;
+  border-radius: 1rem;
+  background: #edf2fb;
+  color: var(--night);
+  font-size: 0.75rem;
+  font-weight: 700;
+  line-height: 1rem;
+  pointer-events: none;
+}
+.above { top: -0.5rem; }
+.below { bottom: -0.65rem; }
 
 .animals {
   display: grid;
@@ -71,14 +103,15 @@ strong { grid-area: 1 / 1; padding-inline-start: 1.4rem; }
   position: absolute;
   top: 0;
   left: 0;
-  display: block;
+  display: flex;
+  align-items: start;
   width: 2rem;
   height: 2.25rem;
   padding: 0.35rem 0.5rem;
   opacity: 1;
   cursor: pointer;
 }
-.join input { display: block; margin: 0; }
+.join input { margin: 0; }
 
 .open-ledger {
   position: absolute;

@@ -1,9 +1,11 @@
 // The living animals, each with its fat and what it would pay to lead, and the choice of a team.
+import browser
 import icons { Icon }
 import ../rules/bison { Bison, Kind }
 import ../rules/herd { Group }
 import ../rules/quote { Offer }
 import ../session
+import ../words
 import ./ledger { Ledger }
 import ./orders { Change }
 
@@ -12,7 +14,27 @@ const full_bar = Kind.bull.most_fat
 
 pub view Roster() {
   var open_ledger: Int? = none
+  var above = 0
+  var below = 0
   live herd = session.played.herd
+
+  // A scroll bar is easy to miss, and some browsers hide it, so the cards out of view are counted.
+  fn count_hidden(list: HTMLElement) {
+    frame = list.get_bounding_client_rect()
+    (@above, @below) = (0, 0)
+    for card in list.children {
+      box = card.get_bounding_client_rect()
+      middle = box.top + box.height / 2.0
+      if middle < frame.top { @above += 1 }
+      if middle > frame.bottom { @below += 1 }
+    }
+  }
+
+  fn keep_count(list: HTMLElement) {
+    list.on_scroll(_ => count_hidden(list))
+    ResizeObserver(_ => count_hidden(list)).observe(list)
+    MutationObserver(_ => count_hidden(list)).observe(list, child_list: true)
+  }
 
   <section class="roster panel" aria-labelledby="who-leads">
     <header>
@@ -20,16 +42,23 @@ pub view Roster() {
         if session.played.is_winter() { "Who takes the lead?" } else { "The herd" }
       </h2>
       <button class="ghost small" on.click={@open_ledger = session.team[0]}>"Ledgers"</button>
+      if session.played.is_winter() { <Groups/> }
     </header>
-    if session.played.is_winter() { <Groups/> }
-    <div class="animals" role="group" aria-labelledby="who-leads">
-      for number, animal in @herd.animals key number {
-        if animal.is_alive() {
-          <Card number={number} animal={animal} on.open={@open_ledger = number}/>
+    <div class="window">
+      if @above > 0 { <span class="more above">"↑ {@above} more"</span> }
+      <div class="animals" role="group" aria-labelledby="who-leads" on.mount={keep_count(element)}>
+        for number, animal in @herd.animals key number {
+          if animal.is_alive() {
+            <Card number={number} animal={animal} on.open={@open_ledger = number}/>
+          }
         }
-      }
+      </div>
+      if @below > 0 { <span class="more below">"↓ {@below} more"</span> }
     </div>
   </section>
+  if @herd.head_count() > 0 {
+    <p class="leaders" aria-live="polite">{words.who_leads(session.played, session.team)}</p>
+  }
   if @open_ledger is some(number) { <Ledger first={number} on.close={@open_ledger = none}/> }
 }
 

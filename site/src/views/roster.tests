@@ -1,4 +1,5 @@
-import test_tabs { BrowserTab, css }
+import json
+import test_tabs { BrowserTab, css, wait }
 import ../paint/geometry { center }
 import ../rules/diary { Diary, Move }
 import ../rules/fixtures { saved_game }
@@ -74,4 +75,40 @@ test "a bar shows the fat that's kept, and then what would be gained or lost" {
   expect bar_of_leader(tab) == [75.0, 1.0] and tab.count(css(".leader .gained")) == 1
   march(tab)
   expect bar_of_leader(tab) == [67.0, 9.0] and tab.count(css(".leader .lost")) == 1
+}
+
+fn is_on_screen(tab: BrowserTab, selector: Str, height: F64) -> Bool {
+  box = tab.bounding_box(css(selector))
+  0.0 <= box.y and box.y + box.height <= height + 0.5
+}
+
+test "on a laptop, the roster counts the cards that are out of view, and says who leads" {
+  // The fourth winter begins with 14 bison, of which six fit.
+  set_time_limit(120s)
+  tab = open_saved(saved_game(3 * 33))
+  tab.resize(1366, 768)
+  wait(2s)
+  expect tab.texts(css(".more")) == ["↓ 8 more"] and is_on_screen(tab, ".more", 768.0)
+  tab.scroll_by(css(".animals"), 0.0, 999.0)
+  wait(2s)
+  expect tab.texts(css(".more")) == ["↑ 8 more"]
+  lead_with(tab, "Lupine")
+  tab.scroll_by(css(".animals"), 0.0, -999.0)
+  expect tab.texts(css(".leaders")) == ["Lupine leads alone."]
+  expect is_on_screen(tab, ".leaders", 768.0)
+
+  // The founders all fit.
+  tab.store(:local, "winter-herd", json.encode(saved_game(0)))
+  wait(2s)
+  expect tab.count(css(".animal")) == 6 and tab.count(css(".more")) == 0
+}
+
+test "on a phone or in a short window, the leaders are named without scrolling" {
+  set_time_limit(120s)
+  (width, height) = each((360, 740), (1366, 600))
+  tab = open_saved(saved_game(3 * 33))
+  tab.resize(width, height)
+  tab.press("c")
+  expect tab.texts(css(".leaders")) == ["All 4 cows lead."]
+  expect is_on_screen(tab, ".leaders", F64(height)) and not tab.overflows_horizontally(css("html"))
 }
