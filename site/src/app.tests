@@ -43,7 +43,7 @@ test "the shortlist ranks meadows by what the herd would gain" {
     == "Elk Park +75 Larkspur Flat +70 Sweetgrass +63 Stay here +12"
   march_to(tab, "Elk Park")
   march_to(tab, "Stay here")
-  expect tab.texts(css(".choice:last-child > :is(strong, small, b)"))
+  expect tab.texts(css(".choice:first-child > :is(strong, small, b)"))
     == ["Stay here", "274 grass, no snow", "+126"]
 }
 

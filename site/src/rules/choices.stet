@@ -8,7 +8,7 @@ const most_suggestions = 3
 // `total` is the herd's gain in fat, or none if the march would be refused.
 pub data Choice { key place: Place, total: Int?, deaths: Int = 0 }
 
-// Staying put comes last, and the rest go from best to worst.
+// These go from best to worst, and staying put is always among them.
 pub fn shortlist(game: Game, team: [Int]) -> List<Choice> {
   if not game.is_winter() { return [] }
   elsewhere = grid.places.filter(place => place != game.place and game.valley.known.has(place))
@@ -18,7 +18,7 @@ pub fn shortlist(game: Game, team: [Int]) -> List<Choice> {
     shelters(game, team, elsewhere)
   }
 
-  best(most_suggestions, game, team, candidates) + best(1, game, team, [game.place])
+  ranked(best(most_suggestions, game, team, candidates) + [choice_of(game, team, game.place)])
 }
 
 fn meadows(game: Game, places: [Place]) -> List<Place> {
@@ -39,10 +39,12 @@ fn choice_of(game: Game, team: [Int], place: Place) -> Choice {
   Choice { place, total: found.total(), deaths: found.deaths.size }
 }
 
-// A march that kills can look cheap, since the dead stop paying. So lives count before fat.
 fn best(count: Size, game: Game, team: [Int], places: [Place]) -> List<Choice> {
-  var choices = places.map(place => choice_of(game, team, place))
-  choices.sort_by(choice => (choice.total is none, choice.deaths, -(choice.total else 0)))
-  choices.truncate(min(count, choices.size))
-  choices
+  choices = ranked(places.map(place => choice_of(game, team, place)))
+  choices[..min(count, choices.size)]
+}
+
+// A march that kills can look cheap, since the dead stop paying. So lives count before fat.
+fn ranked(choices: [Choice]) -> List<Choice> {
+  choices.sorted_by(choice => (choice.total is none, choice.deaths, -(choice.total else 0)))
 }

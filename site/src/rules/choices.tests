@@ -23,5 +23,14 @@ test "a choice says how many it would kill" {
 
   // The calf has 11 fat. A calm night takes 1 + 7 at the vent, 2 + 10 in the pines, and 11 here.
   expect shortlist(played, [1]).map(choice => (choice.place, choice.deaths))
-    == [(0, 0), (3, 1), (1, 1)]
+    == [(0, 0), (1, 1), (3, 1)]
+}
+
+test "staying put is ranked with the rest, and above a march that would be refused" {
+  thin = game.start(1, fixtures.plain_land(), fixtures.founders_with([120, 9, 80, 100, 90, 60]))
+  expect listed(thin) == [(0, 4), (2, none)]
+
+  // A bull pays 5 more than a cow to reach the meadow, which leaves less than the vent's scraps.
+  expect shortlist(plain_game(), [0]).map(choice => (Int(choice.place), choice.total))
+    == [(0, 4), (2, 0)]
 }

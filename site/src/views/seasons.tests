@@ -51,7 +51,7 @@ test "deaths are foretold, the dead keep their ledgers, and a lost winter can be
   // Fifteen nights at the vent leave only Boulder, with 5 fat.
   tab = open_saved(Diary { seed: 4, moves: List.filled(31, Move.march(0, 69)) })
   expect bill(tab) == "Night's cold −5 The herd's fat −5 Boulder would die."
-  expect tab.texts(css(".choice:last-child small")) == ["1 would die"]
+  expect tab.texts(css(`.choice[aria-pressed="true"] small`)) == ["1 would die"]
   march(tab)
   expect tab.is_visible("The herd is lost")
   tab.click("Ledgers")
