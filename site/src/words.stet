@@ -1,6 +1,6 @@
 // What the page says about the game.
 import ./rules/fat { Date }
-import ./rules/game { Game, Phase, Refusal }
+import ./rules/game { Game, Phase, Refusal, winters }
 import ./rules/grid { Place }
 import ./rules/herd { Group }
 import ./rules/quote { Offer }
@@ -17,6 +17,7 @@ pub fn listed(names: [Text]) -> Text {
 }
 
 pub fn date(when: Date) -> Text {
+  if when.winter > winters { return "After winter {winters}" }
   if when.day < 1 { return "Autumn {when.winter}" }
   if when.day > winter_days {
     "Spring {when.winter}"

@@ -53,3 +53,6 @@ test "the button says what a morning's march then does" (fat: [Scraps; 6], grass
 
 expect listed(["Sage"]) == "Sage"
 expect listed(["Sage", "Flint", "Willow"]) == "Sage, Flint and Willow"
+
+expect date(Date { winter: 5, day: 0 }) == "Autumn 5"
+expect date(Date { winter: 5, day: 17 }) == "Spring 5"

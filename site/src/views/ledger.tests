@@ -1,5 +1,6 @@
 import test_tabs { BrowserTab, css }
-import ../steps { march_to, open_game }
+import ../rules/fixtures { saved_game }
+import ../steps { march_to, open_game, open_saved }
 
 with test_tabs
 
@@ -35,4 +36,11 @@ test "the ledger turns to another animal, and opens afresh each time" {
   tab.click("Close")
   tab.click("Flint's ledger")
   expect rows_of(tab) == ["Autumn 1 | Summer grazing | +80 | 80"]
+}
+
+test "the last summer's grazing is dated after the fifth winter, since there's no sixth" {
+  tab = open_saved(saved_game(5 * 33))
+  tab.click("Ledgers")
+  expect rows_of(tab)[0].starts_with("After winter 5 | Summer grazing")
+  expect rows_of(tab)[1].starts_with("Spring 5 | Given to calves")
 }
