@@ -3,8 +3,10 @@ import ./rules/bison { Bison, Kind }
 import ./rules/game { Game }
 import ./rules/grid
 import ./rules/herd { fat_per_calf }
-import ./rules/weather { winter_days }
+import ./rules/weather { Weather, winter_days }
 import ./words
+
+const far_meadows: Text = "The richest meadows lie far from warmth."
 
 const tips: List<Text> = [
   "Yearlings are the cheapest leaders in one foot of snow, cows in two, and bulls in anything deeper.",
@@ -12,7 +14,7 @@ const tips: List<Text> = [
   "An open trail costs only the walking, and a swept meadow stays swept until the next storm.",
   "Steam in the mist marks another vent. An elder in the lead sees farther than the others do.",
   "Wind drifts a foot of snow into each trail, except where pines shelter it.",
-  "The richest meadows lie far from warmth. A run of calm nights is the time to camp on one.",
+  far_meadows,
   "A full animal can eat no more, so fat that it spends in the lead is soon made up.",
 ]
 
@@ -49,7 +51,20 @@ fn advice(game: Game) -> Text {
     return "The meadows that the herd knows are nearly bare. Walk to the edge of the mist to find more."
   }
 
-  tips[day % tips.size]
+  tip = tips[day % tips.size]
+  if tip == far_meadows and has_calm_run(game.nights[day - 1..]) {
+    return "{tip} A run of calm nights is the time to camp on one."
+  }
+
+  tip
+}
+
+fn has_calm_run(nights: [Weather]) -> Bool {
+  for index in 1..nights.size {
+    if nights[index - 1] == :calm and nights[index] == :calm { return true }
+  }
+
+  false
 }
 
 // Whether any known place has even half a day's food for the herd.

@@ -19,3 +19,31 @@ test "the news says to explore once the known grass is gone" {
   for goal in [2, 0] { played.march([0], goal) }
   expect headline(played).contains("nearly bare")
 }
+
+// Each thing that the news says, with its day, to a herd that winters at a vent with plenty of
+// grass.
+fn news_of_a_winter(seed: Int) -> List<(Int, Text)> {
+  var land = fixtures.plain_land()
+  land.sites[0].grass = 5000
+  var played = game.start(seed, land, herd.founders()), said = List<(Int, Text)>()
+  while played.is_winter() {
+    said.push((played.date.day, headline(played)))
+    played.march([0], 0)
+  }
+
+  said
+}
+
+test "camping is advised just while two calm nights in a row remain" {
+  var outcomes = Set<Bool>()
+  for seed in 0..60 {
+    for (day, line) in news_of_a_winter(seed) {
+      if not line.contains("richest meadows") { continue }
+      ahead = weather.forecast(seed, 1)[day - 1..].map(night => night.name).join(" ")
+      expect line.contains("camp") == ahead.contains("calm calm")
+      outcomes.add(line.contains("camp"))
+    }
+  }
+
+  expect outcomes.size == 2
+}
