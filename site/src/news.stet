@@ -16,6 +16,7 @@ const tips: List<Text> = [
   "Wind drifts a foot of snow into each trail, except where pines shelter it.",
   far_meadows,
   "A full animal can eat no more, so fat that it spends in the lead is soon made up.",
+  "Tick more bison to share the lead. A team can break a longer trail, but mixing kinds costs more.",
 ]
 
 pub fn headline(game: Game) -> Text {

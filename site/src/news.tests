@@ -47,3 +47,7 @@ test "camping is advised just while two calm nights in a row remain" {
 
   expect outcomes.size == 2
 }
+
+test "the first winter has a tip about teams" {
+  expect news_of_a_winter(each(0..20)).any(((_, line)) => line.contains("share the lead"))
+}

@@ -20,11 +20,15 @@ pub view Help(on.close) {
     </p>
     <p>
       <b>"Fat pays for everything. "</b>
-      "The leader pays to break trail. Each animal pays 1 for a step, or 2 in the creek, and 1 for each foot of snow that's swept off a meadow. One that runs out of fat dies."
+      "Whoever leads pays to break trail. Each animal pays 1 for a step, or 2 in the creek, and 1 for each foot of snow that's swept off a meadow. One that runs out of fat dies."
+    </p>
+    <p>
+      <b>"A team shares the lead. "</b>
+      "Click a card to have one animal lead alone, tick its box to add it to the team, or pick a whole group. Calves can't join. Each step costs the highest price that any member would pay, so mixing kinds costs more. Whichever member has the most fat pays next, and none pays so much that the walk would kill it. The herd sees as far as the member that sees farthest."
     </p>
     <p>
       <b>"Trails are an investment. "</b>
-      "An open one costs the leader nothing extra. A windy night drifts a foot into it, unless pines shelter it. A storm fills them all, and deepens the snow."
+      "An open one costs the leaders nothing extra. A windy night drifts a foot into it, unless pines shelter it. A storm fills them all, and deepens the snow."
     </p>
     <p>
       <b>"Warmth and food lie apart. "</b>

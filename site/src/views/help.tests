@@ -28,3 +28,10 @@ test "the help's tables fit a phone" {
   room = tab.bounding_box(css("dialog .nights")).width
   expect tab.bounding_boxes(css("dialog table")).all(box => box.width <= room + 1.0)
 }
+
+test "the help explains teams, and lists their keys" {
+  tab = open_game()
+  tab.click("How to play")
+  expect tab.has_text(css("dialog"), "the highest price that any member would pay")
+  expect tab.has_text(css("dialog .shortcuts"), "All the cows lead")
+}
