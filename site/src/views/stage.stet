@@ -2,7 +2,8 @@
 import browser
 import ../paint/brush { Pen }
 import ../paint/geometry { Point }
-import ../paint/marks { Proposal }
+import ../paint/labels { Proposal }
+import ../paint/marks
 import ../paint/painter { Painter }
 import ../rules/grid { Place }
 import ../rules/quote
@@ -69,8 +70,16 @@ fn paint_marks(pen: Pen, screen_width: F64, time: F64) {
   text_size = max(14.0, 9.0 * geometry.width / screen_width)
   if @pointed_march is some(march) { marks.route(pen, march, false, time) }
   if @chosen_march is some(march) { marks.route(pen, march, true, time) }
-  if session.showing.hour != :night { marks.grass_labels(pen, session.showing, text_size) }
-  if (@pointed_march else @chosen_march) is some(march) { marks.caption(pen, march, text_size) }
+  marches = [@chosen_march, @pointed_march].filter_map(march => march)
+  shown = labels.lay_out(
+    session.showing,
+    session.played.valley,
+    marches,
+    text_size,
+    (text, size) => { marks.measure(pen, text, size) },
+  )
+
+  for label in shown { marks.label(pen, label) }
 }
 
 pub view Stage() {

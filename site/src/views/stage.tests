@@ -167,3 +167,12 @@ test "the route on the map goes the way that the herd would" {
   wait(1s)
   expect map_color(tab, on_ways[0]) != before[0] and map_color(tab, on_ways[1]) == before[1]
 }
+
+test "the snow's depth is painted on a step that needs breaking" {
+  // This looks between the number and the "ft".
+  tab = open_game()
+  middle = center(creek).toward(center(elk_park), 0.5)
+  steps.choose(tab, "Elk Park")
+  wait(2s)
+  expect [-6.0, -4.0, -2.0].any(x => map_color(tab, middle.plus(x, 0.0)) == (0x24, 0x50, 0x8f))
+}

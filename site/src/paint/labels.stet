@@ -1,0 +1,117 @@
+// The words on the map, and where each goes. Nothing is drawn here, so tests can read them back.
+import ../rules/grid { Place }
+import ../rules/valley { Valley }
+import ./geometry { Point, center, height, width }
+import ./scene { Scene }
+
+// A march that's being considered. Its path is empty if it would be refused.
+pub data Proposal { goal: Place, path: List<Place>, caption: List<Text>, is_perilous: Bool }
+
+// `margin` and `line_height` are in multiples of the text's size.
+pub table Style | scale: F64 | margin: F64 | line_height: F64 | paper: Str              | ink: Str {
+  grass         | 1.0        | 0.4         | 1.5              | "#fff6da"               | "#6b4c0c"
+  feet          | 1.0        | 0.2         | 1.2              | "#24508f"               | "#fff"
+  caption       | 1.15       | 0.4         | 1.5              | "rgb(20 30 50 / 0.9)"   | "#fff"
+  peril         | 1.15       | 0.4         | 1.5              | "rgb(112 30 22 / 0.93)" | "#fff"
+}
+
+pub data Area { left: F64, top: F64, wide: F64, tall: F64 }
+
+fn Area.overlaps(self, other: Area) -> Bool {
+  @left < other.left + other.wide
+    and other.left < @left + @wide
+    and @top < other.top + other.tall
+    and other.top < @top + @tall
+}
+
+pub data Label { lines: List<Text>, style: Style, text_size: F64, area: Area }
+
+// `measure` gives the width of some text at a size.
+fn Label.new(lines: [Text], style: Style, base_size: F64, measure: fn(Str, F64) -> F64) -> Label {
+  text_size = style.scale * base_size
+  var wide = 0.0
+  for line in lines {
+    wide = max(wide, measure(line, text_size) + 2.0 * style.margin * text_size)
+  }
+
+  tall = style.line_height * text_size * F64(lines.size)
+  Label { lines, style, text_size, area: Area { left: 0.0, top: 0.0, wide, tall } }
+}
+
+// Puts the middle of its lower edge at `foot`, or as near to that as keeps it in the picture.
+fn Label.at(self, foot: Point) -> Label {
+  left = max(min(foot.x - @area.wide / 2.0, width - @area.wide - 4.0), 4.0)
+  top = max(min(foot.y, height - 2.0) - @area.tall, 4.0)
+  Label { ..self, area: Area { ..@area, left, top } }
+}
+
+fn Label.is_clear_of(self, others: [Label]) -> Bool {
+  others.all(other => not @area.overlaps(other.area))
+}
+
+// The labels, in the order to paint them. `valley` is the one that the marches are planned in, and
+// the last of those gets the caption. `text_size` is larger when the picture is small.
+pub fn lay_out(
+  scene: Scene,
+  valley: Valley,
+  marches: [Proposal],
+  text_size: F64,
+  measure: fn(Str, F64) -> F64,
+) -> List<Label> {
+  depths = depth_labels(valley, marches, text_size, measure)
+  var labels = grass_labels(scene, text_size, measure).filter(label => label.is_clear_of(depths))
+  if marches.last() is some(march) { labels.push(caption(march, depths, text_size, measure)) }
+  labels + depths
+}
+
+fn grass_labels(scene: Scene, text_size: F64, measure: fn(Str, F64) -> F64) -> List<Label> {
+  if scene.hour == :night { return [] }
+  scene.meadows().map(((place, grass)) => {
+    below = if scene.path == [place] { 2.0 } else { 31.0 }
+    Label(["{grass}"], :grass, text_size, measure)
+      .at(center(place).plus(0.0, below + text_size / 2.0))
+  })
+}
+
+// The feet of snow on each step that needs breaking.
+fn depth_labels(
+  valley: Valley,
+  marches: [Proposal],
+  text_size: F64,
+  measure: fn(Str, F64) -> F64,
+) -> List<Label> {
+  // In a small picture, "ft" wouldn't fit between one step and the next.
+  unit = if text_size > 16.0 { "′" } else { " ft" }
+  var labels = List<Label>()
+  for march in marches {
+    for index in 1..march.path.size {
+      (from, to) = (march.path[index - 1], march.path[index])
+      feet = valley.snow.depth_between(valley.land, from, to)
+      if feet == 0 { continue }
+      label = Label(["{feet}{unit}"], :feet, text_size, measure)
+      labels.push(label.at(center(from).toward(center(to), 0.5).plus(0.0, label.area.tall / 2.0)))
+    }
+  }
+
+  labels
+}
+
+// The caption goes on the side of its goal that the route doesn't come from. If it would hide a
+// depth there, it goes beside the goal, or else up in the sky.
+fn caption(
+  march: Proposal,
+  depths: [Label],
+  text_size: F64,
+  measure: fn(Str, F64) -> F64,
+) -> Label {
+  label =
+    Label(march.caption, if march.is_perilous { :peril } else { :caption }, text_size, measure)
+  (goal, wide, tall) = (center(march.goal), label.area.wide, label.area.tall)
+  is_from_north = march.path.get(march.path.size - 2) is some(before) and center(before).y < goal.y
+  offset = if is_from_north and goal.y + 46.0 + tall < height { 46.0 + tall } else { -44.0 }
+  var spots: List<Point> = [goal.plus(0.0, offset)]
+  if goal.x + 46.0 + wide < width { spots.push(goal.plus(46.0 + wide / 2.0, tall / 2.0)) }
+  if goal.x - 46.0 - wide > 0.0 { spots.push(goal.plus(-46.0 - wide / 2.0, tall / 2.0)) }
+  spots.map(spot => label.at(spot)).first_where(placed => placed.is_clear_of(depths))
+    else label.at(Point { x: goal.x, y: 0.0 })
+}

@@ -1,0 +1,62 @@
+import ../rules/fixtures { plain_game, saved_game }
+import ../rules/game { Game }
+import ../rules/quote
+import ../words
+
+// The text's size on a laptop, and on a phone.
+const small_text = 14.0
+const large_text = 28.0
+
+fn proposal(played: Game, team: [Int], goal: Place) -> Proposal {
+  offer = quote.offer(played, team, goal)
+  path: List<Place> = if offer is :quoted(found) { found.path } else { [] }
+  Proposal { goal, path, caption: words.caption(played, team, goal, offer), is_perilous: false }
+}
+
+fn labels_of(played: Game, marches: [Proposal], text_size: F64) -> List<Label> {
+  lay_out(scene.at_rest(played, [0]), played.valley, marches, text_size, (text, size) => {
+    0.55 * size * F64(text.char_count())
+  })
+}
+
+fn texts(labels: [Label], style: Style) -> List<Text> {
+  labels.filter(label => label.style == style).flat_map(label => label.lines)
+}
+
+test "each step that needs breaking has its feet of snow, at its middle" {
+  played = Game(71)
+  to_elk_park = proposal(played, [1, 3], 84)
+  expect texts(labels_of(played, [to_elk_park], large_text), :feet) == ["2′", "3′"]
+  labels = labels_of(played, [to_elk_park], small_text)
+  expect texts(labels, :feet) == ["2 ft", "3 ft"]
+  (area, middle) =
+    (labels[labels.size - 1].area, center(to_elk_park.path[1]).toward(center(84), 0.5))
+  expect (area.left + area.wide / 2.0 - middle.x).abs() < 0.01
+  expect (area.top + area.tall / 2.0 - middle.y).abs() < 0.01
+}
+
+test "an open step has no depth, and a drifted one has just its drift" {
+  // The first night in valley 4 is windy. The way to Elk Park begins in the creek.
+  var played = Game(4)
+  expect texts(labels_of(played, [proposal(played, [0], 43)], small_text), :feet) == ["2 ft"]
+  played.march([0], 43)
+  expect texts(labels_of(played, [proposal(played, [0], 69)], small_text), :feet).is_empty()
+  played.march([0], 69)
+  expect texts(labels_of(played, [proposal(played, [0], 43)], small_text), :feet) == ["1 ft"]
+}
+
+test "whatever the goal, the depths account for the cost, and no other kind of label covers one" {
+  (moves, text_size) = (each(0, 3 * 33 + 6, 4 * 33), each(small_text, large_text))
+  var saved = saved_game(moves)
+  played = saved.replay()
+  cows = played.herd.members_of(:cows)
+  for goal in grid.places {
+    labels = labels_of(played, [proposal(played, cows, goal)], text_size)
+    depths = labels.filter(label => label.style == :feet)
+    expect labels.all(label => label.style == :feet or label.is_clear_of(depths))
+
+    // Cows pay 7 for each foot.
+    feet = texts(depths, :feet).sum(text => text.first_bytes(1).to_int() else panic("no number"))
+    expect 7 * feet == ((played.plan(cows, goal).toll.breaking) catch _ { 0 })
+  }
+}
