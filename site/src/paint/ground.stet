@@ -26,7 +26,7 @@ pub fn paint_winter(pen: Pen, valley: Valley, pasture: Pasture) {
   pines_and_crags(pen, valley, 0.13)
 }
 
-// The mist lifts in spring, but all the grass is green, so it gives no meadow away.
+// The mist lifts in spring, but all the grass is green, so it gives no unknown meadow away.
 pub fn paint_spring(pen: Pen, valley: Valley) {
   pen.fill_style = "#9dc272"
   pen.fill_rect(0, horizon, width, height)
@@ -45,7 +45,11 @@ pub fn paint_spring(pen: Pen, valley: Valley) {
 
   creek(pen, Valley { ..valley, known: Set.of(grid.places) })
   for place in grid.places {
-    if valley.ground(place) == :vent { landmarks.pool(pen, place) }
+    match valley.ground(place) {
+      :vent => landmarks.pool(pen, place)
+      :meadow if valley.known.has(place) => landmarks.spring_meadow(pen, place)
+      else => {}
+    }
   }
 
   mountains(pen)

@@ -8,11 +8,12 @@ import ./scene { Scene }
 pub data Proposal { goal: Place, path: List<Place>, caption: List<Text>, is_perilous: Bool }
 
 // `margin` and `line_height` are in multiples of the text's size.
-pub table Style | scale: F64 | margin: F64 | line_height: F64 | paper: Str              | ink: Str {
-  grass         | 1.0        | 0.4         | 1.5              | "#fff6da"               | "#6b4c0c"
-  feet          | 1.0        | 0.2         | 1.2              | "#24508f"               | "#fff"
-  caption       | 1.15       | 0.4         | 1.5              | "rgb(20 30 50 / 0.9)"   | "#fff"
-  peril         | 1.15       | 0.4         | 1.5              | "rgb(112 30 22 / 0.93)" | "#fff"
+pub table Style | scale: F64 | margin: F64 | line_height: F64 | paper: Str                | ink: Str {
+  grass         | 1.0        | 0.4         | 1.5              | "#fff6da"                 | "#6b4c0c"
+  place_name    | 0.9        | 0.35        | 1.3              | "rgb(255 255 255 / 0.72)" | "#22324f"
+  feet          | 1.0        | 0.2         | 1.2              | "#24508f"                 | "#fff"
+  caption       | 1.15       | 0.4         | 1.5              | "rgb(20 30 50 / 0.9)"     | "#fff"
+  peril         | 1.15       | 0.4         | 1.5              | "rgb(112 30 22 / 0.93)"   | "#fff"
 }
 
 pub data Area { left: F64, top: F64, wide: F64, tall: F64 }
@@ -61,16 +62,53 @@ pub fn lay_out(
   depths = depth_labels(valley, marches, text_size, measure)
   var labels = grass_labels(scene, text_size, measure).filter(label => label.is_clear_of(depths))
   if marches.last() is some(march) { labels.push(caption(march, depths, text_size, measure)) }
-  labels + depths
+  labels += depths
+  name_labels(scene, labels, text_size, measure) + labels
 }
 
 fn grass_labels(scene: Scene, text_size: F64, measure: fn(Str, F64) -> F64) -> List<Label> {
-  if scene.hour == :night { return [] }
+  if scene.hour == :night or scene.is_spring { return [] }
   scene.meadows().map(((place, grass)) => {
     below = if scene.path == [place] { 2.0 } else { 31.0 }
     Label(["{grass}"], :grass, text_size, measure)
       .at(center(place).plus(0.0, below + text_size / 2.0))
   })
+}
+
+// A name goes above its place, or else below. It's left out if it would cover a label or a place.
+fn name_labels(
+  scene: Scene,
+  others: [Label],
+  text_size: F64,
+  measure: fn(Str, F64) -> F64,
+) -> List<Label> {
+  named = scene.named_places()
+  middles = named.map(((place, _)) => {
+    Area { left: center(place).x - 20.0, top: center(place).y - 10.0, wide: 40.0, tall: 20.0 }
+  })
+
+  var names = List<Label>()
+  for (place, name) in named {
+    label = Label([name], :place_name, text_size, measure)
+    below = center(place).plus(0.0, 34.0 + text_size / 2.0 + label.area.tall)
+
+    // Above the herd, it would hide the leaders' marks.
+    spots: List<Point> = if scene.path.last() == place {
+      [below]
+    } else {
+      [center(place).plus(0.0, -26.0), below]
+    }
+
+    found = spots.map(spot => label.at(spot)).first_where(placed => {
+      placed.is_clear_of(others)
+        and placed.is_clear_of(names)
+        and not middles.any(middle => middle.overlaps(placed.area))
+    })
+
+    names.push(found else continue)
+  }
+
+  names
 }
 
 // The feet of snow on each step that needs breaking.

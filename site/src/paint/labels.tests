@@ -13,10 +13,10 @@ fn proposal(played: Game, team: [Int], goal: Place) -> Proposal {
   Proposal { goal, path, caption: words.caption(played, team, goal, offer), is_perilous: false }
 }
 
+fn measure(text: Str, size: F64) -> F64 { 0.55 * size * F64(text.char_count()) }
+
 fn labels_of(played: Game, marches: [Proposal], text_size: F64) -> List<Label> {
-  lay_out(scene.at_rest(played, [0]), played.valley, marches, text_size, (text, size) => {
-    0.55 * size * F64(text.char_count())
-  })
+  lay_out(scene.at_rest(played, [0]), played.valley, marches, text_size, measure)
 }
 
 fn texts(labels: [Label], style: Style) -> List<Text> {
@@ -58,5 +58,34 @@ test "whatever the goal, the depths account for the cost, and no other kind of l
     // Cows pay 7 for each foot.
     feet = texts(depths, :feet).sum(text => text.first_bytes(1).to_int() else panic("no number"))
     expect 7 * feet == ((played.plan(cows, goal).toll.breaking) catch _ { 0 })
+  }
+}
+
+test "the known meadows and vents are named, and none in the mist" {
+  expect texts(labels_of(Game(71), [], small_text), :place_name)
+    == ["Coyote Bench", "Swan Flat", "Larkspur Flat", "Old Kettle", "Elk Park"]
+}
+
+test "each known place keeps its name at the end of winter, and in spring" {
+  var saved = saved_game(each(31, 32, 5 * 33))
+  played = saved.replay()
+  known = grid.places.filter(place => played.valley.known.has(place))
+  labels = labels_of(played, [], small_text)
+  expect texts(labels, :place_name)
+    == known.filter_map(place => played.valley.land.sites[place].name)
+  expect texts(labels, :grass).is_empty() == played.is_spring()
+}
+
+test "no name covers another label, or leaves the picture" {
+  (seed, text_size) = (each(1..20), each(small_text, large_text))
+  played = Game(seed)
+  var all_known = scene.at_rest(played, [0])
+  all_known.valley.known = Set.of(grid.places)
+  march = proposal(played, [0], grid.within(3, played.place)[0])
+  labels = lay_out(all_known, played.valley, [march], text_size, measure)
+  for index, label in labels {
+    if label.style != :place_name { continue }
+    expect label.is_clear_of(labels[..index] + labels[index + 1..])
+    expect 0.0 <= label.area.left and label.area.left + label.area.wide <= width
   }
 }

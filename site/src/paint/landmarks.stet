@@ -63,11 +63,19 @@ pub fn meadow(pen: Pen, place: Place, grass: Int, is_swept: Bool) {
   tufts = min(grass.ceil_div(20), 34)
   tall = if is_swept { 11.0 } else { 8.0 }
   for index in 0..tufts {
-    root = scatter(place, index, max(tufts, 8), 33.0)
     color = if is_swept { "#efd77e" } else if index % 2 == 0 { "#b98c2c" } else { "#96752e" }
-    for lean in [-3.5, 0.5, 4.0] {
-      brush.line(pen, [root, root.plus(lean, lean.abs() / 2.0 - tall)], 1.3, color)
-    }
+    tuft(pen, scatter(place, index, max(tufts, 8), 33.0), tall, color)
+  }
+}
+
+pub fn spring_meadow(pen: Pen, place: Place) {
+  for index in 0..8 { brush.oval(pen, scatter(place, index, 8, 25.0), 20.0, 13.0, "#dfe28a") }
+  for index in 0..24 { tuft(pen, scatter(place, index, 24, 33.0).plus(0.0, 4.0), 12.0, "#4c8a36") }
+}
+
+fn tuft(pen: Pen, root: Point, tall: F64, color: Str) {
+  for lean in [-3.5, 0.5, 4.0] {
+    brush.line(pen, [root, root.plus(lean, lean.abs() / 2.0 - tall)], 1.3, color)
   }
 }
 

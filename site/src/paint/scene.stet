@@ -27,6 +27,12 @@ pub fn Scene.meadows(self) -> List<(Place, Int)> {
   known.map(place => (place, Int(@pasture.grass_at(place)))).filter(((_, grass)) => grass > 0)
 }
 
+// Each known meadow and vent, with its name.
+pub fn Scene.named_places(self) -> List<(Place, Text)> {
+  known = grid.places.filter(place => @valley.known.has(place))
+  known.filter_map(place => (place, try @valley.land.sites[place].name))
+}
+
 fn cast_of(game: Game, team: [Int]) -> List<Actor> {
   var cast = List<Actor>()
   for number, animal in game.herd.animals {

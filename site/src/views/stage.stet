@@ -66,7 +66,6 @@ fn animate(canvas: HTMLCanvasElement) {
 }
 
 fn paint_marks(pen: Pen, screen_width: F64, time: F64) {
-  if session.showing.is_spring { return }
   text_size = max(14.0, 9.0 * geometry.width / screen_width)
   if @pointed_march is some(march) { marks.route(pen, march, false, time) }
   if @chosen_march is some(march) { marks.route(pen, march, true, time) }

@@ -1,5 +1,6 @@
 import test_tabs { BrowserTab, css, wait }
 import ../paint/geometry { center }
+import ../rules/fixtures
 import ../rules/game { Game }
 import ../rules/land { Ground }
 import ../steps { bill, click_map, map_color, march, march_to, open_game, point_on_map, tap_map }
@@ -175,4 +176,19 @@ test "the snow's depth is painted on a step that needs breaking" {
   steps.choose(tab, "Elk Park")
   wait(2s)
   expect [-6.0, -4.0, -2.0].any(x => map_color(tab, middle.plus(x, 0.0)) == (0x24, 0x50, 0x8f))
+}
+
+fn is_spring_meadow(tab: BrowserTab, place: Place) -> Bool {
+  offsets = List.filled_by(15, index => -2.0 * F64(index))
+  offsets.any(x => map_color(tab, center(place).plus(x, 0.0)) == (0xdf, 0xe2, 0x8a))
+}
+
+test "spring's picture has the known meadows, and no others" {
+  var saved = fixtures.saved_game(32)
+  valley = saved.replay().valley
+  tab = steps.open_saved(saved)
+  wait(3s)
+  meadows = grid.places.filter(place => valley.ground(place) == :meadow)
+  shown = meadows.filter(place => is_spring_meadow(tab, place))
+  expect shown == meadows.filter(place => valley.known.has(place)) and 0 < shown.size < meadows.size
 }
