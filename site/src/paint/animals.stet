@@ -99,10 +99,22 @@ pub fn paint(pen: Pen, figures: [Figure], time: F64) {
       }
 
       body(pen, look)
-      if animal.is_leader { brush.shape(pen, "M5-31 L0-39 H10Z", "#f08a1c") }
       head(pen, look, animal, own_time)
     })
   }
+
+  // The marks come last, or the huddle would hide some of a team's.
+  for animal in figures {
+    if animal.is_leader { mark(pen, animal) }
+  }
+}
+
+fn mark(pen: Pen, leader: Figure) {
+  brush.placed(pen, leader.at, look_of(leader.kind).size, () => {
+    if leader.faces_west { pen.scale(-1, 1) }
+    brush.shape(pen, "M5-28 L-3-41 H13Z", "#fff")
+    brush.shape(pen, "M5-31 L0-39 H10Z", "#f08a1c")
+  })
 }
 
 fn legs(pen: Pen, look: Look, pose: Pose, time: F64) {

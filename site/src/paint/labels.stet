@@ -91,14 +91,10 @@ fn name_labels(
   for (place, name) in named {
     label = Label([name], :place_name, text_size, measure)
     below = center(place).plus(0.0, 34.0 + text_size / 2.0 + label.area.tall)
+    above = center(place).plus(0.0, -26.0)
 
-    // Above the herd, it would hide the leaders' marks.
-    spots: List<Point> = if scene.path.last() == place {
-      [below]
-    } else {
-      [center(place).plus(0.0, -26.0), below]
-    }
-
+    // Above the herd, it may hide the leaders' marks.
+    spots = if scene.path.last() == place { [below, above] } else { [above, below] }
     found = spots.map(spot => label.at(spot)).first_where(placed => {
       placed.is_clear_of(others)
         and placed.is_clear_of(names)

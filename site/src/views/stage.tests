@@ -1,5 +1,7 @@
 import test_tabs { BrowserTab, css, wait }
+import ../paint/animals
 import ../paint/geometry { center }
+import ../paint/scene
 import ../rules/fixtures
 import ../rules/game { Game }
 import ../rules/land { Ground }
@@ -191,4 +193,21 @@ test "spring's picture has the known meadows, and no others" {
   meadows = grid.places.filter(place => valley.ground(place) == :meadow)
   shown = meadows.filter(place => is_spring_meadow(tab, place))
   expect shown == meadows.filter(place => valley.known.has(place)) and 0 < shown.size < meadows.size
+}
+
+test "each member of the team has a mark on the map, and no other animal has" {
+  tab = open_game()
+  tab.set_reduced_motion(true)
+  tab.click("Cows")
+  wait(2s)
+  marked = scene.at_rest(Game(4), [1, 3]).cast.map(actor => {
+    figure = animals.figure(actor, 6, [69], 1.0, :standing)
+    size = if actor.kind == :bull { 1.1 } else { 0.9 }
+    map_color(
+      tab,
+      figure.at.plus(size * (if figure.faces_west { -5.0 } else { 5.0 }), size * -36.0),
+    ) == (0xf0, 0x8a, 0x1c)
+  })
+
+  expect marked == [false, true, false, true, false, false]
 }
