@@ -95,13 +95,14 @@ fn name_labels(
 
     // Above the herd, it may hide the leaders' marks.
     spots = if scene.path.last() == place { [below, above] } else { [above, below] }
-    found = spots.map(spot => label.at(spot)).first_where(placed => {
-      placed.is_clear_of(others)
-        and placed.is_clear_of(names)
-        and not middles.any(middle => middle.overlaps(placed.area))
-    })
-
-    names.push(found else continue)
+    for spot in spots {
+      placed = label.at(spot)
+      is_on_a_place = middles.any(middle => middle.overlaps(placed.area))
+      if placed.is_clear_of(others) and placed.is_clear_of(names) and not is_on_a_place {
+        names.push(placed)
+        break
+      }
+    }
   }
 
   names

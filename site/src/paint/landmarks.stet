@@ -69,8 +69,13 @@ pub fn meadow(pen: Pen, place: Place, grass: Int, is_swept: Bool) {
 }
 
 pub fn spring_meadow(pen: Pen, place: Place) {
-  for index in 0..8 { brush.oval(pen, scatter(place, index, 8, 25.0), 20.0, 13.0, "#dfe28a") }
-  for index in 0..24 { tuft(pen, scatter(place, index, 24, 33.0).plus(0.0, 4.0), 12.0, "#4c8a36") }
+  for index in 0..8 {
+    brush.oval(pen, scatter(place, index, 8, 25.0), 20.0, 13.0, "#dfe28a")
+  }
+
+  for index in 0..24 {
+    tuft(pen, scatter(place, index, 24, 33.0).plus(0.0, 4.0), 12.0, "#4c8a36")
+  }
 }
 
 fn tuft(pen: Pen, root: Point, tall: F64, color: Str) {
