@@ -120,6 +120,12 @@ fn bill(before: [Bison], after: [Bison]) -> List<Line> {
 }
 
 fn shares(before: [Bison], after: [Bison]) -> List<Int> {
+  proved require before.size == after.size
+  proved require every number, animal in before { after[number].continues(animal) }
+  claim result.size == before.size and every number, was in before {
+    result[number] == was.fat.listed(:breaking) - after[number].fat.listed(:breaking)
+  }
+
   List.filled_by(before.size, number => {
     added = after[number].fat.entries[before[number].fat.entries.size..]
     -added.sum(entry => if entry.reason == :breaking { entry.change } else { 0 })

@@ -136,7 +136,10 @@ pub fn Valley.bearable_journey(
   // The two searches settle ties differently, and saved games depend on this one's choices.
   best = try @journey(from, to, leaders, head_count)
   if teams.can_bear(best.toll, purses) { return best }
-  detour = try detours.cheapest_bearable(from, to, @network(leaders, head_count), purses)
+
+  // The search adds up the purses at every step, so it's spared those of the followers.
+  members = purses.filter(fat => fat > 0)
+  detour = try detours.cheapest_bearable(from, to, @network(leaders, head_count), members)
   proof routes.walk_keeps_to_network(detour, allowed, from, to)
   @follow(detour, from, leaders, head_count)
 }
