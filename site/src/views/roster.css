@@ -1,20 +1,11 @@
 .roster { display: flex; flex-direction: column; gap: 0.4rem; min-height: 0; padding-top: 0.5rem; }
 header { display: flex; flex-wrap: wrap; justify-content: space-between; align-items: center; gap: 0.3rem; }
 
-.groups { display: flex; flex: 1 1 15rem; gap: 4px; }
-.groups button {
-  flex: 1 1 auto;
-  justify-content: center;
-  min-height: 1.6rem;
-  border: 1px solid var(--rule);
-  border-radius: 1rem;
-  font-size: 0.8rem;
-  text-align: center;
-}
-.groups button:enabled:hover { border-color: var(--faint); }
-.groups button:enabled[aria-pressed="true"] { border-color: var(--amber); background: var(--chosen); }
-@media (pointer: coarse) {
-  .groups button { min-height: 2.25rem; }
+.groups { flex: 1 1 15rem; }
+.groups button { flex: 1 1 auto; padding-inline: 0.4rem; font-size: 0.8rem; }
+.groups button:enabled[aria-pressed="true"] { background: var(--chosen); color: var(--amber); }
+@media (pointer: fine) {
+  .groups button { height: 1.4rem; min-height: 0; padding-block: 0; }
 }
 
 /* This comes after the cards, so that they don't move under the pointer as it grows. */

@@ -63,11 +63,10 @@ pub view Roster() {
 }
 
 view Groups() {
-  <div class="groups" role="group" aria-label="Pick a team">
+  <div class="groups segmented" role="group" aria-label="Pick a team">
     for group in Group.all {
       members = session.played.herd.members_of(group)
       <button
-        class="plain"
         aria-pressed={members == session.team}
         disabled={members.is_empty()}
         on.click={session.choose_group(group)}
