@@ -5,9 +5,9 @@ only money. Spend it breaking trails from warm vents to buried meadows, before t
 them in. What's left in spring becomes calves.
 
 Each day has two marches: one to graze, and one to sleep. Point at a place to see the route and its
-cost, click to choose it, pick a leader, and click it again to go. The arrow keys, L and G do the
-same. "Ledgers" lists every animal's gains and losses, and "How to play" has the prices. The game is
-saved in the browser after each march.
+cost, click to choose it, pick a leader or a team, and click it again to go. The arrow keys, L and G
+do the same. "Ledgers" lists every animal's gains and losses, and "How to play" has the prices. The
+game is saved in the browser after each march.
 
 It's written in Stet, whose pages are experimental. This one has only been tried in Chromium.
 
@@ -26,9 +26,12 @@ It's written in Stet, whose pages are experimental. This one has only been tried
   bear a route if together they can spare its cost of breaking. So none that pays a share dies of
   the breaking and walking, but one with nothing to spare may die of the walk like any follower.
 - **The herd sees** as far as the team's farthest-seeing member.
-- **Clicking a card, or L,** makes one animal lead alone. A card's checkbox joins or leaves the team,
-  though the last member can't leave. One press picks all the bulls, all the cows, all the yearlings
-  or everyone who can lead. An elder counts only in the last of those.
+- **Clicking a card, or L,** makes one animal lead alone. L takes the next after the team's first
+  member. A card's checkbox joins or leaves the team, though the last member can't leave. One press
+  picks all the bulls, all the cows, all the yearlings or everyone who can lead, and so do B, C, Y
+  and E. An elder counts only in the last of those.
+- **A member's card shows its share,** and any other card its price alone. The leaders are always
+  named under the roster, which counts the cards that are scrolled out of view.
 - **The team stays** from march to march and over summer, and a reload brings back the last march's.
   The dead drop out. If none is left, the fattest that can lead takes over, and once it has led a
   march, it stays as any team does.
@@ -52,7 +55,8 @@ It's written in Stet, whose pages are experimental. This one has only been tried
 - The suggestions, with "Stay here" among them, are ranked by the fewest deaths and then by the most
   fat. One that would be refused comes last.
 - The map gives the feet of snow on each step of a route that needs breaking. It names the known
-  meadows and vents, in spring too, but leaves out a name that would cover another label.
+  meadows and vents, in spring too, but leaves out a name that would cover another label. A depth
+  hides any count of grass that's in its way.
 - The news advises camping only while two calm nights in a row remain, counting tonight.
 - **The cost is shown first,** so a double tap on the map only chooses. A mouse's double click also
   goes, if pointing has shown the cost.
@@ -67,33 +71,41 @@ It's written in Stet, whose pages are experimental. This one has only been tried
 
 These hold for every call that returns, so they don't rule out a panic. The claims are in
 site/src/rules, and reach as far as the functions that make the page's moves and bills:
-`Game.march`, `Game.pass_summer` and `quote.offer`. Nothing that the page shows is proved.
+`Herd.team`, `Game.march`, `Game.pass_summer` and `quote.offer`. Nothing that the page shows is
+proved.
 
 - **Fat is a whole number, with each gain and loss listed.** It's never negative, it always equals
   the sum of the animal's ledger, and each gain or loss adds just one entry. No march or summer
   removes an animal, changes an earlier entry or brings back the dead. The entries' dates are only
   tested.
-- **A march is made just when the rules allow it.** That takes winter, a living leader, and any
-  known route that the leader can bear. A living leader can always stay where it is, and a march
-  that's refused changes nothing. A refusal's reason, and the fat that it asks for, are only tested.
-- **The herd takes the least tiring known route that its leader can bear.** No other such way from
+- **A march is made just when the rules allow it.** That takes winter, a team of living animals in
+  which a calf can only be alone, and any known route that the team can bear. Such a team can always
+  stay where it is, and a march that's refused changes nothing. A refusal's reason, and the fat that
+  it asks for, are only tested.
+- **The herd takes the least tiring known route that its team can bear.** No other such way from
   neighbor to neighbor costs the living animals less, and no step is onto a crag or unseen ground.
   The route's toll is the sum of its steps. Which places are neighbors or have been seen, and the
   price of a step, are only tested.
-- **Each animal pays what it owes.** The chosen animal leads if it can break trail, and a calf is
-  picked only when no older animal lives. The leader alone pays to break trail, at the price that's
-  worked out for the roster, and a lead that would be refused has no price. All pay to walk, to
-  sweep in the morning and for the cold at dusk, as far as their fat goes, and none spends its last
-  on sweeping. The depth of the snow and the price of a night are only tested.
+- **Only members pay for breaking, and none dies of it.** Their shares add up to exactly the route's
+  cost, and the fattest pays first, with ties going to the earliest. One that pays a share has fat
+  left after the walk, though the night's cold may then kill it. That a share is a single entry in
+  the ledger is only tested.
+- **The chosen animals lead, if they can break trail.** While any animal lives there's a team that
+  the rules accept, and a calf is picked only when no older animal lives. That it's the fattest that
+  takes over, and who is in each group, are only tested.
+- **Each animal pays what it owes.** One that leads alone pays the price that's worked out for the
+  roster, and a lead that would be refused has no price. All pay to walk, to sweep in the morning
+  and for the cold at dusk, as far as their fat goes, and none spends its last on sweeping. The
+  depth of the snow and the price of a night are only tested.
 - **The cost that's quoted is the cost that's paid.** Every march that's allowed has a bill. Its
-  route, its lines, their sum and each animal's fat afterward are those of the march itself, and it
-  names every animal that would die. That it names no others is only tested.
+  route, its lines, their sum, each animal's share and each animal's fat afterward are those of the
+  march itself, and it names every animal that would die. That it names no others is only tested.
 - **Eaten grass stays gone until spring.** No march adds grass anywhere. It goes only from where the
   herd stops in the morning, all that goes is listed as eaten, and the herd gains no more fat than
   that. Grass that's worth it is swept, and then each animal eats its fill unless the grass runs
   out. Which grass is worth it, and who gets it when it's scarce, are only tested.
 - **Trails last until the weather shuts them.** A march opens the steps that it walks, both ways,
-  and no others, and a step with no snow costs the leader nothing extra. A calm or frosty night
+  and no others, and a step with no snow costs the team nothing extra. A calm or frosty night
   leaves them open, wind drifts a foot into each that no pines shelter, and a storm fills them all.
   Only the morning's meadow is swept, and it stays so until a storm. No march changes the forecast,
   and each of its storms is counted once.
@@ -110,28 +122,30 @@ site/src/rules, and reach as far as the functions that make the page's moves and
 ## What's only tested
 
 - **The prices, the snow's depth, sight, the sharing of grass and growing up.** rules/model.tests
-  has the whole game written again, with its own numbers. Random orders, some of them against the
-  rules, go to both for up to five winters, and every ledger, trail and meadow is compared after
-  each.
+  has the whole game written again, with its own numbers. Random teams and orders, some of them
+  against the rules, go to both for up to five winters, and every ledger, trail and meadow is
+  compared after each.
 - **The weather and the laying out of valleys,** in a sample of the valleys. The model takes both
   from the real code.
 - **The balance.** In the valleys that are tried, a herd that stays at its vent or always sleeps on
   the meadows is lost, and a simple player that links the two grows it.
 - **Saving.** After each event of each page test, a tested claim compares the save with the moves
   that have been made. Other tests try reloads, a second tab, a tab that has missed a save, damaged
-  saves, a full store and a second try at the third winter. One real save, and the land and weather
-  of 149 valleys, are pinned, so a change that alters those fails a test.
+  saves, a full store and a second try at the third winter. One save from before teams, the routes
+  of thin lone leaders in 40 valleys, and the land and weather of 149 are pinned, so a change that
+  alters those fails a test.
 - **All that the page shows and does.** Its tests read back the bills, the roster, the ledgers and
   the spring's sums, try double clicks and taps, and check that no words give away the mist. On the
-  canvas they sample the pixels of routes, trails and swept grass. Its labels are checked before
-  they're drawn, and the rest of the picture only by eye.
+  canvas they sample the pixels of routes, depths, trails, meadows and the team's marks. Its labels'
+  words and places are checked before they're drawn, and the rest of the picture only by eye.
 
 ## What's checked as it runs
 
 A save is replayed through the rules whenever it's loaded, and is cut short at the first move that
 they refuse. The player is told of that, or of a save that can't be read. If there's room, the next
 move keeps the old one in the browser's storage, as "winter-herd.uncut" or "winter-herd.unread". The
-page has no way to bring those back.
+page has no way to bring those back. A page from before teams can't read a save that has a march by
+two or more, and treats it in the same way.
 
 The compiler checks that only `session.change_game` writes the save. That reads it again first, and
 if another tab has moved on, it catches up and drops the move. Two tabs that save within a few
@@ -148,6 +162,7 @@ played, views/ has the panels, and paint/ draws the canvas.
 The page uses Stet's look, icons, dialog, tooltips, shortcuts and data_table. It leaves out:
 
 - toasts, since the news has a line of its own, and shouldn't vanish or cover the roster;
-- extra/sortable, since only the lead matters, and not the order behind it;
+- extra/sortable, since only who leads matters, and not the order of the file;
+- combobox's MultiSelect, since a team is picked on the cards, beside each animal's fat and price;
 - extra/zoomable, since the whole valley fits the screen, and its double click and arrow keys
   already choose and make a march. On a phone, the shortlist gives larger targets than the map.
