@@ -30,11 +30,25 @@ It's written in Stet, whose pages are experimental. This one has only been tried
   member. A card's checkbox joins or leaves the team, though the last member can't leave. One press
   picks all the bulls, all the cows, all the yearlings or everyone who can lead, and so do B, C, Y
   and E. An elder counts only in the last of those.
-- **A member's card shows its share,** and any other card its price alone. The leaders are always
-  named under the roster, which counts the cards that are scrolled out of view.
+- **A member's card shows its share,** and any other card its price alone, or "can't lead alone".
+  The leaders are always named under the roster, which counts the cards that are scrolled out of
+  view.
 - **The team stays** from march to march and over summer, and a reload brings back the last march's.
   The dead drop out. If none is left, the fattest that can lead takes over, and once it has led a
   march, it stays as any team does.
+
+## Repeating yesterday
+
+- **"Same as yesterday", or R,** marches to where the herd stopped yesterday morning, and then to
+  where it slept. It's there on every morning but a winter's first, under the map.
+- **The button names both places,** and gives the change in the herd's fat by the end of the night.
+  It asks no further question, so it also names any animal that would die.
+- **The team that's chosen now leads.** If the morning's march kills any of it, they drop out before
+  dusk, as they would by hand. A place that's chosen on the map makes no difference.
+- **A press plays the whole day or none of it.** If either march would be refused, the button says
+  "can't". So it does if the morning would lose the whole herd, which leaves no march at dusk.
+- **A repeated day is just its two marches,** in the game, the ledgers and the save.
+- **A double click or a held key plays one day,** since the next day's figure hasn't been seen.
 
 ## What the owner has decided
 
