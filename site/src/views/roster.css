@@ -72,7 +72,8 @@ header { display: flex; flex-wrap: wrap; justify-content: space-between; align-i
   cursor: pointer;
 }
 label:has(input:disabled) { cursor: default; }
-small { grid-column: 1 / -1; color: var(--faint); font-size: 0.72rem; }
+/* On a narrow card, a long role wraps before it reaches the ledger's icon. */
+small { grid-column: 1 / -1; padding-inline-end: 0.9rem; color: var(--faint); font-size: 0.72rem; }
 strong { grid-area: 1 / 1; padding-inline-start: 1.4rem; }
 .fat { grid-area: 1 / 2; font-weight: 700; }
 .fat :global(b) { font-size: 0.75rem; }

@@ -79,7 +79,7 @@ view Groups() {
 
 fn role_of(kind: Kind, lead_cost: Int?, is_winter: Bool) -> Text {
   if kind == :calf { return "calf · can't lead yet" }
-  if is_winter and lead_cost is none { return "{kind.name} · can't lead" }
+  if is_winter and lead_cost is none { return "{kind.name} · can't lead alone" }
   if lead_cost is some(cost) and cost > 0 { "{kind.name} · leads for {cost}" } else { kind.name }
 }
 

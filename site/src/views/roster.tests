@@ -49,7 +49,7 @@ test "no price is shown for a lead that would be refused" {
   tab = open_saved(Diary { seed: 4, moves: List.filled(16, Move.march(0, 69)) })
   click_map(tab, center(68))
   expect tab.texts(css(".animal small"))[..3]
-    == ["bull · leads for 19", "cow · leads for 21", "yearling · can't lead"]
+    == ["bull · leads for 19", "cow · leads for 21", "yearling · can't lead alone"]
 }
 
 test "no price is shown in spring" {
