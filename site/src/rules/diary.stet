@@ -22,6 +22,13 @@ pub fn Move.make(self, edit played: Game) {
   }
 }
 
+pub fn Move.goal(self) -> Place? {
+  match self {
+    :march(_, goal) | :team_march(_, goal) => goal
+    :summer => none
+  }
+}
+
 // Plays the moves again. If one is refused, the diary is cut short there.
 pub fn Diary.replay(edit self) -> Game {
   var played = Game(@seed), made = 0

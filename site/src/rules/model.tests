@@ -1,11 +1,13 @@
 // The whole game again, written plainly and with its own prices. It takes a valley's land and its
 // weather from the real code, and nothing else. So don't have it call the rules that it checks.
 import random { Rng }
+import ./diary { Move }
 import ./fat { Date, Entry, Reason }
 import ./game { Game, Phase, Refusal, Year }
 import ./grid { Place }
 import ./herd
 import ./land { Land }
+import ./routine { Routine }
 import ./weather
 
 data Animal { age: Int, is_male: Bool, fat: Int = 0, ledger: List<Entry> = [] }
@@ -43,7 +45,7 @@ fn touches(a: Place, b: Place) -> Bool {
 
 const beside: List<List<Place>> = grid.places.map(a => grid.places.filter(b => touches(a, b)))
 
-// `drifts` has each open step twice, once in each direction.
+// `drifts` has each open step twice, once in each direction. `stops` has where each march ended.
 data Model {
   seed: Int,
   land: Land,
@@ -59,6 +61,7 @@ data Model {
   swept: Set<Place> = Set(),
   known: Set<Place> = Set(),
   eaten: Map<Place, Int> = Map(),
+  stops: Map<(Date, Phase), Place> = Map(),
 }
 
 fn Model.new(seed: Int, land: Land) -> Model {
@@ -161,6 +164,7 @@ fn Model.march(edit self, numbers: [Int], goal: Place, path: [Place]) -> Refusal
 
   for edit animal in @animals { animal.note(-stride, :walking, @date) }
   @place = goal
+  @stops[(@date, @phase)] = goal
   if @phase == :morning { @feed() } else { @sleep() }
   if @heads() == 0 { @phase = :lost }
   none
@@ -358,5 +362,77 @@ test "the game agrees with the model for a large herd with thin leaders" {
     }
 
     march_both(edit played, edit model, team, goals[rng.below(goals.size)])
+  }
+}
+
+fn Model.yesterday(self) -> Routine? {
+  if @phase != :morning { return none }
+  date = Date { ..@date, day: @date.day - 1 }
+  Routine { morning: try @stops.get((date, :morning)), night: try @stops.get((date, :dusk)) }
+}
+
+// The dead drop out. If none is left the fattest takes over, and a calf is the last resort.
+fn Model.team_left(self, team: [Int]) -> List<Int> {
+  left = @trailbreakers().filter(number => team.has(number))
+  if not left.is_empty() { return left }
+  in_line = List.filled_by(@animals.size, number => number).sorted_by(number => {
+    fat = @animals[number].fat
+    (not @trailbreakers().has(number), fat == 0 or not team.has(number), -fat)
+  })
+
+  [in_line[0]]
+}
+
+// Both make one march by hand, and this returns the move if it was allowed.
+fn try_both(edit played: Game, edit model: Model, team: [Int], goal: Place) -> Move? {
+  phase = model.phase
+  march_both(edit played, edit model, team, goal)
+  if model.phase == phase { none } else { diary.march_behind(team, goal) }
+}
+
+// Makes yesterday's marches by hand on copies, and expects the plan to have foretold how that goes.
+fn expect_day_as_planned(take played: Game, take model: Model, team: [Int], repeated: Routine) {
+  planned = routine.plan(played, team, repeated)
+  before = model.animals.map(animal => animal.fat)
+  morning = try_both(edit played, edit model, team, repeated.morning)
+  dusk_team = model.team_left(team)
+  if morning is none or try_both(edit played, edit model, dusk_team, repeated.night) is none {
+    expect planned is none
+    return
+  }
+
+  day = planned else panic("both marches were allowed")
+  expect [day.morning, day.dusk].map(march => (march.team, march.goal))
+    == [(team, repeated.morning), (dusk_team, repeated.night)]
+  expect day.total() == model.animals.sum(animal => animal.fat) - before.sum()
+  numbers = List.filled_by(before.size, number => number)
+  died = numbers.filter(number => before[number] > 0 and model.animals[number].fat == 0)
+  expect day.deaths().sorted() == died.map(number => played.herd.animals[number].name).sorted()
+}
+
+// Half of these valleys have grass everywhere, so that their herds see a second winter.
+test "a repeated day agrees with the model's two marches" {
+  set_time_limit(120s)
+  seed = each(0..40)
+  var laid_out = land.generate(seed), rng = random.new(seed), moves = List<Move>()
+  if seed % 2 == 0 {
+    for edit site in laid_out.sites { site.grass = 500 }
+  }
+
+  var played = game.start(seed, laid_out, herd.founders()), model = Model(seed, laid_out)
+  goals = grid.within(3, laid_out.home)
+  for _ in 0..45 {
+    expect routine.yesterday(played, moves) == model.yesterday()
+    if model.phase == :spring {
+      played.pass_summer()
+      model.pass_summer()
+      moves.push(:summer)
+      continue
+    }
+
+    team = model.team_left(draw_team(model.trailbreakers(), edit rng))
+    if model.yesterday() is some(repeated) { expect_day_as_planned(played, model, team, repeated) }
+    goal = if rng.below(2) == 0 { laid_out.home } else { goals[rng.below(goals.size)] }
+    if try_both(edit played, edit model, team, goal) is some(move) { moves.push(move) }
   }
 }
