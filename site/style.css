@@ -29,6 +29,7 @@ html, body, .game { background: var(--night); }
   --muted-foreground: var(--faint);
   --map: max(34rem, (100dvh - 10.5rem) * 1.5);
   --sidebar: 24rem;
+  --repeat-height: 2.8rem;
   display: grid;
   grid-template: auto minmax(0, 1fr) / minmax(0, var(--map)) var(--sidebar);
   justify-content: center;
@@ -42,7 +43,10 @@ html, body, .game { background: var(--night); }
 
 .valley, .sidebar { display: flex; flex-direction: column; gap: 0.6rem; min-width: 0; min-height: 0; }
 
+.under-map { display: flex; flex-flow: row-reverse wrap; align-items: start; gap: 0.5rem 0.9rem; }
+
 .news {
+  flex: 1 1 18rem;
   min-height: 2.6em;
   margin: 0;
   color: #f3e3c1;
@@ -76,4 +80,8 @@ dialog::backdrop { background: rgb(8 14 28 / 0.6); }
 
 @media (max-width: 56rem) {
   .game { display: flex; flex-direction: column; justify-content: start; height: auto; padding: 0.5rem; }
+
+  /* This keeps room for "Same as yesterday" all day, so that the orders stay under the finger. */
+  .under-map { display: grid; }
+  .news:first-child { padding-block: calc((var(--repeat-height) + 0.5rem) / 2); }
 }

@@ -9,6 +9,7 @@ import ./views/help { Help }
 import ./views/masthead { Masthead }
 import ./views/new_valley { NewValley }
 import ./views/orders { Orders }
+import ./views/repeat { Repeat }
 import ./views/roster { Roster }
 import ./views/seasons { Outcome }
 import ./views/stage { Stage }
@@ -36,7 +37,10 @@ view Page() {
     <div class="valley">
       <Calendar/>
       <Stage/>
-      <p class="news" role="status">{session.notice else news.headline(session.played)}</p>
+      <div class="under-map">
+        if session.yesterday is some(places) { <Repeat places={places}/> }
+        <p class="news" role="status">{session.notice else news.headline(session.played)}</p>
+      </div>
     </div>
     <div class="sidebar">
       if session.played.is_winter() {

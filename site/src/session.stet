@@ -7,6 +7,7 @@ import ./rules/game { Game }
 import ./rules/grid { Place }
 import ./rules/herd { Group }
 import ./rules/quote
+import ./rules/routine { March }
 
 const first_valley = 71
 
@@ -33,6 +34,10 @@ var chosen_team: List<Int> = [0]
 pub live team = @played.herd.team(@chosen_team)
 pub live goal: Place = @chosen else @played.place
 pub live offer = quote.offer(@played, @team, @goal)
+
+// Yesterday's two places, and the day that they'd make behind today's team, unless it's refused.
+pub live yesterday = routine.yesterday(@played, @history.moves)
+pub live same_day = @yesterday.map(places => routine.plan(@played, @team, places)) else none
 
 // `cue` goes up whenever the picture moves on to another scene.
 pub var cue = 0
@@ -147,12 +152,26 @@ action pause() {
 pub fn march() {
   if pause.running { return }
   :quoted(agreed) = @offer else return
+  change_game(() => play_back(make_march(March { team: @team, goal: @goal, quote: agreed })))
+}
+
+// The two marches are one change, so no save has the first without the second.
+pub fn repeat_yesterday() {
+  if pause.running { return }
+  day = copy @same_day else return
   change_game(() => {
-    // An animal that has taken over from the dead keeps the lead, as it would after a reload.
-    choose_team(copy @team)
-    play_back(scene.of_march(@played, @team, agreed.path))
-    make(diary.march_behind(@team, @goal))
+    morning = make_march(day.morning)
+    play_back(morning + make_march(day.dusk))
   })
+}
+
+// Returns the scenes that show it.
+fn make_march(agreed: March) -> List<Scene> {
+  // An animal that has taken over from the dead keeps the lead, as it would after a reload.
+  choose_team(agreed.team)
+  scenes = scene.of_march(@played, agreed.team, agreed.quote.path)
+  make(diary.march_behind(agreed.team, agreed.goal))
+  scenes
 }
 
 pub fn pass_summer() {

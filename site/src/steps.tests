@@ -65,3 +65,8 @@ pub fn map_color(tab: BrowserTab, point: Point) -> (Int, Int, Int) {
 }
 
 pub fn standing(tab: BrowserTab) -> List<Text> { tab.texts(css(".masthead dd")) }
+
+// The fat on each card, without the change that the next march would make.
+pub fn fat_shown(tab: BrowserTab) -> Text {
+  tab.texts(css(".animal .fat")).map(text => Text(text.cut(' ').0)).join(" ")
+}

@@ -4,17 +4,13 @@ import ../paint/geometry { center }
 import ../rules/diary { Diary, Move }
 import ../rules/fixtures
 import ../steps {
-  bill, choose, click_map, join_or_leave, lead_with, leaders, march, march_to, open_saved,
+  bill, choose, click_map, fat_shown, join_or_leave, lead_with, leaders, march, march_to,
+  open_saved,
 }
 
 with test_tabs
 
 fn open_valley_71() -> BrowserTab { open_saved(Diary { seed: 71 }) }
-
-// The fat on each card, without the change that the next march would make.
-fn fat_shown(tab: BrowserTab) -> Text {
-  tab.texts(css(".animal .fat")).map(text => Text(text.cut(' ').0)).join(" ")
-}
 
 test "a team's shares are shown first, and it stays through a reload and the next march" {
   tab = open_valley_71()

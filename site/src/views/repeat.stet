@@ -1,0 +1,34 @@
+// The button that makes yesterday's two marches again.
+import icons { Icon }
+import ../rules/routine { Routine }
+import ../session
+import ../words
+import ./orders { Change }
+
+pub view Repeat(places: Routine) {
+  live deaths: List<Text> = session.same_day?.deaths() else []
+
+  <button
+    id="repeat"
+    class="plain"
+    class.deadly={not @deaths.is_empty()}
+    disabled={session.same_day is none}
+    on.click={session.repeat_yesterday()}
+  >
+    <Icon name={icons.repeat}/>
+    <span>
+      <strong>"Same as yesterday"</strong>
+      <small>
+        "{words.title(session.played, places.morning)}, then {words.title(session.played, places.night)}"
+        if not @deaths.is_empty() {
+          ". " <span class="peril">"{words.listed(@deaths)} would die."</span>
+        }
+      </small>
+    </span>
+    if session.same_day is some(day) {
+      <Change amount={day.total()}/>
+    } else {
+      <b class="muted">"can't"</b>
+    }
+  </button>
+}
