@@ -27,7 +27,7 @@ view Page() {
     class="game dark"
     on.keydown={
       pressed = @listener.press(event, keys.commands) else return
-      if not (event.repeat and pressed == :go) { keys.run(pressed) }
+      if not (event.repeat and pressed is :go | :repeat) { keys.run(pressed) }
     }
   >
     <Masthead>

@@ -4,7 +4,7 @@ import ./rules/grid
 import ./rules/herd { Group }
 import ./session
 
-pub type Action = west | east | north | south | go | stay | next_leader | pick(Group)
+pub type Action = west | east | north | south | go | repeat | stay | next_leader | pick(Group)
 
 pub const commands: List<Command<Action>> = [
   Command { id: Action.west, label: "Look west", keys: "left" },
@@ -18,6 +18,7 @@ pub const commands: List<Command<Action>> = [
   Command { id: Action.pick(:yearlings), label: "All the yearlings lead", keys: "y" },
   Command { id: Action.pick(:everyone), label: "Everyone who can leads", keys: "e" },
   Command { id: Action.go, label: "Go", keys: "g" },
+  Command { id: Action.repeat, label: "Same as yesterday", keys: "r" },
 ]
 
 pub fn run(pressed: Action) {
@@ -31,6 +32,7 @@ pub fn run(pressed: Action) {
     :next_leader => pass_the_lead()
     :pick(group) => session.choose_group(group)
     :go => session.march()
+    :repeat => session.repeat_yesterday()
   }
 }
 

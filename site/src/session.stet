@@ -10,6 +10,7 @@ import ./rules/quote
 import ./rules/routine { March }
 
 const first_valley = 71
+const pause_length = 400ms
 
 live saved = storage.slot("winter-herd", Diary { seed: first_valley }, on.outside_change: load())
 
@@ -124,7 +125,7 @@ pub fn click(place: Place?) {
   if place is not none and place == @chosen {
     march()
   } else {
-    if place != @pointed { pause() }
+    if place != @pointed { read_cost() }
     choose(place)
   }
 }
@@ -146,11 +147,18 @@ pub fn join_or_leave(number: Int) {
 action pause() {
   restart if running
 
-  await sleep(400ms)
+  await sleep(pause_length)
+}
+
+// While this runs, there's no march to the chosen place. Repeating yesterday needn't wait for it.
+action read_cost() {
+  restart if running
+
+  await sleep(pause_length)
 }
 
 pub fn march() {
-  if pause.running { return }
+  if pause.running or read_cost.running { return }
   :quoted(agreed) = @offer else return
   change_game(() => play_back(make_march(March { team: @team, goal: @goal, quote: agreed })))
 }

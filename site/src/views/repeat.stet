@@ -13,6 +13,7 @@ pub view Repeat(places: Routine) {
     class="plain"
     class.deadly={not @deaths.is_empty()}
     disabled={session.same_day is none}
+    on.keydown.enter={if event.repeat { event.prevent_default() }}
     on.click={session.repeat_yesterday()}
   >
     <Icon name={icons.repeat}/>

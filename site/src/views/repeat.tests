@@ -45,6 +45,84 @@ fn march_on_map(tab: BrowserTab, place: Place) {
 
 fn save_of(tab: BrowserTab) -> Text? { tab.stored(:local, "winter-herd") }
 
+fn press_r(tab: BrowserTab) {
+  tab.press("r")
+  wait(450ms)
+}
+
+fn expect_r_does_nothing(tab: BrowserTab) {
+  before = (tab.screen(), save_of(tab))
+  press_r(tab)
+  expect (tab.screen(), save_of(tab)) == before
+}
+
+test "the button comes on the second morning, and one press plays the day" {
+  set_time_limit(120s)
+  tab = open_saved(Diary { seed: 71 })
+  for place in ["Elk Park", "Old Kettle"] {
+    expect offered(tab) == ""
+    expect_r_does_nothing(tab)
+    march_to(tab, place)
+  }
+
+  expect offered(tab) == "Elk Park, then Old Kettle +60"
+  repeat(tab)
+  expect standing(tab)[1] == "3 of 16" and tab.is_visible("Where will the herd graze?")
+  expect fat_shown(tab) == "108 118 94 118 104 70"
+  tab.click("Boulder's ledger")
+  rows = tab.texts(css("dialog tbody td")).chunks(4).filter(row => row[0] == "Winter 1, day 2")
+  expect rows.reversed().map(row => "{row[1]} {row[2]}")
+    == ["Walking −2", "Grazing +24", "Walking −2", "Night's cold −7"]
+}
+
+test "neither a reload nor a place that's chosen changes the day that R plays" {
+  tab = open_saved(days_at(elk_park, 0, 1))
+  repeat(tab)
+  tab.reload()
+  click_map(tab, center(larkspur_flat))
+  expect offered(tab) == "Elk Park, then Old Kettle +22"
+  press_r(tab)
+  expect standing(tab)[1] == "4 of 16" and fat_shown(tab) == "117 117 101 117 111 71"
+  for (place, grass) in [(elk_park, "No grass"), (larkspur_flat, "340 grass")] {
+    click_map(tab, center(place))
+    expect tab.texts(css(".bill small"))[0].starts_with(grass)
+  }
+}
+
+test "the team that's chosen now leads, and breaks the trail that a storm has filled" {
+  tab = open_saved(days_at(elk_park, 0, 3))
+  expect offered(tab) == "Elk Park, then Old Kettle −84"
+  repeat(tab)
+  expect fat_shown(tab) == "103 103 87 103 97 57"
+  expect offered(tab) == "Elk Park, then Old Kettle −104"
+  tab.click("Cows")
+  expect offered(tab) == "Elk Park, then Old Kettle −108"
+  repeat(tab)
+  expect fat_shown(tab) == "92 71 76 71 86 46"
+  tab.reload()
+  expect leaders(tab) == ["Sage", "Willow"]
+}
+
+test "a day that its leader can't bear is refused, until another takes over" {
+  set_time_limit(120s)
+  tab = open_saved(days_at(coyote_bench, 2, 1))
+  for figure in ["+12", "+12", "−6"] {
+    expect offered(tab) == "Coyote Bench, then Old Kettle {figure}"
+    repeat(tab)
+  }
+
+  expect fat_shown(tab) == "133 105 45 105 87 49"
+  expect offered(tab) == "Coyote Bench, then Old Kettle can't" and tab.is_disabled(css("#repeat"))
+  expect_r_does_nothing(tab)
+  click_map(tab, center(coyote_bench))
+  roles = tab.texts(css(".animal small"))
+  expect roles[2] == "yearling · can't lead alone" and roles[5] == "calf · can't lead yet"
+  steps.lead_with(tab, "Boulder")
+  expect offered(tab) == "Coyote Bench, then Old Kettle −57"
+  repeat(tab)
+  expect fat_shown(tab) == "89 104 42 104 84 44"
+}
+
 test "both places may be where the herd stands, and bare" {
   tab = open_saved(Diary { seed: 71 })
   for _ in 0..2 { march(tab) }
@@ -80,8 +158,11 @@ test "a winter's last day can be repeated, and the next winter's first has no ye
   expect last_offer == "Old Kettle, then Old Kettle −48"
   expect tab.is_visible("Spring has come") and fat_shown(tab) == "37 35 33 35 34 21"
   expect offered(tab) == ""
+  expect_r_does_nothing(tab)
   tab.click("On to winter 2")
+  wait(450ms)
   expect standing(tab)[..2] == ["2 of 5", "1 of 16"] and offered(tab) == ""
+  expect_r_does_nothing(tab)
 }
 
 // On the third morning Sage has 3 fat, and dies on the way to 86.
@@ -124,6 +205,7 @@ test "if only the second march would be refused, the first isn't made" {
   // Boulder is the last of the herd, and the morning's walk would kill him.
   tab = open_saved(days_at(35, 2, 3))
   expect offered(tab).ends_with(" can't") and tab.is_disabled(css("#repeat"))
+  expect_r_does_nothing(tab)
   click_map(tab, center(35))
   expect steps.bill(tab).ends_with("Boulder would die.") and tab.is_enabled(css("#march"))
 }
@@ -132,6 +214,26 @@ test "a double click plays one day" {
   tab = open_saved(days_at(elk_park, 0, 1))
   tab.double_click(css("#repeat"))
   expect standing(tab)[1] == "3 of 16"
+}
+
+test "a held key plays one day" {
+  set_time_limit(120s)
+  key = each("r", "enter", "space")
+  tab = open_saved(days_at(elk_park, 0, 1))
+  tab.focus(css("#repeat"))
+  tab.key_down(key)
+  wait(500ms)
+  tab.key_repeat(key)
+  wait(500ms)
+  tab.key_up(key)
+  expect standing(tab)[1] == "3 of 16"
+}
+
+test "a finger can repeat the day, even just after it has chosen a place" {
+  tab = open_saved(days_at(elk_park, 0, 1))
+  steps.tap_map(tab, center(larkspur_flat))
+  tab.tap(css("#repeat"))
+  expect fat_shown(tab) == "108 118 94 118 104 70"
 }
 
 test "a press in a tab that's behind only catches up" {
