@@ -19,6 +19,10 @@ pub view Help(on.close) {
       "In the morning the herd grazes where it stops, and at dusk it sleeps where it stops. Click any place that it knows to see the least tiring route and its cost. Click again to go."
     </p>
     <p>
+      <b>"Same as yesterday. "</b>
+      "From a winter's second morning, this button under the map plays a whole day at one press, and so does R. The team that's chosen now leads to where the herd stopped yesterday morning, and then to where it slept. The button shows what that does to the herd's fat, night included."
+    </p>
+    <p>
       <b>"Fat pays for everything. "</b>
       "Whoever leads pays to break trail. Each animal pays 1 for a step, or 2 in the creek, and 1 for each foot of snow that's swept off a meadow. One that runs out of fat dies."
     </p>

@@ -35,3 +35,10 @@ test "the help explains teams, and lists their keys" {
   expect tab.has_text(css("dialog"), "the highest price that any member would pay")
   expect tab.has_text(css("dialog .shortcuts"), "All the cows lead")
 }
+
+test "the help tells of repeating yesterday, and lists its key" {
+  tab = open_game()
+  tab.click("How to play")
+  expect tab.has_text(css("dialog"), "plays a whole day at one press, and so does R")
+  expect tab.has_text(css("dialog .shortcuts"), "Same as yesterday")
+}
