@@ -61,9 +61,10 @@ header { display: flex; flex-wrap: wrap; justify-content: space-between; align-i
 
 .face {
   display: grid;
-  grid-template-columns: 1fr auto;
+  grid-template: auto 1fr auto / 1fr auto;
   gap: 0;
   width: 100%;
+  height: 100%;
   padding: 0.3rem 0.5rem 0.45rem;
   color: inherit;
   font-size: 0.875rem;
