@@ -17,7 +17,11 @@ pub data Quote {
 
 pub data Line { key reason: Reason, change: Int }
 
-pub fn Quote.total(self) -> Int { @lines.sum(line => line.change) }
+pub fn Quote.total(self) -> Int {
+  claim result == @lines.sum(line => line.change)
+
+  @lines.sum(line => line.change)
+}
 
 pub fn Quote.travel_cost(self) -> Int {
   -@lines.filter(line => line.reason is :breaking | :walking).sum(line => line.change)
@@ -26,7 +30,7 @@ pub fn Quote.travel_cost(self) -> Int {
 pub type Offer = quoted(Quote) | refused(Refusal)
 
 // The game as it would stand after the real march, for claims to compare with.
-fn marched(game: Game, team: [Int], goal: Place) -> Game? {
+pub fn marched(game: Game, team: [Int], goal: Place) -> Game? {
   var played = copy game
   played.march(team, goal) catch _ { return none }
   played
