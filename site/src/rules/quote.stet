@@ -18,6 +18,7 @@ pub data Quote {
 pub data Line { key reason: Reason, change: Int }
 
 pub fn Quote.total(self) -> Int {
+  // This ties the figure that's shown to the sum in `offer`'s claim.
   claim result == @lines.sum(line => line.change)
 
   @lines.sum(line => line.change)

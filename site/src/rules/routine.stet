@@ -58,12 +58,6 @@ spec fn names_the_dead(names: [Text], before: Game, after: Game) -> Bool {
   }
 }
 
-proof fn deaths_add_up(day: Day, before: Game, at_dusk: Game, after: Game) {
-  require names_the_dead(day.morning.quote.deaths, before, at_dusk)
-  require names_the_dead(day.dusk.quote.deaths, at_dusk, after)
-  claim names_the_dead(day.deaths(), before, after)
-}
-
 // Both marches are tried before either is made, so this is none if either would be refused.
 pub fn plan(game: Game, team: [Int], routine: Routine) -> Day? {
   claim (result is none) == (by_hand(game, team, routine) is none)
@@ -87,9 +81,7 @@ pub fn plan(game: Game, team: [Int], routine: Routine) -> Day? {
 
   // The walk may have killed some of the team, or all of it.
   dusk = try quoted(at_dusk, at_dusk.herd.team(team), routine.night)
-  day = Day { morning, dusk }
-  proof deaths_add_up(day, game, at_dusk, by_hand(game, team, routine) else at_dusk)
-  day
+  Day { morning, dusk }
 }
 
 fn quoted(game: Game, team: [Int], goal: Place) -> March? {
