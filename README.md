@@ -6,8 +6,8 @@ them in. What's left in spring becomes calves.
 
 Each day has two marches: one to graze, and one to sleep. Point at a place to see the route and its
 cost, click to choose it, pick a leader or a team, and click it again to go. The arrow keys, L and G
-do the same. "Ledgers" lists every animal's gains and losses, and "How to play" has the prices. The
-game is saved in the browser after each march.
+do the same, and R repeats yesterday. "Ledgers" lists every animal's gains and losses, and "How to
+play" has the prices. The game is saved in the browser after each march or repeated day.
 
 It's written in Stet, whose pages are experimental. This one has only been tried in Chromium.
 
@@ -46,7 +46,8 @@ It's written in Stet, whose pages are experimental. This one has only been tried
 - **The team that's chosen now leads.** If the morning's march kills any of it, they drop out before
   dusk, as they would by hand. A place that's chosen on the map makes no difference.
 - **A press plays the whole day or none of it.** If either march would be refused, the button says
-  "can't". So it does if the morning would lose the whole herd, which leaves no march at dusk.
+  "can't". That includes a morning that would lose the whole herd, and so leave no march at dusk.
+  A night that would lose it is allowed, as it is by hand.
 - **A repeated day is just its two marches,** in the game, the ledgers and the save.
 - **A double click or a held key plays one day,** since the next day's figure hasn't been seen.
 
@@ -85,8 +86,8 @@ It's written in Stet, whose pages are experimental. This one has only been tried
 
 These hold for every call that returns, so they don't rule out a panic. The claims are in
 site/src/rules, and reach as far as the functions that make the page's moves and bills:
-`Herd.team`, `Game.march`, `Game.pass_summer` and `quote.offer`. Nothing that the page shows is
-proved.
+`Herd.team`, `Game.march`, `Game.pass_summer`, `quote.offer` and `routine.plan`. Nothing that the
+page shows is proved.
 
 - **Fat is a whole number, with each gain and loss listed.** It's never negative, it always equals
   the sum of the animal's ledger, and each gain or loss adds just one entry. No march or summer
@@ -114,6 +115,11 @@ proved.
 - **The cost that's quoted is the cost that's paid.** Every march that's allowed has a bill. Its
   route, its lines, their sum, each animal's share and each animal's fat afterward are those of the
   march itself, and it names every animal that would die. That it names no others is only tested.
+- **A repeated day is its two marches by hand.** It's offered just when both would be allowed. Then
+  neither of its two moves is refused, and they leave the very game and ledgers that marching by
+  hand would, at the next morning, in spring or with the herd lost. Its figure is the herd's change
+  in fat, and it names every animal that would die. Finding yesterday's places, that it names no
+  others, and that the page makes and saves both moves together, are only tested.
 - **Eaten grass stays gone until spring.** No march adds grass anywhere. It goes only from where the
   herd stops in the morning, all that goes is listed as eaten, and the herd gains no more fat than
   that. Grass that's worth it is swept, and then each animal eats its fill unless the grass runs
@@ -138,7 +144,8 @@ proved.
 - **The prices, the snow's depth, sight, the sharing of grass and growing up.** rules/model.tests
   has the whole game written again, with its own numbers. Random teams and orders, some of them
   against the rules, go to both for up to five winters, and every ledger, trail and meadow is
-  compared after each.
+  compared after each. The model also keeps its own record of yesterday, and plays each repeated day
+  by hand.
 - **The weather and the laying out of valleys,** in a sample of the valleys. The model takes both
   from the real code.
 - **The balance.** In the valleys that are tried, a herd that stays at its vent or always sleeps on
@@ -149,9 +156,11 @@ proved.
   of thin lone leaders in 40 valleys, and the land and weather of 149 are pinned, so a change that
   alters those fails a test.
 - **All that the page shows and does.** Its tests read back the bills, the roster, the ledgers and
-  the spring's sums, try double clicks and taps, and check that no words give away the mist. On the
-  canvas they sample the pixels of routes, depths, trails, meadows and the team's marks. Its labels'
-  words and places are checked before they're drawn, and the rest of the picture only by eye.
+  the spring's sums, try double clicks, taps and held keys, and check that no words give away the
+  mist. They compare the page and the save after a repeated day with those after its two marches. On
+  the canvas they sample the pixels of routes, depths, trails, meadows and the team's marks. Its
+  labels' words and places are checked before they're drawn, and the rest of the picture only by
+  eye.
 
 ## What's checked as it runs
 
