@@ -84,23 +84,30 @@ It's written in Stet, whose pages are experimental. This one has only been tried
 
 ## What's proved
 
-These hold for every call that returns, so they don't rule out a panic. The claims are in
-site/src/rules, and reach as far as the functions that make the page's moves and bills:
-`Herd.team`, `Game.march`, `Game.pass_summer`, `quote.offer` and `routine.plan`. Nothing that the
-page shows is proved.
+The proofs cover the rules in site/src/rules: picking a team, pricing and making a march, planning a
+repeated day, and passing a summer. They don't rule out a panic. Two things are only tested, in
+every rule below:
+
+- **The page.** That's all that it shows, which move a press makes, and saving and loading.
+- **The numbers that the rules start from.** Those are the prices of a step, a night and a calf,
+  what each animal can eat and carry, which places are neighbors or have been seen, and the depth of
+  the snow. So it's only tested that a storm deepens the snow, that a drifted trail is charged by
+  its drift, and that a swept meadow costs nothing to graze again.
+
+The rules that are proved:
 
 - **Fat is a whole number, with each gain and loss listed.** It's never negative, it always equals
   the sum of the animal's ledger, and each gain or loss adds just one entry. No march or summer
   removes an animal, changes an earlier entry or brings back the dead. The entries' dates are only
   tested.
-- **A march is made just when the rules allow it.** That takes winter, a team of living animals in
-  which a calf can only be alone, and any known route that the team can bear. Such a team can always
-  stay where it is, and a march that's refused changes nothing. A refusal's reason, and the fat that
-  it asks for, are only tested.
-- **The herd takes the least tiring known route that its team can bear.** No other such way from
-  neighbor to neighbor costs the living animals less, and no step is onto a crag or unseen ground.
-  The route's toll is the sum of its steps. Which places are neighbors or have been seen, and the
-  price of a step, are only tested.
+- **A march is made just when the rules allow it.** It has to be winter, every leader has to be
+  alive, a calf can only lead alone, and there has to be a known route that the team can bear. Such
+  a team can always stay where it is. A march that's refused changes nothing. The reason that's
+  given, and the fat that it asks for, are only tested.
+- **The herd takes the least tiring known route that its team can bear.** No other such route costs
+  less in breaking and walking, and no step is onto a crag or unseen ground. A route costs the sum
+  of its steps, counting every living animal as walking all the way. So the least tiring route may
+  kill a thin animal that a shorter one would spare.
 - **Only members pay for breaking, and none dies of it.** Their shares add up to exactly the route's
   cost, and the fattest pays first, with ties going to the earliest. One that pays a share has fat
   left after the walk, though the night's cold may then kill it. That a share is a single entry in
@@ -108,36 +115,34 @@ page shows is proved.
 - **The chosen animals lead, if they can break trail.** While any animal lives there's a team that
   the rules accept, and a calf is picked only when no older animal lives. That it's the fattest that
   takes over, and who is in each group, are only tested.
-- **Each animal pays what it owes.** One that leads alone pays the price that's worked out for the
-  roster, and a lead that would be refused has no price. All pay to walk, to sweep in the morning
-  and for the cold at dusk, as far as their fat goes, and none spends its last on sweeping. The
-  depth of the snow and the price of a night are only tested.
+- **Each animal pays what it owes.** All pay to walk, for any sweeping in the morning and for the
+  cold at dusk, as far as their fat goes, and none spends its last on sweeping. An animal's price
+  for leading alone is just what it would pay, and it has no price if the march would be refused.
 - **The cost that's quoted is the cost that's paid.** Every march that's allowed has a bill. Its
   route, its lines, their sum, each animal's share and each animal's fat afterward are those of the
   march itself, and it names every animal that would die. That it names no others is only tested.
-- **A repeated day is its two marches by hand.** It's offered just when both would be allowed. Then
-  neither of its two moves is refused, and they leave the very game and ledgers that marching by
-  hand would, at the next morning, in spring or with the herd lost. Its figure is the herd's change
-  in fat, and it names every animal that would die. Finding yesterday's places, that it names no
-  others, and that the page makes and saves both moves together, are only tested.
+- **A repeated day is its two marches by hand.** Given yesterday's two places, the day can be played
+  just when both marches would be allowed. It then leaves the very game and ledgers that marching by
+  hand would, and never stops at dusk. Its figure is the herd's change in fat, and it names every
+  animal that would die. That it names no others is only tested. So is finding those two places,
+  and thus that the button is there on each morning that should have it.
 - **Eaten grass stays gone until spring.** No march adds grass anywhere. It goes only from where the
   herd stops in the morning, all that goes is listed as eaten, and the herd gains no more fat than
   that. Grass that's worth it is swept, and then each animal eats its fill unless the grass runs
   out. Which grass is worth it, and who gets it when it's scarce, are only tested.
 - **Trails last until the weather shuts them.** A march opens the steps that it walks, both ways,
-  and no others, and a step with no snow costs the team nothing extra. A calm or frosty night
-  leaves them open, wind drifts a foot into each that no pines shelter, and a storm fills them all.
-  Only the morning's meadow is swept, and it stays so until a storm. No march changes the forecast,
-  and each of its storms is counted once.
-- **All that's left becomes calves, in every spring.** The calves and the remainder account exactly
-  for the herd's fat and the last remainder, and the new remainder is too little for another. The
-  chronicle gets that number of calves. Each survivor lists what it gave, grows a year older and
+  and no others. A step with no snow needs no breaking. A calm or frosty night leaves the trails
+  open, wind drifts a foot into each that no pines shelter, and a storm fills them all. The herd
+  sweeps only where it stops in the morning, and that place stays swept until a storm. Each night
+  brings the weather that was forecast.
+- **All that's left becomes calves, in every spring.** The herd's fat, with any that was carried
+  over, makes as many calves as it can, and exactly the rest is carried over again. The table of
+  winters gets that number of calves. Each survivor lists what it gave, grows a year older and
   fattens again. All the grass comes back, the storms' snow and the trails go, and the herd
   remembers the valley.
 - **Time moves on.** Each march takes half a day, spring follows the last night, and the fifth
   summer ends the game. A march loses the game just when it leaves no animal alive.
-- **A second try drops just this winter's moves.** That the page replays and saves the rest is only
-  tested.
+- **Trying a winter again drops all of its moves,** and none from an earlier winter.
 
 ## What's only tested
 
