@@ -67,3 +67,63 @@ These look deliberate, or README.md names them, but each can hurt a player.
 - **Should a tab say when its move has lost a race?** When two tabs moved in the same millisecond,
   one move vanished with no notice, four times out of four. Both tabs then agreed. One player is
   unlikely to manage this.
+
+## 2027-01-08, a second look, at baf1397
+
+I found two more bugs, both in the page, and again no wrong sum, panic or slow step. The code hasn't
+changed since the review above, so its three bugs stand.
+
+### What I tried
+
+All of this was on the built page in Chromium. Touch and the screens' sizes were emulated.
+
+- Strong play. I wrote the rules again in JavaScript, with the real land and weather, and had a
+  search play valleys 1 to 100 with teams. The page gave every animal the same fat in all 100 saves.
+  96 reached the fifth spring, and both stopped at the same fat in the other four.
+- 28 bison in a valley with no mist left. I clicked every other place on the map behind five teams.
+  All 645 bills and refusals agreed with my model, and no click held the page for over 0.1 s.
+- Three calves left alone, a herd lost on a morning's walk, and trying that winter again.
+- A five-winter ledger, sorted and scrolled to its end, and one that's open while another tab starts
+  a new valley.
+- Ctrl+R and Ctrl+C, Caps Lock, Enter held through spring and the game's end, and clicks outside a
+  dialog.
+- Blocked storage, a tab that's frozen with moves unsaved, the Back button, and a script that's slow
+  to load.
+- A reset of the browser's graphics, short windows, tablets, and phones on their side.
+
+### Bugs, worst first
+
+**1. After the browser resets its graphics, the map is out of line with the clicks.**
+
+- Input: at 1366 by 768, open valley 71 with an accelerated canvas, and restart Chromium's GPU
+  process, as a driver's fault does. I used `--enable-gpu --use-angle=swiftshader
+  --enable-unsafe-swiftshader --enable-gpu-rasterization --ignore-gpu-blocklist`, and DevTools'
+  `Browser.crashGpuProcess`. The browser restores the canvas by itself. Then click Elk Park, where
+  it's drawn.
+- Right: the same map as before, and Elk Park is chosen. README.md says "click to choose it".
+- Seen: the ground is blank until the next march, with no meadows, creek or mist. All that's drawn
+  is a fifth too large, so the valley's south and east are cut off. Clicks on Elk Park, Larkspur
+  Flat and Old Kettle each choose "Open snow". Marching doesn't mend the scale, though resizing the
+  window does. It's too large on a phone too, and about half its size at 1440 by 900 with doubled
+  pixels. The save is unharmed.
+
+**2. On a large phone on its side, or a small tablet, the roster is less than one card high.**
+
+- Input: at 932 by 430 with touch, start valley 71, choose Elk Park, and scroll down to the roster.
+- Right: at least one whole card can be read. SPEC.md has the player "choosing which animals take
+  the costly lead position", and only the cards give each one's price.
+- Seen: cards of 55 px scroll in a slot of 28 px, and the page goes no lower. The names and fat
+  show, but the prices are cut off. The slot is the same at 915 by 412, and 1024 by 600 or 640.
+- A bill that names deaths takes more of it. Have Sage lead to Elk Park and back to Old Kettle,
+  press R six times and B, and choose Coyote Bench. The slot is then 9 px, and no card can be read.
+  At 1024 by 690, a bill that named 28 deaths left no slot at all, but only "↓ 28 more".
+
+### For the owner to decide
+
+- **Should a click on a place's name choose that place?** It chooses whatever lies under the name.
+  In valley 71 at 390 by 844, a tap on the middle of "Larkspur Flat" chooses a crag, and one on "Elk
+  Park" or "Old Kettle" chooses open snow. At 1366 by 768, a double click on the "E" of "Elk Park"
+  marched the herd to open snow, unfed, for 21 fat. The caption and the bill do name the true place.
+- **Should the page keep saying that it can't save?** With a full store, its notice covers most of
+  "Same as yesterday" at 1366 by 768, so a player will dismiss it. The next day went unsaved too,
+  with no notice.
