@@ -1,7 +1,9 @@
 // Double clicks, wherever a move is made.
+import json
 import test_tabs { BrowserTab, css, wait }
 import ./paint/geometry { center }
-import ./rules/diary { Diary }
+import ./rules/diary { Diary, Move }
+import ./rules/fixtures { saved_game }
 import ./rules/grid { Place }
 import ./steps { choose, open_saved, standing, tap_map }
 
@@ -40,4 +42,72 @@ test "a slow double tap on the map only chooses" {
   tab.resize(390, 844)
   twice(470ms, () => tap_map(tab, center(elk_park)))
   expect tab.texts(css(".bill h3 span, #march")) == ["Elk Park", "Go and graze"]
+}
+
+type Control = go | repeat | map | outcome | start
+
+fn press_on(tab: BrowserTab, control: Control, is_finger: Bool) {
+  target = match control {
+    :go => css("#march")
+    :repeat => css("#repeat")
+    :outcome => css(".outcome button")
+    :start => css("dialog .primary")
+    :map => {
+      if is_finger {
+        tap_map(tab, center(elk_park))
+      } else {
+        steps.click_map(tab, center(elk_park))
+      }
+
+      return
+    }
+  }
+
+  if is_finger { tab.tap(target) } else { tab.click(target) }
+}
+
+fn save_of(tab: BrowserTab) -> Text? { tab.stored(:local, "winter-herd") }
+
+// Each control comes first once and second once, since a move may put another under the pointer.
+test "after any move, a click within 0.5 s makes no other, and one after 0.7 s does" {
+  set_time_limit(120s)
+  lost = Diary { seed: 4, moves: List.filled(32, Move.march(0, 69)) }
+  (saved, first, second): (Diary, Control, Control) = each(
+    (first_morning, :go, :go),
+    (second_morning, :repeat, :repeat),
+    (first_morning, :map, :go),
+    (saved_game(31), :go, :outcome),
+    (saved_game(32), :outcome, :go),
+    (lost, :outcome, :go),
+    (second_morning, :start, :go),
+    (second_morning, :repeat, :map),
+  )
+  tab = open_saved(saved)
+  for (gap, is_finger) in [
+    (100ms, true),
+    (500ms, false),
+    (500ms, true),
+    (700ms, false),
+    (700ms, true),
+  ] {
+    tab.store(:local, "winter-herd", json.encode(saved))
+    wait(1s)
+    if first == :start { tab.click("New valley") }
+    if first == :map { choose(tab, "Elk Park") }
+    press_on(tab, first, is_finger)
+    after_one = save_of(tab)
+    expect after_one != json.encode(saved)
+    if second == :map { choose(tab, "Elk Park") }
+    wait(gap)
+    press_on(tab, second, is_finger)
+    expect (gap, save_of(tab) == after_one) == (gap, gap <= 500ms)
+  }
+}
+
+test "two presses of a key make two moves, even when they're as quick as a slow double click" {
+  tab = open_saved(first_morning)
+  twice(450ms, () => tab.press("g"))
+  wait(450ms)
+  twice(450ms, () => tab.press("r"))
+  expect standing(tab)[1] == "4 of 16"
 }
