@@ -73,6 +73,9 @@ It's written in Stet, whose pages are experimental. This one has only been tried
   meadows and vents, in spring too, but leaves out a name that would cover another label. A depth
   hides any count of grass that's in its way.
 - The news advises camping only while two calm nights in a row remain, counting tonight.
+- **A double click never makes two moves,** on the map or on any button. Two clicks or taps up to
+  0.5 s apart are a double click, and two that are 0.7 s or more apart are separate presses. The
+  line is drawn at 0.6 s, or at 0.4 s if either press is of G, R, or Enter or Space on the map.
 - **The cost is shown first,** so a double tap on the map only chooses. A mouse's double click also
   goes, if pointing has shown the cost.
 - An animal dies when its fat reaches 0, though it never spends its last on sweeping. Scarce grass

@@ -3,6 +3,7 @@ import widgets/shortcuts
 import widgets/tooltips
 import ./keys
 import ./news
+import ./presses
 import ./session
 import ./views/calendar { Calendar }
 import ./views/help { Help }
@@ -27,7 +28,9 @@ view Page() {
     class="game dark"
     on.keydown={
       pressed = @listener.press(event, keys.commands) else return
-      if not (event.repeat and pressed is :go | :repeat) { keys.run(pressed) }
+      if not (event.repeat and pressed is :go | :repeat) {
+        keys.run(pressed, presses.key(event.time_stamp))
+      }
     }
   >
     <Masthead>

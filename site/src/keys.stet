@@ -1,5 +1,6 @@
 // Playing by the keyboard.
 import widgets/shortcuts { Command }
+import ./presses { Press }
 import ./rules/grid
 import ./rules/herd { Group }
 import ./session
@@ -21,7 +22,7 @@ pub const commands: List<Command<Action>> = [
   Command { id: Action.repeat, label: "Same as yesterday", keys: "r" },
 ]
 
-pub fn run(pressed: Action) {
+pub fn run(pressed: Action, press: Press) {
   if not session.played.is_winter() { return }
   match pressed {
     :west => look(-1, 0)
@@ -31,8 +32,8 @@ pub fn run(pressed: Action) {
     :stay => session.choose(none)
     :next_leader => pass_the_lead()
     :pick(group) => session.choose_group(group)
-    :go => session.march()
-    :repeat => session.repeat_yesterday()
+    :go => session.march(press)
+    :repeat => session.repeat_yesterday(press)
   }
 }
 

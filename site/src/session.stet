@@ -2,6 +2,7 @@
 import json
 import storage
 import ./paint/scene { Scene }
+import ./presses { Press }
 import ./rules/diary { Diary, Move }
 import ./rules/game { Game }
 import ./rules/grid { Place }
@@ -10,7 +11,6 @@ import ./rules/quote
 import ./rules/routine { March }
 
 const first_valley = 71
-const pause_length = 400ms
 
 live saved = storage.slot("winter-herd", Diary { seed: first_valley }, on.outside_change: load())
 
@@ -31,6 +31,10 @@ pub var notice: Text? = none
 pub var pointed: Place? = none
 pub var chosen: Place? = none
 var chosen_team: List<Int> = [0]
+
+// The last press that changed the game, and the last that brought up a cost on the map.
+var moved_by: Press? = none
+var priced_by: Press? = none
 
 pub live team = @played.herd.team(@chosen_team)
 pub live goal: Place = @chosen else @played.place
@@ -73,15 +77,18 @@ fn load() {
   }
 }
 
-// Makes a change and saves it. But a tab that has been asleep may have missed another's saves, and
-// then it only catches up, since the change was meant for a game that has moved on.
-fn change_game<E>(change: fn() fails E) {
+// Makes a change and saves it, but only once for a double click. A tab that has been asleep may
+// have missed another's saves, and then it only catches up, since the change was meant for a game
+// that has moved on.
+fn change_game<E>(press: Press, change: fn() fails E) {
+  if press.doubles(@moved_by) { return }
+  @moved_by = press
+
   expected = copy @saved.value
   @saved.read_again()
   if @saved.value != expected {
     load()
     @notice = "The game had moved on in another tab. This is how it stands."
-    pause()
     return
   }
 
@@ -109,7 +116,6 @@ fn make(move: Move) {
   move.make(edit @played)
   @history.moves.push(move)
   choose(none)
-  pause()
 }
 
 pub fn point_at(place: Place?) { @pointed = place }
@@ -120,12 +126,12 @@ pub fn choose(place: Place?) {
 }
 
 // The first click shows the cost, and a second on the same place pays it. A finger can't point, so
-// unless pointing has already shown the cost, there's a pause in which to read it.
-pub fn click(place: Place?) {
+// unless pointing has already shown the cost, a double tap doesn't pay it.
+pub fn click(place: Place?, press: Press) {
   if place is not none and place == @chosen {
-    march()
+    march(press)
   } else {
-    if place != @pointed { read_cost() }
+    if place != @pointed { @priced_by = press }
     choose(place)
   }
 }
@@ -143,31 +149,16 @@ pub fn join_or_leave(number: Int) {
   choose_team(if @team.has(number) { others } else { others + [number] })
 }
 
-// While this runs, no move is made. So a double click can't spend a second march unseen.
-action pause() {
-  restart if running
-
-  await sleep(pause_length)
-}
-
-// While this runs, there's no march to the chosen place. Repeating yesterday needn't wait for it.
-action read_cost() {
-  restart if running
-
-  await sleep(pause_length)
-}
-
-pub fn march() {
-  if pause.running or read_cost.running { return }
+pub fn march(press: Press) {
+  if press.doubles(@priced_by) { return }
   :quoted(agreed) = @offer else return
-  change_game(() => play_back(make_march(March { team: @team, goal: @goal, quote: agreed })))
+  change_game(press, () => play_back(make_march(March { team: @team, goal: @goal, quote: agreed })))
 }
 
 // The two marches are one change, so no save has the first without the second.
-pub fn repeat_yesterday() {
-  if pause.running { return }
+pub fn repeat_yesterday(press: Press) {
   day = copy @same_day else return
-  change_game(() => {
+  change_game(press, () => {
     morning = make_march(day.morning)
     play_back(morning + make_march(day.dusk))
   })
@@ -182,17 +173,14 @@ fn make_march(agreed: March) -> List<Scene> {
   scenes
 }
 
-pub fn pass_summer() {
-  if pause.running or @played.phase != :spring { return }
-  change_game(() => {
+pub fn pass_summer(press: Press) {
+  if @played.phase != :spring { return }
+  change_game(press, () => {
     play_back([])
     make(:summer)
   })
 }
 
-pub fn start_over(seed: Int) { change_game(() => resume(Diary { seed })) }
+pub fn start_over(seed: Int, press: Press) { change_game(press, () => resume(Diary { seed })) }
 
-pub fn retry_winter() {
-  if pause.running { return }
-  change_game(() => resume(@history.back_to_autumn()))
-}
+pub fn retry_winter(press: Press) { change_game(press, () => resume(@history.back_to_autumn())) }

@@ -26,7 +26,7 @@ pub fn leaders(tab: BrowserTab) -> List<Text> { tab.texts(css(".leader strong"))
 
 pub fn march(tab: BrowserTab) {
   tab.click(css("#march"))
-  wait(450ms)
+  wait(700ms)
 }
 
 pub fn march_to(tab: BrowserTab, place: Str) {

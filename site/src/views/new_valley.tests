@@ -9,6 +9,7 @@ test "a form that's left blank or canceled keeps the game" {
   tab.click("New valley")
   tab.type("Valley number", "")
   expect tab.is_disabled("Start")
+  tab.press("enter")
   tab.click("Cancel")
   expect tab.is_visible("Sleep here") and standing(tab)[3] == "562"
 }
@@ -18,7 +19,7 @@ test "a new valley replaces the saved game" {
   march(tab)
   tab.click("New valley")
   tab.type("Valley number", "12")
-  tab.click("Start")
+  if each(true, false) { tab.click("Start") } else { tab.press("enter") }
   expect tab.is_visible("Graze here") and standing(tab)[3] == "550"
   expect tab.stored(:local, "winter-herd") == `{"seed":12,"moves":[]}`
 }

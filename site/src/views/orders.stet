@@ -1,5 +1,6 @@
 // The panel in which a march is chosen, priced and made.
 import icons { Icon }
+import ../presses
 import ../rules/choices { Choice }
 import ../rules/quote { Quote }
 import ../session
@@ -38,7 +39,7 @@ pub view Orders() {
       class="primary"
       class.deadly={@is_deadly}
       disabled={session.offer is :refused(_)}
-      on.click={session.march()}
+      on.click={session.march(presses.click(event.time_stamp))}
     >
       {words.order(session.played.phase, session.offer)}
     </button>

@@ -1,5 +1,6 @@
 // The button that makes yesterday's two marches again.
 import icons { Icon }
+import ../presses
 import ../rules/routine { Routine }
 import ../session
 import ../words
@@ -14,7 +15,7 @@ pub view Repeat(places: Routine) {
     class.deadly={not @deaths.is_empty()}
     disabled={session.same_day is none}
     on.keydown.enter={if event.repeat { event.prevent_default() }}
-    on.click={session.repeat_yesterday()}
+    on.click={session.repeat_yesterday(presses.click(event.time_stamp))}
   >
     <Icon name={icons.repeat}/>
     <span>

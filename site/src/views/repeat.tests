@@ -34,12 +34,12 @@ fn offered(tab: BrowserTab) -> Text { tab.texts(css("#repeat :is(small, b)")).jo
 
 fn repeat(tab: BrowserTab) {
   tab.click(css("#repeat"))
-  wait(450ms)
+  wait(700ms)
 }
 
 fn march_on_map(tab: BrowserTab, place: Place) {
   click_map(tab, center(place))
-  wait(450ms)
+  wait(700ms)
   march(tab)
 }
 
@@ -160,7 +160,7 @@ test "a winter's last day can be repeated, and the next winter's first has no ye
   expect offered(tab) == ""
   expect_r_does_nothing(tab)
   tab.click("On to winter 2")
-  wait(450ms)
+  wait(700ms)
   expect standing(tab)[..2] == ["2 of 5", "1 of 16"] and offered(tab) == ""
   expect_r_does_nothing(tab)
 }

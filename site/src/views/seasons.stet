@@ -2,6 +2,7 @@
 import fields
 import icons { Icon }
 import extra/data_table
+import ../presses
 import ../rules/bison
 import ../rules/game { Game, Year, winters }
 import ../rules/herd { fat_per_calf }
@@ -26,7 +27,11 @@ pub view Outcome(on.new_valley) {
         <p>
           "Only the ravens will see this spring. Feed every day, sleep warm on bitter nights, and share out the lead."
         </p>
-        <button class="primary" autofocus on.click={session.retry_winter()}>
+        <button
+          class="primary"
+          autofocus
+          on.click={session.retry_winter(presses.click(event.time_stamp))}
+        >
           "Try this winter again"
         </button>
       }
@@ -53,7 +58,7 @@ view Spring(played: Game) {
   if played.date.winter < winters {
     <p class="muted">"A calf only eats in its first winter. In its second, it can break trail."</p>
   }
-  <button class="primary" autofocus on.click={session.pass_summer()}>
+  <button class="primary" autofocus on.click={session.pass_summer(presses.click(event.time_stamp))}>
     if played.date.winter < winters {
       "On to winter {played.date.winter + 1}"
     } else {

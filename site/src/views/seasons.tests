@@ -32,7 +32,7 @@ test "a double click on a winter's last march stops at the spring, or at the los
   tab.click(css("#march"))
   tab.click(css(".outcome button"))
   expect tab.is_visible(heading)
-  wait(450ms)
+  wait(700ms)
   tab.click(css(".outcome button"))
   tab.reload()
   expect tab.is_visible("Graze here")

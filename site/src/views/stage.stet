@@ -5,6 +5,7 @@ import ../paint/geometry { Point }
 import ../paint/labels { Proposal }
 import ../paint/marks
 import ../paint/painter { Painter }
+import ../presses
 import ../rules/grid { Place }
 import ../rules/quote
 import ../session
@@ -92,8 +93,8 @@ pub view Stage() {
     on.keydown={
       if event.key is not ("Enter" | " ") { return }
       event.prevent_default()
-      if not event.repeat { session.march() }
+      if not event.repeat { session.march(presses.key(event.time_stamp)) }
     }
-    on.click={session.click(place_under(event))}
+    on.click={session.click(place_under(event), presses.click(event.time_stamp))}
   ></canvas>
 }

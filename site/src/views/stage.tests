@@ -54,10 +54,11 @@ test "no way of going pays a cost that a tap has only just brought up" {
   way = each(Way.all)
   tab = open_game()
   tap_map(tab, center(elk_park))
-  wait(300ms)
+  (too_soon, soon_enough) = if way is :enter | :shortcut { (300ms, 450ms) } else { (500ms, 700ms) }
+  wait(too_soon)
   go(tab, way)
   expect tab.is_visible("Go and graze")
-  wait(150ms)
+  wait(soon_enough - too_soon)
   go(tab, way)
   expect steps.standing(tab)[3] == "{550 + 75}"
 }

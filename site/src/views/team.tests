@@ -143,7 +143,7 @@ test "the fattest takes over from the dead, and stays though the lead makes it t
   tab = open_saved(Diary { seed: 4, moves: List.filled(24, Move.march(4, 69)) })
   expect leaders(tab) == ["Boulder"]
   click_map(tab, center(84))
-  wait(450ms)
+  wait(700ms)
   march(tab)
   expect fat_shown(tab) == "1 7 7" and leaders(tab) == ["Boulder"]
 }
