@@ -1,7 +1,11 @@
 // Pointing at, clicking and tapping the names on the map.
+import json
 import test_tabs { BrowserTab, css, wait }
 import ../paint/geometry { Point, center }
+import ../paint/labels { Label }
+import ../paint/scene
 import ../rules/diary { Diary }
+import ../rules/fixtures { saved_game }
 import ../rules/grid { Place }
 import ../steps { click_map, map_color, open_saved, point_on_map, standing, tap_map }
 
@@ -53,4 +57,67 @@ test "a mouse that rests on a name shows the route steadily, and a double click 
 
   tab.double_click(css("canvas"))
   expect standing(tab)[3] == "612" and tab.has_text(css(".bill h3"), "Elk Park")
+}
+
+// The names on a map that has no route on it. Their widths are only near the browser's.
+fn names_at_rest(tab: BrowserTab, take saved: Diary) -> List<Label> {
+  played = saved.replay()
+  text_size = max(14.0, 9.0 * geometry.width / tab.bounding_box(css("canvas")).width)
+  shown = labels.lay_out(
+    scene.at_rest(played, [0]),
+    played.valley,
+    [],
+    text_size,
+    (text, size) => 0.58 * size * F64(text.char_count()),
+  )
+
+  shown.filter(label => label.style == :place_name)
+}
+
+// Points toward two opposite corners of a name.
+fn ends_of(name: Label) -> List<Point> {
+  [0.15, 0.85].map(part => Point {
+    x: name.area.left + part * name.area.wide,
+    y: name.area.top + part * name.area.tall,
+  })
+}
+
+fn heading(tab: BrowserTab) -> List<Text> { tab.texts(css(".bill h3 span")) }
+
+test "each end of each name means its place to a finger, through a double tap and the march" {
+  set_time_limit(120s)
+  saved = each(Diary { seed: 71 }, saved_game(1))
+  tab = open_at(saved, 390, 844)
+  for name in names_at_rest(tab, saved) {
+    for point in ends_of(name) {
+      for gap in [1s, 300ms, 1s] {
+        tap_map(tab, point)
+        expect heading(tab) == name.lines
+        wait(gap)
+      }
+
+      expect tab.has_text(css("#question"), if saved.moves.is_empty() { "sleep" } else { "graze" })
+      tab.store(:local, "winter-herd", json.encode(saved))
+      wait(2s)
+    }
+  }
+}
+
+test "each end of each name means its place to a mouse, which comes to it over other ground" {
+  set_time_limit(120s)
+  saved = each(Diary { seed: 71 }, saved_game(33))
+  tab = open_at(saved, 1366, 768)
+  for name in names_at_rest(tab, saved) {
+    for point in ends_of(name) {
+      // The route to the ground above may hide the name before the mouse gets there.
+      for shift in [-19.0, 0.0] {
+        point_on_map(tab, point.plus(0.0, shift))
+        wait(1s)
+      }
+
+      click_map(tab, point.plus(1.0, 0.0))
+      expect heading(tab) == name.lines
+      tab.press("escape")
+    }
+  }
 }
