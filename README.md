@@ -16,6 +16,20 @@ It's written in Stet, whose pages are experimental. This one has only been tried
     stet prove
     stet release        # writes the site to site/dist
 
+## Pointing, clicking and tapping
+
+- **A name means its place,** in every part of it, and at the head of a caption too. Only meadows
+  and vents have names. The rest of the map means the ground that's there, even under a depth, a
+  count of grass or a caption's other words.
+- **A name's spot keeps its meaning** when the route hides or moves the name, for as long as the
+  mouse stays on it, or the place stays chosen and the taps come back to it. No other place's name
+  is put there meanwhile.
+- **A mouse can always reach a name.** If the route to the ground that it's crossing has hidden or
+  moved one, the name's usual spot still means its place.
+- **A double click never makes two moves,** on the map or on any button. Two clicks or taps up to
+  0.5 s apart are a double click, and two that are 0.7 s or more apart are separate presses. The
+  line is drawn at 0.6 s, or at 0.4 s if either press is of G, R, or Enter or Space on the map.
+
 ## Sharing the lead
 
 - **A team** is one or more living animals, none a calf. A calf leads alone as the last resort.
@@ -73,9 +87,6 @@ It's written in Stet, whose pages are experimental. This one has only been tried
   meadows and vents, in spring too, but leaves out a name that would cover another label. A depth
   hides any count of grass that's in its way.
 - The news advises camping only while two calm nights in a row remain, counting tonight.
-- **A double click never makes two moves,** on the map or on any button. Two clicks or taps up to
-  0.5 s apart are a double click, and two that are 0.7 s or more apart are separate presses. The
-  line is drawn at 0.6 s, or at 0.4 s if either press is of G, R, or Enter or Space on the map.
 - **The cost is shown first,** so a double tap on the map only chooses. A mouse's double click also
   goes, if pointing has shown the cost.
 - An animal dies when its fat reaches 0, though it never spends its last on sweeping. Scarce grass

@@ -1,7 +1,7 @@
 // Telling the second half of a double click from a press of its own.
 
-const double_click_ms = 600.0
-const double_key_ms = 400.0
+pub const double_click = 600ms
+const double_key = 400ms
 
 // A click, a tap or a key. Its time is the event's own, since a busy page may hear of it late.
 pub type Press { time_ms: F64, is_click: Bool }
@@ -20,6 +20,6 @@ pub fn Press.doubles(self, earlier: Press?) -> Bool {
   claim if result { earlier is some(first) and @time_ms - first.time_ms < 700.0 }
 
   first = earlier else return false
-  limit = if first.is_click and @is_click { double_click_ms } else { double_key_ms }
-  @time_ms - first.time_ms < limit
+  limit = if first.is_click and @is_click { double_click } else { double_key }
+  @time_ms - first.time_ms < F64(limit.ms())
 }

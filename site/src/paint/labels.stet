@@ -25,7 +25,38 @@ fn Area.overlaps(self, other: Area) -> Bool {
     and other.top < @top + @tall
 }
 
-pub data Label { lines: List<Text>, style: Style, text_size: F64, area: Area }
+fn Area.has(self, point: Point) -> Bool {
+  @left <= point.x <= @left + @wide and @top <= point.y <= @top + @tall
+}
+
+// A part of the picture that means a place to the pointer: a name, or one point of the ground.
+pub data Spot { place: Place, area: Area }
+
+// `held` is the spot that the pointer was on last. It keeps its meaning, though its name may have
+// made way for the route.
+pub fn spot_at(point: Point, held: Spot?, names: [Spot]) -> Spot? {
+  if held is some(spot) and spot.area.has(point) { return spot }
+  names.first_where(name => name.area.has(point)) else Spot {
+    place: try geometry.place_under(point),
+    area: Area { left: point.x, top: point.y, wide: 0.0, tall: 0.0 },
+  }
+}
+
+// A label has a `place` if its first line is that place's name.
+pub data Label { lines: List<Text>, style: Style, text_size: F64, area: Area, place: Place? = none }
+
+// From the middle of one line to the next, in multiples of the text's size.
+pub const line_spacing = 1.3
+
+pub fn names_among(labels: [Label], measure: fn(Str, F64) -> F64) -> List<Spot> {
+  labels.filter_map(label => Spot { place: try label.place, area: label.first_line(measure) })
+}
+
+fn Label.first_line(self, measure: fn(Str, F64) -> F64) -> Area {
+  wide = measure(@lines[0], @text_size) + 2.0 * @style.margin * @text_size
+  tall = (@area.tall - line_spacing * @text_size * F64(@lines.size - 2)) / 2.0
+  Area { left: @area.left + (@area.wide - wide) / 2.0, top: @area.top, wide, tall }
+}
 
 // `measure` gives the width of some text at a size.
 fn Label.new(lines: [Text], style: Style, base_size: F64, measure: fn(Str, F64) -> F64) -> Label {
@@ -58,12 +89,18 @@ pub fn lay_out(
   marches: [Proposal],
   text_size: F64,
   measure: fn(Str, F64) -> F64,
+  held: Spot? = none,
 ) -> List<Label> {
   depths = depth_labels(valley, marches, text_size, measure)
   var labels = grass_labels(scene, text_size, measure).filter(label => label.is_clear_of(depths))
-  if marches.last() is some(march) { labels.push(caption(march, depths, text_size, measure)) }
+  if marches.last() is some(march) and not march.caption.is_empty() {
+    is_named = valley.known.has(march.goal) and valley.land.sites[march.goal].name is not none
+    place: Place? = if is_named { march.goal } else { none }
+    labels.push(Label { ..caption(march, depths, text_size, measure), place })
+  }
+
   labels += depths
-  name_labels(scene, labels, text_size, measure) + labels
+  name_labels(scene, labels, held, text_size, measure) + labels
 }
 
 fn grass_labels(scene: Scene, text_size: F64, measure: fn(Str, F64) -> F64) -> List<Label> {
@@ -75,10 +112,12 @@ fn grass_labels(scene: Scene, text_size: F64, measure: fn(Str, F64) -> F64) -> L
   })
 }
 
-// A name goes above its place, or else below. It's left out if it would cover a label or a place.
+// A name goes above its place, or else below. It's left out if it would cover a label, a place,
+// or a spot that means another place to the pointer.
 fn name_labels(
   scene: Scene,
   others: [Label],
+  held: Spot?,
   text_size: F64,
   measure: fn(Str, F64) -> F64,
 ) -> List<Label> {
@@ -89,14 +128,15 @@ fn name_labels(
 
   var names = List<Label>()
   for (place, name) in named {
-    label = Label([name], :place_name, text_size, measure)
+    label = Label { ..Label([name], :place_name, text_size, measure), place }
     below = center(place).plus(0.0, 34.0 + text_size / 2.0 + label.area.tall)
     above = center(place).plus(0.0, -26.0)
 
     // Above the herd, it may hide the leaders' marks.
-    spots = if scene.path.last() == place { [below, above] } else { [above, below] }
-    for spot in spots {
-      placed = label.at(spot)
+    sides = if scene.path.last() == place { [below, above] } else { [above, below] }
+    for side in sides {
+      placed = label.at(side)
+      if held is some(spot) and spot.place != place and spot.area.overlaps(placed.area) { continue }
       is_on_a_place = middles.any(middle => middle.overlaps(placed.area))
       if placed.is_clear_of(others) and placed.is_clear_of(names) and not is_on_a_place {
         names.push(placed)

@@ -89,3 +89,50 @@ test "no name covers another label, or leaves the picture" {
     expect 0.0 <= label.area.left and label.area.left + label.area.wide <= width
   }
 }
+
+fn middle_of(area: Area) -> Point {
+  Point { x: area.left + area.wide / 2.0, y: area.top + area.tall / 2.0 }
+}
+
+test "a name means its place up to its edges, and the rest of the map means what's under it" {
+  (seed, text_size) = (each(4, 71), each(small_text, large_text))
+  played = Game(seed)
+  labels = labels_of(played, [proposal(played, [0], 43)], text_size)
+  names = names_among(labels, measure)
+  for label in labels {
+    (area, middle) = (label.area, middle_of(label.area))
+    for (x, y) in [(-1.0, 0.0), (1.0, 0.0), (0.0, -1.0), (0.0, 1.0)] {
+      edge = middle.plus(x * area.wide / 2.0, y * area.tall / 2.0)
+      (inside, outside) = (edge.plus(-0.01 * x, -0.01 * y), edge.plus(0.01 * x, 0.01 * y))
+      meant = spot_at(inside, none, names)?.place
+      if label.style == :place_name {
+        expect [words.title(played, meant else panic("no place"))] == label.lines
+        expect spot_at(outside, none, names)?.place == geometry.place_under(outside)
+      } else if label.style == :caption and y < 0.0 {
+        // The caption begins with Elk Park's name. In valley 71, that place has none.
+        expect meant == if seed == 4 { some(Place(43)) } else { geometry.place_under(inside) }
+      } else {
+        expect meant == geometry.place_under(inside)
+      }
+    }
+  }
+}
+
+test "whatever route a tap brings up, no other place is named where the next would come back" {
+  set_time_limit(120s)
+  (moves, text_size) = (each(0, 4 * 33), each(small_text, large_text))
+  var saved = saved_game(moves)
+  played = saved.replay()
+  at_rest = names_among(labels_of(played, [], text_size), measure)
+  for place in grid.places.filter(it => played.valley.known.has(it)) {
+    for point in geometry.corners(place).map(corner => center(place).toward(corner, 0.6)) {
+      held = spot_at(point, none, at_rest) else panic("the point is on the ground")
+      march = proposal(played, [0], held.place)
+      labels =
+        lay_out(scene.at_rest(played, [0]), played.valley, [march], text_size, measure, held: held)
+      names = names_among(labels, measure)
+      expect spot_at(point, held, names)?.place == held.place
+      expect names.all(name => name.place == held.place or not name.area.has(point))
+    }
+  }
+}

@@ -40,7 +40,7 @@ pub fn label(pen: Pen, shown: Label) {
   pen.font = "600 {text_size}px system-ui, sans-serif"
   for index, line in shown.lines {
     from_middle = F64(index) - F64(shown.lines.size - 1) / 2.0
-    y = area.top + area.tall / 2.0 + 1.3 * text_size * from_middle + 1.0
+    y = area.top + area.tall / 2.0 + labels.line_spacing * text_size * from_middle + 1.0
     pen.fill_text(line, area.left + area.wide / 2.0, y)
     pen.font = "{text_size}px system-ui, sans-serif"
   }

@@ -121,3 +121,39 @@ test "each end of each name means its place to a mouse, which comes to it over o
     }
   }
 }
+
+test "once a march has moved a name, its old spot is ground again" {
+  tab = open_at(Diary { seed: 71 }, 1366, 768)
+  tap_map(tab, e_of_elk_park)
+  wait(1s)
+  steps.march(tab)
+  wait(1s)
+  tap_map(tab, e_of_elk_park)
+  expect heading(tab) == ["Open snow"]
+}
+
+test "a mouse that leaves a name, for the ground beside it, chooses that ground" {
+  tab = open_at(Diary { seed: 71 }, 1366, 768)
+  click_map(tab, e_of_elk_park)
+  wait(1s)
+  click_map(tab, e_of_elk_park.plus(-30.0, 0.0))
+  expect heading(tab) == ["Open snow"] and standing(tab)[3] == "550"
+}
+
+test "a mouse can reach a name that the chosen place's caption was hiding" {
+  // The caption of the open snow that's east of Old Kettle lies over "Larkspur Flat".
+  tab = open_at(Diary { seed: 71 }, 1366, 768)
+  click_map(tab, center(59))
+  point_on_map(tab, center(59).plus(1.0, 0.0))
+  wait(1s)
+  click_map(tab, center(larkspur_flat).plus(-30.0, -34.0))
+  expect heading(tab) == ["Larkspur Flat"]
+}
+
+test "the name at the head of a caption means its place too" {
+  tab = open_at(Diary { seed: 71 }, 390, 844)
+  tap_map(tab, center(larkspur_flat))
+  wait(1s)
+  tap_map(tab, center(larkspur_flat).plus(60.0, -150.0))
+  expect standing(tab)[3] == "612" and heading(tab) == ["Larkspur Flat"]
+}

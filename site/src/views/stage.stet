@@ -2,7 +2,7 @@
 import browser
 import ../paint/brush { Pen }
 import ../paint/geometry { Point }
-import ../paint/labels { Proposal }
+import ../paint/labels { Label, Proposal, Spot }
 import ../paint/marks
 import ../paint/painter { Painter }
 import ../presses
@@ -13,6 +13,18 @@ import ../words
 
 live pointed_march = proposal_for(session.pointed)
 live chosen_march = proposal_for(session.chosen)
+
+// Where the names were in the last frame, and the spot that the pointer was last on.
+var names: List<Spot> = []
+var held: Spot? = none
+
+// A spot is held while its route is shown, and then for the rest of a double click.
+task let_go {
+  run while @held is some(spot) and spot.place != session.pointed and spot.place != session.chosen
+
+  await sleep(presses.double_click)
+  @held = none
+}
 
 fn proposal_for(place: Place?) -> Proposal? {
   goal = try place
@@ -31,9 +43,10 @@ fn proposal_for(place: Place?) -> Proposal? {
   }
 }
 
-fn place_under(event: PointerEvent) -> Place? {
+fn aim(event: PointerEvent) -> Place? {
   scale = geometry.width / event.width
-  geometry.place_under(Point { x: event.x * scale, y: event.y * scale })
+  @held = labels.spot_at(Point { x: event.x * scale, y: event.y * scale }, @held, @names)
+  @held?.place
 }
 
 fn pixels_across(canvas: HTMLCanvasElement) -> Int {
@@ -70,16 +83,30 @@ fn paint_marks(pen: Pen, screen_width: F64, time: F64) {
   text_size = max(14.0, 9.0 * geometry.width / screen_width)
   if @pointed_march is some(march) { marks.route(pen, march, false, time) }
   if @chosen_march is some(march) { marks.route(pen, march, true, time) }
-  marches = [@chosen_march, @pointed_march].filter_map(march => march)
-  shown = labels.lay_out(
+  shown = labels_with([@chosen_march, @pointed_march], pen, text_size)
+  for label in shown { marks.label(pen, label) }
+  @names = names_among(shown, pen)
+
+  // A mouse reaches a name over other ground, whose route and caption mustn't take the name away.
+  if @pointed_march is not none {
+    chosen = @chosen_march.map(march => Proposal { ..march, caption: [] })
+    @names += names_among(labels_with([chosen], pen, text_size), pen)
+  }
+}
+
+fn names_among(shown: [Label], pen: Pen) -> List<Spot> {
+  labels.names_among(shown, (text, size) => { marks.measure(pen, text, size) })
+}
+
+fn labels_with(marches: [Proposal?], pen: Pen, text_size: F64) -> List<Label> {
+  labels.lay_out(
     session.showing,
     session.played.valley,
-    marches,
+    marches.filter_map(march => march),
     text_size,
     (text, size) => { marks.measure(pen, text, size) },
+    held: @held,
   )
-
-  for label in shown { marks.label(pen, label) }
 }
 
 pub view Stage() {
@@ -88,13 +115,13 @@ pub view Stage() {
     tabindex="0"
     aria-label="A map of the valley. The herd is at: {words.title(session.played, session.played.place)}."
     on.mount={await animate(element)}
-    on.pointermove={if not event.touch { session.point_at(place_under(event)) }}
+    on.pointermove={if not event.touch { session.point_at(aim(event)) }}
     on.pointerleave={session.point_at(none)}
     on.keydown={
       if event.key is not ("Enter" | " ") { return }
       event.prevent_default()
       if not event.repeat { session.march(presses.key(event.time_stamp)) }
     }
-    on.click={session.click(place_under(event), presses.click(event.time_stamp))}
+    on.click={session.click(aim(event), presses.click(event.time_stamp))}
   ></canvas>
 }
