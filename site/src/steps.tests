@@ -7,8 +7,9 @@ import ./rules/diary { Diary }
 pub fn open_game() -> BrowserTab { open_saved(Diary { seed: 4 }) }
 
 // Painting is slow in a test, so there are few frames.
-pub fn open_saved(saved: Diary) -> BrowserTab {
+pub fn open_saved(saved: Diary, is_touch_screen: Bool = false) -> BrowserTab {
   tab = open_blank_tab()
+  if is_touch_screen { tab.add_touch_screen() }
   tab.store(:local, "winter-herd", json.encode(saved))
   tab.set_frame_rate(1)
   tab.visit("/")

@@ -1,4 +1,5 @@
-import test_tabs { BrowserTab, css }
+import test_tabs { BrowserTab, css, wait }
+import ../rules/diary { Diary, Move }
 import ../rules/fixtures { saved_game }
 import ../steps { march_to, open_game, open_saved }
 
@@ -43,4 +44,26 @@ test "the last summer's grazing is dated after the fifth winter, since there's n
   tab.click("Ledgers")
   expect rows_of(tab)[0].starts_with("After winter 5 | Summer grazing")
   expect rows_of(tab)[1].starts_with("Spring 5 | Given to calves")
+}
+
+// Whether no part of the open ledger is cut short, or has to be scrolled to sideways.
+fn is_whole(tab: BrowserTab) -> Bool {
+  not tab.overflows_horizontally(css("html, dialog, dialog :is(.data-table, th, td)"))
+}
+
+test "on a phone, each row can be read whole" {
+  set_time_limit(120s)
+  (width, height) = each((390, 844), (360, 640))
+
+  // This is G twice, and R eleven times.
+  tab = open_saved(
+    Diary { seed: 71, moves: List.filled(24, Move.march(0, 58)) },
+    is_touch_screen: true,
+  )
+  tab.resize(width, height)
+  tab.tap("Boulder's ledger")
+  wait(1s)
+  expect rows_of(tab)[0] == "Winter 1, day 12 | Night's cold | −7 | 28"
+  expect rows_of(tab)[2] == "Winter 1, day 10 | Night's cold | −10 | 42"
+  expect is_whole(tab)
 }
