@@ -67,3 +67,30 @@ test "on a phone, each row can be read whole" {
   expect rows_of(tab)[2] == "Winter 1, day 10 | Night's cold | −10 | 42"
   expect is_whole(tab)
 }
+
+test "at any width from 360 up, no row of a five-winter ledger is cut, from its top to its end" {
+  set_time_limit(120s)
+  tab = open_saved(saved_game(5 * 33), is_touch_screen: each(true, false))
+  tab.click("Ledgers")
+  var reasons = Set<Text>()
+  for width in [360, 390, 430, 520, 577, 660, 1366] {
+    tab.resize(width, 844)
+    for distance in [-99_999.0, 2000.0, 99_999.0] {
+      tab.scroll_by(css("dialog .data-table"), 0.0, distance)
+      wait(1s)
+      expect (width, is_whole(tab)) == (width, true)
+      for row in rows_of(tab) { reasons.add(row.split_text(" | ").list()[1]) }
+    }
+
+    expect rows_of(tab).last() == "Autumn 1 | Summer grazing | +100 | 100"
+  }
+
+  expect Reason.all.all(reason => reasons.has(reason.label))
+}
+
+test "the page's other tables are whole on a phone too" {
+  tab = open_saved(saved_game(5 * 33), is_touch_screen: true)
+  tab.resize(360, 640)
+  tab.click("How to play")
+  expect not tab.overflows_horizontally(css(".data-table, td"))
+}
