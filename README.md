@@ -30,6 +30,10 @@ It's written in Stet, whose pages are experimental. This one has only been tried
   0.5 s apart are a double click, and two that are 0.7 s or more apart are separate presses. The
   line is drawn at 0.6 s, or at 0.4 s if either press is of G, R, or Enter or Space on the map.
 
+## On any screen
+
+- **A ledger's rows are whole** at any width from 360 px up, with no sideways scrolling.
+
 ## Sharing the lead
 
 - **A team** is one or more living animals, none a calf. A calf leads alone as the last resort.

@@ -49,8 +49,8 @@ pub view Ledger(first: Int, on.close) {
 
 view Account(animal: Bison) {
   live columns = [
-    data_table.column("date", "When", sortable: false),
-    data_table.column("reason", "What"),
+    data_table.column("date", "When", sortable: false, cell_class: "wrap"),
+    data_table.column("reason", "What", cell_class: "wrap"),
     data_table.column("change", "Change"),
     data_table.column("balance", "Fat", sortable: false),
   ]
@@ -64,7 +64,13 @@ view Account(animal: Bison) {
     }
     <li class="balance">"Fat now " <b>"{animal.fat.amount}"</b></li>
   </ul>
-  <data_table.Table table={@table} label="Gains and losses" cards={false} style.max-height="50dvh">
+  <data_table.Table
+    table={@table}
+    class="entries"
+    label="Gains and losses"
+    cards={false}
+    style.max-height="50dvh"
+  >
     view cell(row, field) {
       if field == "change" {
         <Change amount={row.change}/>
