@@ -112,3 +112,47 @@ test "on a phone or in a short window, the leaders are named without scrolling" 
   expect tab.texts(css(".leaders")) == ["All 4 cows lead."]
   expect is_on_screen(tab, ".leaders", F64(height)) and not tab.overflows_horizontally(css("html"))
 }
+
+// The cards that show from top to bottom, with nothing over them, by their place in the roster.
+fn whole_cards(tab: BrowserTab, height: Int) -> List<Int> {
+  slot = tab.bounding_box(css(".animals"))
+  (top, bottom) = (max(slot.y, 0.0), min(slot.y + slot.height, F64(height)))
+  covers = tab.bounding_boxes(css(".leaders, .more"))
+  var whole = List<Int>()
+  for index, card in tab.bounding_boxes(css(".animal")) {
+    is_inside = top - 0.5 <= card.y and card.y + card.height <= bottom + 0.5
+    if is_inside and not covers.any(cover => cover.overlaps(card)) { whole.push(index) }
+  }
+
+  whole
+}
+
+fn scroll_to_roster(tab: BrowserTab) {
+  tab.scroll_by(css("#who-leads"), 0.0, 9999.0)
+  wait(1s)
+}
+
+test "on a short screen, under a bill that names a death, each card can be seen whole" {
+  set_time_limit(120s)
+  (width, height) = each((932, 430), (1024, 600))
+  saved = Diary { seed: 71, moves: [:march(1, 84), :march(1, 58)] }
+  tab = open_saved(saved, is_touch_screen: true)
+  tab.resize(width, height)
+  for key in ["r", "r", "r", "r", "r", "r", "b"] {
+    tab.press(key)
+    wait(450ms)
+  }
+
+  choose(tab, "Coyote Bench")
+  expect bill(tab).ends_with("The herd's fat +5 Sage would die.")
+  scroll_to_roster(tab)
+  expect whole_cards(tab, height).has(0)
+  expect tab.texts(css(".animal small"))[0] == "bull · leads for 45"
+  var seen = Set<Int>()
+  for _ in 0..20 {
+    for card in whole_cards(tab, height) { seen.add(card) }
+    tab.scroll_by(css(".animals"), 0.0, 8.0)
+  }
+
+  expect seen.size == 6
+}
