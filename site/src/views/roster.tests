@@ -3,6 +3,8 @@ import test_tabs { BrowserTab, css, wait }
 import ../paint/geometry { center }
 import ../rules/diary { Diary, Move }
 import ../rules/fixtures { saved_game }
+import ../rules/grid { Place }
+import ../rules/quote
 import ../steps { bill, choose, click_map, lead_with, march, open_game, open_saved }
 
 with test_tabs
@@ -155,4 +157,41 @@ test "on a short screen, under a bill that names a death, each card can be seen 
   }
 
   expect seen.size == 6
+}
+
+// The fourth winter's 14 bison stay at their vent until some march would kill ten of them.
+fn before_disaster() -> (Diary, Place) {
+  var saved = saved_game(3 * 33)
+  var played = saved.replay()
+  loop {
+    team = played.herd.members_of(:everyone)
+    goal = grid.places.first_where(
+      place => quote.offer(played, team, place) is :quoted(found) and found.deaths.size >= 10
+    )
+    if goal is some(place) { return (saved, place) }
+    saved.moves.push(:team_march(team, played.place))
+    played.march(team, played.place)
+  }
+}
+
+test "in any window from 360 by 360 up, a whole row of cards shows under whatever is above it" {
+  set_time_limit(120s)
+  (saved, goal) = each(before_disaster(), (saved_game(32), 0), (saved_game(5 * 33), 0))
+  tab = open_saved(saved, is_touch_screen: each(true, false))
+  click_map(tab, center(goal))
+
+  // A team that isn't a whole group has all of its names listed under the cards.
+  if goal != 0 { steps.join_or_leave(tab, steps.leaders(tab)[0]) }
+  for (width, height) in [
+    (360, 360), (896, 360), (897, 360), (932, 430), (1024, 690), (1366, 640), (1366, 768),
+    (1920, 360),
+  ] {
+    tab.resize(width, height)
+    scroll_to_roster(tab)
+    cards = tab.bounding_boxes(css(".animal"))
+    whole = whole_cards(tab, height)
+    expect (width, height, whole.is_empty()) == (width, height, false)
+    expect tab.bounding_box(css(".animals")).height
+      >= (cards.map(card => card.height).max() else 0.0)
+  }
 }
