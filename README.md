@@ -33,6 +33,8 @@ It's written in Stet, whose pages are experimental. This one has only been tried
 ## On any screen
 
 - **A ledger's rows are whole** at any width from 360 px up, with no sideways scrolling.
+- **The roster shows a whole row of cards** in any window of at least 360 by 360, once the page is
+  scrolled to it. A long bill makes the page longer, and not the roster shorter than that.
 
 ## Sharing the lead
 

@@ -31,7 +31,7 @@ html, body, .game { background: var(--night); }
   --sidebar: 24rem;
   --repeat-height: 2.8rem;
   display: grid;
-  grid-template: auto minmax(0, 1fr) / minmax(0, var(--map)) var(--sidebar);
+  grid-template: auto 1fr / minmax(0, var(--map)) var(--sidebar);
   justify-content: center;
   gap: 0.6rem 0.9rem;
   height: 100dvh;
@@ -41,7 +41,10 @@ html, body, .game { background: var(--night); }
   font-variant-numeric: tabular-nums;
 }
 
-.valley, .sidebar { display: flex; flex-direction: column; gap: 0.6rem; min-width: 0; min-height: 0; }
+.valley, .sidebar { display: flex; flex-direction: column; gap: 0.6rem; min-width: 0; }
+
+/* Only the sidebar can make the page longer, when a bill leaves the roster too little room. */
+.valley { min-height: 0; }
 
 .under-map { display: flex; flex-flow: row-reverse wrap; align-items: start; gap: 0.5rem 0.9rem; }
 

@@ -1,4 +1,10 @@
-.roster { display: flex; flex-direction: column; gap: 0.4rem; min-height: 0; padding-top: 0.5rem; }
+.roster { display: flex; flex-direction: column; gap: 0.4rem; padding-top: 0.5rem; }
+
+/* Beside the map, it has room for its header and a row of tall cards, and grows into what's left. */
+@media (width > 56rem) {
+  .roster { flex: 1 0 auto; height: calc(var(--header-height) + 6.8rem); max-height: max-content; }
+}
+
 header { display: flex; flex-wrap: wrap; justify-content: space-between; align-items: center; gap: 0.3rem; }
 
 .groups { flex: 1 1 15rem; }

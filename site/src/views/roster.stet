@@ -16,6 +16,7 @@ pub view Roster() {
   var open_ledger: Int? = none
   var above = 0
   var below = 0
+  var header_height = 0
   live herd = session.played.herd
 
   // A scroll bar is easy to miss, and some browsers hide it, so the cards out of view are counted.
@@ -36,8 +37,17 @@ pub view Roster() {
     MutationObserver(_ => count_hidden(list)).observe(list, child_list: true)
   }
 
-  <section class="roster panel" aria-labelledby="who-leads">
-    <header>
+  // The header takes one line or two, and is taller on a touch screen.
+  fn keep_height(header: HTMLElement) {
+    ResizeObserver(_ => @header_height = header.offset_height).observe(header)
+  }
+
+  <section
+    class="roster panel"
+    aria-labelledby="who-leads"
+    style.--header-height="{@header_height}px"
+  >
+    <header on.mount={keep_height(element)}>
       <h2 id="who-leads">
         if session.played.is_winter() { "Who takes the lead?" } else { "The herd" }
       </h2>
