@@ -40,6 +40,13 @@ pub fn fit(canvas: HTMLCanvasElement, pixels: Int) -> Pen? {
 pub fn Painter.begin(edit self, scene: Scene, pixels: Int) {
   (@backdrop, @last_backdrop) = (@last_backdrop, @backdrop)
   @scene_time = 0.0
+  @paint_backdrop(scene, pixels)
+}
+
+// The canvases that the ground is kept on.
+pub fn Painter.canvases(self) -> List<HTMLCanvasElement> { [@backdrop, @last_backdrop] }
+
+pub fn Painter.paint_backdrop(self, scene: Scene, pixels: Int) {
   pen = fit(@backdrop, pixels) else return
   if scene.is_spring {
     ground.paint_spring(pen, scene.valley)

@@ -18,6 +18,9 @@ live chosen_march = proposal_for(session.chosen)
 var names: List<Spot> = []
 var held: Spot? = none
 
+// When the browser resets its graphics, each canvas comes back blank, and its pen loses its scale.
+var is_wiped = false
+
 // A spot is held while its route is shown, and then for the rest of a double click.
 task let_go {
   run while @held is some(spot) and spot.place != session.pointed and spot.place != session.chosen
@@ -57,6 +60,7 @@ fn animate(canvas: HTMLCanvasElement) {
   pen = painter.fit(canvas, pixels_across(canvas)) else return
   less_motion = window.match_media("(prefers-reduced-motion: reduce)")
   var artist = Painter(), painted = (-1, 0)
+  for surface in [canvas] + artist.canvases() { surface.on_contextrestored(_ => @is_wiped = true) }
   var last_frame = await Window.next_frame()
   loop {
     now = await Window.next_frame()
@@ -64,9 +68,14 @@ fn animate(canvas: HTMLCanvasElement) {
     last_frame = now
 
     pixels = pixels_across(canvas)
-    if pixels != canvas.width { _ = painter.fit(canvas, pixels) }
-    if painted != (session.cue, pixels) { artist.begin(session.showing, pixels) }
-    painted = (session.cue, pixels)
+    if pixels != canvas.width or @is_wiped { _ = painter.fit(canvas, pixels) }
+    if painted != (session.cue, pixels) {
+      artist.begin(session.showing, pixels)
+    } else if @is_wiped {
+      artist.paint_backdrop(session.showing, pixels)
+    }
+
+    (painted, @is_wiped) = ((session.cue, pixels), false)
 
     if less_motion.matches {
       artist.settle(session.showing)
