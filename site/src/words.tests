@@ -51,6 +51,48 @@ test "the button says what a morning's march then does" (fat: [Scraps; 6], grass
   expect said == if played.pasture.grass_at(1) < grass { "Go and graze" } else { "Go, unfed" }
 }
 
+// Many of these die on the way, and Sage can't always bear to lead.
+type Thin = Int where 0 <= it <= 4
+
+test "grass is called not worth sweeping just when the march leaves it buried" (
+  fat: [Thin; 5],
+  grass: Scraps,
+) {
+  (goal, leader_fat): (Place, Int) = (each(0, 1, 2), each(9, 100))
+  var land = fixtures.plain_land()
+  land.sites[goal].grass = grass
+  amounts = fat.map(amount => Int(amount))
+  var played =
+    game.start(1, land, fixtures.founders_with(amounts[..1] + [leader_fat] + amounts[1..]))
+  said = caption(played, [1], goal, quote.offer(played, [1], goal))[1]
+  is_buried = {
+    played.march([1], goal)
+    not played.valley.snow.swept.has(goal)
+  } catch _ {
+    grass <= 2 * played.herd.head_count()
+  }
+
+  depth = if goal == 0 { "no snow" } else { "2 ft of snow" }
+  expect said == "{grass} grass, {if is_buried { "not worth sweeping" } else { depth }}"
+}
+
+test "a herd that would die on the way leaves the grass buried" {
+  var land = fixtures.plain_land()
+  land.sites[1].grass = 30
+  var last = game.start(1, land, fixtures.founders_with([44, 0, 0, 0, 0, 0]))
+  for goal in [Place(0), Place(2)] { last.march([0], goal) }
+  expect fixtures.fat_of(last)[0] == 1
+  expect caption(last, [0], 1, quote.offer(last, [0], 1))[1] == "30 grass, not worth sweeping"
+}
+
+test "grass with no snow on it isn't buried, even for a herd that can eat no more" {
+  var sated = fixtures.founders_with([120, 0, 0, 0, 0, 0])
+  sated.animals[0].fat.gain(40, :grazing, Date { winter: 1, day: 0 })
+  played = game.start(1, fixtures.plain_land(), sated)
+  expect caption(played, [0], 0, quote.offer(played, [0], 0))[1..]
+    == ["4 grass, no snow", "Route costs 0 · 0 fat in all"]
+}
+
 expect listed(["Sage"]) == "Sage"
 expect listed(["Sage", "Flint", "Willow"]) == "Sage, Flint and Willow"
 
