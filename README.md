@@ -99,6 +99,9 @@ It's written in Stet, whose pages are experimental. This one has only been tried
   goes, if pointing has shown the cost.
 - An animal dies when its fat reaches 0, though it never spends its last on sweeping. Scarce grass
   goes to the thinnest. Grass that would cost as much to sweep as it gives is left buried.
+- **"Not worth sweeping"** is said just when the march on offer would leave the grass buried, given
+  who would die on the way. That includes a march that none would survive. If the march would be
+  refused, it goes by the herd as it stands, and so does the choice of suggestions.
 - In spring the herd's fat is pooled, whoever carries it. Each 160 makes a calf, and the remainder
   counts toward the next spring. Summer then fattens each survivor by its age and sex.
 - There's no undo, since it would make scouting free. A winter that loses the whole herd can be

@@ -34,8 +34,8 @@ pub fn title(game: Game, place: Place) -> Text {
   }
 }
 
-// What a place offers at this time of day.
-pub fn prospect(game: Game, place: Place) -> Text {
+// What a place offers at this time of day. `offer` is the march there.
+pub fn prospect(game: Game, place: Place, offer: Offer) -> Text {
   valley = game.valley
   if not valley.known.has(place) { return "Walk closer to see it" }
   if valley.ground(place) == :crag { return "Too steep to climb" }
@@ -47,8 +47,14 @@ pub fn prospect(game: Game, place: Place) -> Text {
   cover = valley.snow.cover(valley.land, place)
   snow = if cover == 0 { "no snow" } else { "{cover} ft of snow" }
   if grass == 0 { return "No grass, {snow}" }
-  if not game.is_worth_grazing(place) { return "{grass} grass, not worth sweeping" }
-  "{grass} grass, {snow}"
+
+  // A death on the way leaves fewer to pay for sweeping, so only the bill can tell.
+  stays_buried = match offer {
+    :quoted(quote) => cover > 0 and not quote.has_grazing()
+    :refused(_) => not game.is_worth_grazing(place)
+  }
+
+  if stays_buried { "{grass} grass, not worth sweeping" } else { "{grass} grass, {snow}" }
 }
 
 // Whoever leads, as the subject of a sentence.
@@ -70,7 +76,7 @@ pub fn who_leads(game: Game, team: [Int]) -> Text {
 
 // The lines that the map shows beside a place.
 pub fn caption(game: Game, team: [Int], goal: Place, offer: Offer) -> List<Text> {
-  var lines: List<Text> = [title(game, goal), prospect(game, goal)]
+  var lines: List<Text> = [title(game, goal), prospect(game, goal, offer)]
   match offer {
     :quoted(quote) => {
       lines.push("Route costs {quote.travel_cost()} · {signed(quote.total())} fat in all")
@@ -92,7 +98,7 @@ pub fn order(phase: Phase, offer: Offer) -> Text {
     return if is_here { "Sleep here" } else { "Go and sleep" }
   }
 
-  if quote.lines.any(line => line.reason == :grazing) {
+  if quote.has_grazing() {
     return if is_here { "Graze here" } else { "Go and graze" }
   }
 

@@ -1,12 +1,12 @@
 // The few places that are worth a first look: meadows in the morning, and shelter at dusk.
 import ./game { Game }
 import ./grid { Place }
-import ./quote
+import ./quote { Offer }
 
 const most_suggestions = 3
 
 // `total` is the herd's gain in fat, or none if the march would be refused.
-pub data Choice { key place: Place, total: Int?, deaths: Int = 0 }
+pub data Choice { key place: Place, offer: Offer, total: Int?, deaths: Int = 0 }
 
 // These go from best to worst, and staying put is always among them.
 pub fn shortlist(game: Game, team: [Int]) -> List<Choice> {
@@ -35,8 +35,9 @@ fn shelters(game: Game, team: [Int], places: [Place]) -> List<Place> {
 }
 
 fn choice_of(game: Game, team: [Int], place: Place) -> Choice {
-  :quoted(found) = quote.offer(game, team, place) else return Choice { place, total: none }
-  Choice { place, total: found.total(), deaths: found.deaths.size }
+  offer = quote.offer(game, team, place)
+  :quoted(found) = offer else return Choice { place, offer, total: none }
+  Choice { place, offer, total: found.total(), deaths: found.deaths.size }
 }
 
 fn best(count: Size, game: Game, team: [Int], places: [Place]) -> List<Choice> {

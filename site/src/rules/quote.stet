@@ -28,6 +28,8 @@ pub fn Quote.travel_cost(self) -> Int {
   -@lines.filter(line => line.reason is :breaking | :walking).sum(line => line.change)
 }
 
+pub fn Quote.has_grazing(self) -> Bool { @lines.any(line => line.reason == :grazing) }
+
 pub type Offer = quoted(Quote) | refused(Refusal)
 
 // The game as it would stand after the real march, for claims to compare with.

@@ -25,7 +25,7 @@ pub view Orders() {
     <div class="bill" aria-live="polite">
       <h3>
         <span>{words.title(session.played, session.goal)}</span>
-        <small>{words.prospect(session.played, session.goal)}</small>
+        <small>{words.prospect(session.played, session.goal, session.offer)}</small>
       </h3>
       match session.offer {
         :quoted(quote) => <Bill quote={quote} leader_name={@leader_name}/>
@@ -72,7 +72,7 @@ view Suggestion(choice: Choice) {
     if choice.deaths > 0 {
       <small><span class="loss">"{choice.deaths} would die"</span></small>
     } else {
-      <small>{words.prospect(session.played, choice.place)}</small>
+      <small>{words.prospect(session.played, choice.place, choice.offer)}</small>
     }
     if choice.total is some(total) {
       <Change amount={total}/>
