@@ -75,13 +75,17 @@ It's written in Stet, whose pages are experimental. This one has only been tried
 
 ## What the owner has decided
 
-- **The herd goes round to spare its leaders,** at a cost that's shown first.
+- **The herd goes round to spare its leaders,** at a cost that's shown first. It doesn't go round to
+  spare a follower.
 - **Scraps stay buried,** even to save a life. Six bison leave 12 grass under two feet of snow,
   though their calf may die that night for want of it.
 - **Calves need no cow,** so a herd of bulls has them too.
 - **A save is its moves,** and the valley's number. So a change to the rules mustn't alter how an
   old move plays out.
 - **A crash may lose a minute** of marches, if the browser is killed.
+- **A replaced game isn't kept,** and a damaged save isn't offered back.
+- **A move that loses a race between two tabs isn't announced.**
+- **The warning that the game can't be saved needn't return** once it's dismissed.
 
 ## Where the brief was open
 
@@ -110,8 +114,8 @@ It's written in Stet, whose pages are experimental. This one has only been tried
 ## What's proved
 
 The proofs cover the rules in site/src/rules: picking a team, pricing and making a march, planning a
-repeated day, and passing a summer. They don't rule out a panic. Two things are only tested, in
-every rule below:
+repeated day, and passing a summer. They also cover the limit of a double click. They don't rule out
+a panic. Two things are only tested, in every rule below:
 
 - **The page.** That's all that it shows, which move a press makes, and saving and loading.
 - **The numbers that the rules start from.** Those are the prices of a step, a night and a calf,
@@ -168,6 +172,8 @@ The rules that are proved:
 - **Time moves on.** Each march takes half a day, spring follows the last night, and the fifth
   summer ends the game. A march loses the game just when it leaves no animal alive.
 - **Trying a winter again drops all of its moves,** and none from an earlier winter.
+- **Two clicks up to 0.5 s apart count as a double click,** and two presses 0.7 s or more apart
+  don't. That the page then drops the second move is only tested.
 
 ## What's only tested
 
@@ -191,6 +197,13 @@ The rules that are proved:
   the canvas they sample the pixels of routes, depths, trails, meadows and the team's marks. Its
   labels' words and places are checked before they're drawn, and the rest of the picture only by
   eye.
+- **What a click means.** Page tests try both ends of each name on a few maps, by finger and by
+  mouse, and two clicks on each control that makes a move, on both sides of the limit.
+- **"Not worth sweeping",** which is compared with the real march for random thin herds.
+- **Small screens,** with the ledger at seven widths and the roster in eight windows, each with and
+  without touch.
+- **A reset of the graphics.** test/graphics_reset.mjs restarts Chromium's GPU process, on a
+  software GPU, and compares the map a second later with the one from before.
 
 ## What's checked as it runs
 
@@ -210,7 +223,8 @@ ends that event.
 ## The code
 
 In site/src, rules/ is the game, with no vars or views. session.stet holds the game that's being
-played, views/ has the panels, and paint/ draws the canvas.
+played, presses.stet tells a double click from two presses, views/ has the panels, and paint/ draws
+the canvas.
 
 The page uses Stet's look, icons, dialog, tooltips, shortcuts and data_table. It leaves out:
 
