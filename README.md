@@ -35,7 +35,7 @@ It's written in Stet, whose pages are experimental. This one has only been tried
 
 - **A ledger's rows are whole** at any width from 360 px up, with no sideways scrolling.
 - **The roster shows a whole row of cards** in any window of at least 360 by 360, once the page is
-  scrolled to it. A long bill makes the page longer, and not the roster shorter than that.
+  scrolled to it. If a long bill would take that room, the page grows instead.
 - **The map comes back by itself** within a second, after the browser has reset its graphics.
 
 ## Sharing the lead
