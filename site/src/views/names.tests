@@ -4,7 +4,7 @@ import test_tabs { BrowserTab, css, wait }
 import ../paint/geometry { Point, center }
 import ../paint/labels { Label }
 import ../paint/scene
-import ../rules/diary { Diary }
+import ../rules/diary { Diary, Move }
 import ../rules/fixtures { saved_game }
 import ../rules/grid { Place }
 import ../steps { click_map, map_color, open_saved, point_on_map, standing, tap_map }
@@ -13,10 +13,15 @@ with test_tabs
 
 // These are places in valley 71.
 const coyote_bench: Place = 5
+const pines: Place = 17
 const larkspur_flat: Place = 46
+const old_kettle: Place = 58
+const east_of_home: Place = 59
 const elk_park: Place = 84
 
 const e_of_elk_park = center(elk_park).plus(-24.0, -34.0)
+const l_of_larkspur_flat = center(larkspur_flat).plus(-40.0, -34.0)
+const head_of_larkspur_flat = center(larkspur_flat).plus(0.0, -102.0)
 const pointed_blue = (0x3f, 0x5f, 0x96)
 
 fn open_at(saved: Diary, width: Int, height: Int) -> BrowserTab {
@@ -156,4 +161,118 @@ test "the name at the head of a caption means its place too" {
   wait(1s)
   tap_map(tab, center(larkspur_flat).plus(60.0, -150.0))
   expect standing(tab)[3] == "612" and heading(tab) == ["Larkspur Flat"]
+}
+
+fn open_laptop(moves: [Move]) -> BrowserTab { open_at(Diary { seed: 71, moves }, 1366, 768) }
+
+fn screen_pixel(tab: BrowserTab) -> F64 { geometry.width / tab.bounding_box(css("canvas")).width }
+
+// The mouse moves about 6 px at a time, and the map is drawn after each move.
+fn glide(tab: BrowserTab, from: Point, to: Point) {
+  pixels = (to.x - from.x).hypot(to.y - from.y) / screen_pixel(tab)
+  moves = (pixels / 6.0).ceil().to_int() else panic("the way is finite")
+  for move in 0..=moves {
+    point_on_map(tab, from.toward(to, F64(move) / F64(moves)))
+    wait(1s)
+  }
+}
+
+fn glide_to_pines(tab: BrowserTab) {
+  glide(tab, center(pines).plus(0.0, 30.0 * screen_pixel(tab)), center(pines))
+}
+
+fn click_here(tab: BrowserTab) {
+  tab.pointer_down()
+  tab.pointer_up()
+}
+
+test "a mouse that glides east from Old Kettle chooses the open snow that it stops on" {
+  set_time_limit(120s)
+  (goal, expected) = each((east_of_home, "Open snow −21"), (Place(60), "Open snow −46"))
+  tab = open_laptop([])
+  glide(tab, center(old_kettle), center(goal))
+  click_here(tab)
+  expect billed(tab) == expected
+}
+
+test "a double click at the end of that glide marches to the open snow" {
+  set_time_limit(120s)
+  tab = open_laptop([])
+  glide(tab, center(old_kettle), center(east_of_home))
+  for _ in 0..2 { click_here(tab) }
+  expect standing(tab)[3] == "529" and heading(tab) == ["Open snow"]
+}
+
+test "a mouse that glides to the pines or the creek below Coyote Bench chooses them" {
+  set_time_limit(120s)
+  tab = open_laptop([])
+  is_to_pines = each(true, false)
+  if is_to_pines { glide_to_pines(tab) } else { glide(tab, center(31), center(18)) }
+  click_here(tab)
+  expect billed(tab) == if is_to_pines { "Pines −65" } else { "Warm creek −60" }
+}
+
+test "at dusk, a double click on those pines sleeps there" {
+  set_time_limit(120s)
+  tab = open_laptop([diary.march_behind([0], larkspur_flat)])
+  glide_to_pines(tab)
+  click_here(tab)
+  expect billed(tab) == "Pines −167"
+  click_here(tab)
+  expect standing(tab)[3] == "445"
+}
+
+test "a click on the middle of a place that the keys chose marches there" {
+  tab = open_laptop([])
+  tab.press("right")
+  wait(1s)
+  click_map(tab, center(east_of_home))
+  expect standing(tab)[3] == "529" and heading(tab) == ["Open snow"]
+}
+
+// This looks along a line through a name's first letters, for their dark blue.
+fn has_letters(tab: BrowserTab, from: Point) -> Bool {
+  colors = List.filled_by(16, index => map_color(tab, from.plus(F64(index), 0.0)))
+  colors.any(((red, _, _)) => red < 100) and colors.any(((red, _, _)) => red > 200)
+}
+
+test "a name that a caption covers is nowhere on the map, until the caption goes" {
+  set_time_limit(120s)
+  tab = open_laptop([])
+  sides = [l_of_larkspur_flat, center(larkspur_flat).plus(-40.0, 49.0)]
+  expect sides.map(side => has_letters(tab, side)) == [true, false]
+  tab.press("right")
+  wait(1s)
+  expect not has_letters(tab, sides[1])
+  tab.press("escape")
+  wait(1s)
+  expect sides.map(side => has_letters(tab, side)) == [true, false]
+}
+
+test "on a tablet, a second tap marches to the open snow, though it's a little higher" {
+  tab = open_saved(Diary { seed: 71 }, is_touch_screen: true)
+  tab.resize(768, 1024)
+  wait(2s)
+  tap_map(tab, center(east_of_home).plus(0.0, 7.0 * screen_pixel(tab)))
+  expect billed(tab) == "Open snow −21"
+  wait(1s)
+  tap_map(tab, center(east_of_home))
+  expect standing(tab)[3] == "529" and heading(tab) == ["Open snow"]
+}
+
+test "a mouse glides to a name that's hidden on its way, and then clicks its caption's head" {
+  set_time_limit(120s)
+  tab = open_laptop([])
+  glide(tab, center(east_of_home), l_of_larkspur_flat)
+  click_here(tab)
+  expect billed(tab) == "Larkspur Flat +62"
+  wait(1s)
+  click_map(tab, head_of_larkspur_flat)
+  expect standing(tab)[3] == "612" and heading(tab) == ["Larkspur Flat"]
+}
+
+test "a name at its usual spot means its place, even over the middle of another" {
+  tab = open_laptop([diary.march_behind([0], coyote_bench)])
+  click_map(tab, center(pines))
+  expect billed(tab) == "Coyote Bench −114" and tab.is_visible("Sleep here")
 }
