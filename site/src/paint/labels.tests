@@ -136,3 +136,52 @@ test "whatever route a tap brings up, no other place is named where the next wou
     }
   }
 }
+
+// Each known place is pointed at, with nothing chosen and then with another place chosen.
+fn routes_in(played: Game) -> List<List<Proposal>> {
+  known = grid.places.filter(place => played.valley.known.has(place))
+  marches = known.map(goal => proposal(played, [0], goal))
+  var routes = List<List<Proposal>>()
+  for index, pointed in marches {
+    routes.push([pointed])
+    routes.push([marches[(index + marches.size / 3) % marches.size], pointed])
+  }
+
+  routes
+}
+
+fn some_games() -> List<Game> {
+  var at_dusk = Game(71), late = saved_game(4 * 33)
+  at_dusk.march([0], 46)
+  [Game(71), at_dusk, late.replay()]
+}
+
+test "under any routes, the names are the usual ones that no depth or caption covers" {
+  set_time_limit(120s)
+  (game_number, text_size) = (each(0..3), each(small_text, large_text))
+  played = some_games()[game_number]
+  usual = labels_of(played, [], text_size).filter(label => label.style == :place_name)
+  for marches in routes_in(played) {
+    labels = labels_of(played, marches, text_size)
+    in_the_way = labels.filter(label => label.style is :feet | :caption)
+    expect labels.filter(label => label.style == :place_name)
+      == usual.filter(name => name.is_clear_of(in_the_way))
+  }
+}
+
+test "under any routes, bare ground means itself, but for the name at the head of the caption" {
+  set_time_limit(120s)
+  (game_number, text_size) = (each(0..3), each(small_text, large_text))
+  played = some_games()[game_number]
+  usual = labels_of(played, [], text_size).filter(label => label.style == :place_name)
+  for marches in routes_in(played) {
+    labels = labels_of(played, marches, text_size)
+    names = names_among(labels, measure)
+    heads = names_among(labels.filter(label => label.style == :caption), measure)
+    for point in labels.map(label => middle_of(label.area)) {
+      if usual.any(name => name.area.has(point)) { continue }
+      if heads.any(head => head.area.has(point)) { continue }
+      expect spot_at(point, none, names)?.place == geometry.place_under(point)
+    }
+  }
+}
