@@ -19,14 +19,21 @@ It's written in Stet, whose pages are experimental. This one has only been tried
 
 ## Pointing, clicking and tapping
 
-- **A name means its place,** in every part of it, and at the head of a caption too. Only meadows
-  and vents have names. The rest of the map means the ground that's there, even under a depth, a
-  count of grass or a caption's other words.
-- **A name's spot keeps its meaning** when the route hides or moves the name, for as long as the
-  mouse stays on it, or the place stays chosen and the taps come back to it. No other place's name
-  is put there meanwhile.
-- **A mouse can always reach a name.** If the route to the ground that it's crossing has hidden or
-  moved one, the name's usual spot still means its place.
+Only meadows and vents have names. A name's *usual spot* is where it stands while no route is shown.
+
+- **A name is shown at its usual spot or not at all.** One that has to make way for a route, a depth
+  or a caption is left out, and comes back when they go.
+- **Ground that's under no name's usual spot always means itself,** however the pointer got there,
+  and whatever is pointed at or chosen. That's so even under a depth, a count of grass or a
+  caption's other words. The one exception is the name at the head of a caption.
+- **A name that's shown means its place,** in every part of it, even over the middle of another
+  place, and at the head of a caption too.
+- **A spot keeps its meaning** for as long as the mouse stays on it, or its place stays chosen and
+  the taps come back to it. So a second tap on a name that the first has hidden still means its
+  place. No other place's name comes back onto that spot meanwhile.
+- **A mouse can reach a name that was hidden on its way,** at the name's usual spot. But a name
+  that's already hidden doesn't take a finger's first tap, and one that's under a depth of the
+  chosen route doesn't take the mouse. Those mean the ground.
 - **A double click never makes two moves,** on the map or on any button. Two clicks or taps up to
   0.5 s apart are a double click, and two that are 0.7 s or more apart are separate presses. The
   line is drawn at 0.6 s, or at 0.4 s if either press is of G, R, or Enter or Space on the map.
@@ -197,8 +204,10 @@ The rules that are proved:
   the canvas they sample the pixels of routes, depths, trails, meadows and the team's marks. Its
   labels' words and places are checked before they're drawn, and the rest of the picture only by
   eye.
-- **What a click means.** Page tests try both ends of each name on a few maps, by finger and by
-  mouse, and two clicks on each control that makes a move, on both sides of the limit.
+- **What a click means.** On three maps, the names and the bare ground are compared with and without
+  the route to each known place. Page tests try both ends of each name on a few maps, by finger and
+  by mouse, and glide a mouse onto the ground beside them. They also try two clicks on each control
+  that makes a move, on both sides of the limit.
 - **"Not worth sweeping",** which is compared with the real march for random thin herds.
 - **Small screens,** with the ledger at seven widths and the roster in eight windows, each with and
   without touch.

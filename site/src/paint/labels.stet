@@ -81,6 +81,11 @@ fn Label.is_clear_of(self, others: [Label]) -> Bool {
   others.all(other => not @area.overlaps(other.area))
 }
 
+// Whether this name lies on a spot that means another place to the pointer.
+fn Label.contradicts(self, held: Spot?) -> Bool {
+  held is some(spot) and spot.place != @place and spot.area.overlaps(@area)
+}
+
 // The labels, in the order to paint them. `valley` is the one that the marches are planned in, and
 // the last of those gets the caption. `text_size` is larger when the picture is small.
 pub fn lay_out(
@@ -92,7 +97,8 @@ pub fn lay_out(
   held: Spot? = none,
 ) -> List<Label> {
   depths = depth_labels(valley, marches, text_size, measure)
-  var labels = grass_labels(scene, text_size, measure).filter(label => label.is_clear_of(depths))
+  grass = grass_labels(scene, text_size, measure)
+  var labels = grass.filter(label => label.is_clear_of(depths))
   if marches.last() is some(march) and not march.caption.is_empty() {
     is_named = valley.known.has(march.goal) and valley.land.sites[march.goal].name is not none
     place: Place? = if is_named { march.goal } else { none }
@@ -100,7 +106,11 @@ pub fn lay_out(
   }
 
   labels += depths
-  name_labels(scene, labels, held, text_size, measure) + labels
+
+  // A name never moves out of the way, since it would take the clicks on the ground that it came
+  // to.
+  names = usual_names(scene, grass, text_size, measure)
+  names.filter(name => name.is_clear_of(labels) and not name.contradicts(held)) + labels
 }
 
 fn grass_labels(scene: Scene, text_size: F64, measure: fn(Str, F64) -> F64) -> List<Label> {
@@ -112,12 +122,11 @@ fn grass_labels(scene: Scene, text_size: F64, measure: fn(Str, F64) -> F64) -> L
   })
 }
 
-// A name goes above its place, or else below. It's left out if it would cover a label, a place,
-// or a spot that means another place to the pointer.
-fn name_labels(
+// A name's usual spot is above its place, or else below. It has none if it would cover a count of
+// grass, a named place or another name. No route or pointer has any say in this.
+fn usual_names(
   scene: Scene,
-  others: [Label],
-  held: Spot?,
+  grass: [Label],
   text_size: F64,
   measure: fn(Str, F64) -> F64,
 ) -> List<Label> {
@@ -136,9 +145,8 @@ fn name_labels(
     sides = if scene.path.last() == place { [below, above] } else { [above, below] }
     for side in sides {
       placed = label.at(side)
-      if held is some(spot) and spot.place != place and spot.area.overlaps(placed.area) { continue }
       is_on_a_place = middles.any(middle => middle.overlaps(placed.area))
-      if placed.is_clear_of(others) and placed.is_clear_of(names) and not is_on_a_place {
+      if placed.is_clear_of(grass) and placed.is_clear_of(names) and not is_on_a_place {
         names.push(placed)
         break
       }
