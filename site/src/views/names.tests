@@ -276,3 +276,14 @@ test "a name at its usual spot means its place, even over the middle of another"
   click_map(tab, center(pines))
   expect billed(tab) == "Coyote Bench −114" and tab.is_visible("Sleep here")
 }
+
+test "a name's old spot is ground again after a double click, though the hand wasn't still" {
+  tab = open_laptop([])
+  point_on_map(tab, e_of_elk_park)
+  wait(1s)
+  for _ in 0..2 { click_here(tab) }
+  point_on_map(tab, e_of_elk_park.plus(1.0, 0.0))
+  wait(4s)
+  for _ in 0..2 { click_here(tab) }
+  expect heading(tab) == ["Open snow"] and standing(tab)[3] == "612"
+}
