@@ -287,3 +287,53 @@ test "a name's old spot is ground again after a double click, though the hand wa
   for _ in 0..2 { click_here(tab) }
   expect heading(tab) == ["Open snow"] and standing(tab)[3] == "612"
 }
+
+type Removal = march | key | other_tab | wider_window
+
+test "however a name has left a spot, and whatever was on it, the spot soon means its ground" {
+  set_time_limit(120s)
+  (is_finger, removal) = (each(false, true), each(Removal.all))
+
+  // On a phone, "Larkspur Flat" reaches this far, and on a laptop it doesn't.
+  point = center(larkspur_flat).plus(-70.0, -31.0)
+  tab = open_at(Diary { seed: 71 }, 390, 844)
+  if is_finger { tap_map(tab, point) } else { click_map(tab, point) }
+  expect heading(tab) == ["Larkspur Flat"]
+  wait(1s)
+  match removal {
+    :march => if is_finger { tap_map(tab, point) } else { click_here(tab) }
+    :key => tab.press("g")
+    :other_tab => tab.store(:local, "winter-herd", json.encode(Diary { seed: 4 }))
+    :wider_window => tab.resize(1366, 768)
+  }
+
+  // This is the second half of a double tap, or a hand that isn't still.
+  if removal != :wider_window {
+    if is_finger { tap_map(tab, point) } else { point_on_map(tab, point.plus(3.0, 0.0)) }
+  }
+
+  wait(4s)
+  if is_finger { tap_map(tab, point) } else { click_map(tab, point) }
+  expect heading(tab) == ["Open snow"]
+}
+
+test "the head of a caption is ground again after the double tap that marched from it" {
+  tab = open_laptop([])
+  tap_map(tab, center(larkspur_flat))
+  wait(1s)
+  for _ in 0..2 { tap_map(tab, head_of_larkspur_flat) }
+  wait(4s)
+  tap_map(tab, head_of_larkspur_flat)
+  expect heading(tab) == ["Warm creek"] and standing(tab)[3] == "612"
+}
+
+test "a name that's tapped while the herd is walking keeps its meaning, if it hasn't moved" {
+  // The caption of Larkspur Flat hides that name.
+  tab = open_at(Diary { seed: 71 }, 390, 844)
+  steps.march_to(tab, "Elk Park")
+  on_name = center(larkspur_flat).plus(0.0, -50.0)
+  tap_map(tab, on_name)
+  wait(4s)
+  tap_map(tab, on_name)
+  expect heading(tab) == ["Larkspur Flat"] and tab.has_text(css("#question"), "graze")
+}
