@@ -31,6 +31,8 @@ Only meadows and vents have names. A name's *usual spot* is where it stands whil
 - **A spot keeps its meaning** for as long as the mouse stays on it, or its place stays chosen and
   the taps come back to it. So a second tap on a name that the first has hidden still means its
   place. No other place's name comes back onto that spot meanwhile.
+- **A name's old spot is ground again** once a march or a new size of map has moved the name, after
+  0.6 s for the rest of a double click.
 - **A mouse can reach a name that was hidden on its way,** at the name's usual spot. But a name
   that's already hidden doesn't take a finger's first tap, and one that's under a depth of the
   chosen route doesn't take the mouse. Those mean the ground.

@@ -32,6 +32,8 @@ fn Area.has(self, point: Point) -> Bool {
 // A part of the picture that means a place to the pointer: a name, or one point of the ground.
 pub data Spot { place: Place, area: Area }
 
+pub fn Spot.is_name(self) -> Bool { @area.wide > 0.0 }
+
 // `held` is the spot that the pointer was on last. It keeps its meaning, though its name may have
 // made way for the route.
 pub fn spot_at(point: Point, held: Spot?, names: [Spot]) -> Spot? {
@@ -107,8 +109,7 @@ pub fn lay_out(
 
   labels += depths
 
-  // A name never moves out of the way, since it would take the clicks on the ground that it came
-  // to.
+  // A name never moves out of the way, since it would then take the clicks on other ground.
   names = usual_names(scene, grass, text_size, measure)
   names.filter(name => name.is_clear_of(labels) and not name.contradicts(held)) + labels
 }

@@ -318,13 +318,15 @@ test "however a name has left a spot, and whatever was on it, the spot soon mean
 }
 
 test "the head of a caption is ground again after the double tap that marched from it" {
+  // The caption of Elk Park is below it until the herd is there, and then above.
+  on_head = center(elk_park).plus(-15.0, 58.0)
   tab = open_laptop([])
-  tap_map(tab, center(larkspur_flat))
+  tap_map(tab, center(elk_park))
   wait(1s)
-  for _ in 0..2 { tap_map(tab, head_of_larkspur_flat) }
+  for _ in 0..2 { tap_map(tab, on_head) }
   wait(4s)
-  tap_map(tab, head_of_larkspur_flat)
-  expect heading(tab) == ["Warm creek"] and standing(tab)[3] == "612"
+  tap_map(tab, on_head)
+  expect heading(tab) == ["Open snow"] and standing(tab)[3] == "612"
 }
 
 test "a name that's tapped while the herd is walking keeps its meaning, if it hasn't moved" {

@@ -14,8 +14,10 @@ import ../words
 live pointed_march = proposal_for(session.pointed)
 live chosen_march = proposal_for(session.chosen)
 
-// Where the names were in the last frame, and the spot that the pointer was last on.
+// Where the names were in the last frame, where they'd have been with no route on the map, and the
+// spot that the pointer was last on.
 var names: List<Spot> = []
+var usual_spots: List<Spot> = []
 var held: Spot? = none
 
 // When the browser resets its graphics, each canvas comes back blank, and its pen loses its scale.
@@ -27,6 +29,18 @@ task let_go {
 
   await sleep(presses.double_click)
   @held = none
+}
+
+// A march, or a new size of map, may move a name for good. Its old spot then lasts only for the
+// rest of a double click, even if that has brought up its route again.
+task let_go_of_old_spot {
+  restart on session.cue, @usual_spots
+
+  await sleep(presses.double_click)
+  spot = copy @held else return
+  if not spot.is_name() or @names.has(spot) or @usual_spots.has(spot) { return }
+  @held = none
+  if session.pointed == spot.place { session.point_at(none) }
 }
 
 fn proposal_for(place: Place?) -> Proposal? {
@@ -92,14 +106,15 @@ fn paint_marks(pen: Pen, screen_width: F64, time: F64) {
   text_size = max(14.0, 9.0 * geometry.width / screen_width)
   if @pointed_march is some(march) { marks.route(pen, march, false, time) }
   if @chosen_march is some(march) { marks.route(pen, march, true, time) }
-  shown = labels_with([@chosen_march, @pointed_march], pen, text_size)
+  shown = labels_with([@chosen_march, @pointed_march], @held, pen, text_size)
   for label in shown { marks.label(pen, label) }
   @names = names_among(shown, pen)
+  @usual_spots = names_among(labels_with([], none, pen, text_size), pen)
 
   // A mouse reaches a name over other ground, whose route and caption mustn't take the name away.
   if @pointed_march is not none {
     chosen = @chosen_march.map(march => Proposal { ..march, caption: [] })
-    @names += names_among(labels_with([chosen], pen, text_size), pen)
+    @names += names_among(labels_with([chosen], @held, pen, text_size), pen)
   }
 }
 
@@ -107,14 +122,14 @@ fn names_among(shown: [Label], pen: Pen) -> List<Spot> {
   labels.names_among(shown, (text, size) => { marks.measure(pen, text, size) })
 }
 
-fn labels_with(marches: [Proposal?], pen: Pen, text_size: F64) -> List<Label> {
+fn labels_with(marches: [Proposal?], kept_clear: Spot?, pen: Pen, text_size: F64) -> List<Label> {
   labels.lay_out(
     session.showing,
     session.played.valley,
     marches.filter_map(march => march),
     text_size,
     (text, size) => { marks.measure(pen, text, size) },
-    held: @held,
+    held: kept_clear,
   )
 }
 
