@@ -339,3 +339,13 @@ test "a name that's tapped while the herd is walking keeps its meaning, if it ha
   tap_map(tab, on_name)
   expect heading(tab) == ["Larkspur Flat"] and tab.has_text(css("#question"), "graze")
 }
+
+test "a mouse can go on from the head of a caption to the name that it hides" {
+  // In valley 28, the head of Swan Flat's caption lies on the first letters of another name.
+  tab = open_at(Diary { seed: 28 }, 1366, 768)
+  click_map(tab, center(122))
+  wait(1s)
+  glide(tab, Point { x: 680.0, y: 640.0 }, Point { x: 680.0, y: 630.0 })
+  click_here(tab)
+  expect heading(tab) == ["Raven Meadow"]
+}
