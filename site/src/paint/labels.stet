@@ -114,6 +114,19 @@ pub fn lay_out(
   names.filter(name => name.is_clear_of(labels) and not name.contradicts(held)) + labels
 }
 
+// A mouse reaches a name over other ground, whose route and caption mustn't take the name away.
+pub fn names_within_reach(
+  scene: Scene,
+  valley: Valley,
+  chosen: Proposal?,
+  text_size: F64,
+  measure: fn(Str, F64) -> F64,
+  held: Spot?,
+) -> List<Spot> {
+  marches = [chosen].filter_map(march => Proposal { ..try march, caption: [] })
+  names_among(lay_out(scene, valley, marches, text_size, measure, held: held), measure)
+}
+
 fn grass_labels(scene: Scene, text_size: F64, measure: fn(Str, F64) -> F64) -> List<Label> {
   if scene.hour == :night or scene.is_spring { return [] }
   scene.meadows().map(((place, grass)) => {

@@ -185,3 +185,19 @@ test "under any routes, bare ground means itself, but for the name at the head o
     }
   }
 }
+
+test "from any name, and under any route, a mouse can reach each usual spot and no other" {
+  set_time_limit(120s)
+  (seed, text_size) = (each(28, 52, 71), each(small_text, large_text))
+  played = Game(seed)
+  (at_rest, valley) = (scene.at_rest(played, [0]), played.valley)
+  usual = names_among(labels_of(played, [], text_size), measure)
+  for marches in routes_in(played) {
+    chosen: Proposal? = if marches is [first, _] { first } else { none }
+    chosen_depths = depth_labels(valley, marches[..marches.size - 1], text_size, measure)
+    expected = usual.filter(name => chosen_depths.all(depth => not depth.area.overlaps(name.area)))
+    for held in names_among(labels_of(played, marches, text_size), measure) {
+      expect names_within_reach(at_rest, valley, chosen, text_size, measure, held) == expected
+    }
+  }
+}

@@ -110,12 +110,15 @@ fn paint_marks(pen: Pen, screen_width: F64, time: F64) {
   for label in shown { marks.label(pen, label) }
   @names = names_among(shown, pen)
   @usual_spots = names_among(labels_with([], none, pen, text_size), pen)
-
-  // A mouse reaches a name over other ground, whose route and caption mustn't take the name away.
-  if @pointed_march is not none {
-    chosen = @chosen_march.map(march => Proposal { ..march, caption: [] })
-    @names += names_among(labels_with([chosen], @held, pen, text_size), pen)
-  }
+  if @pointed_march is none { return }
+  @names += labels.names_within_reach(
+    session.showing,
+    session.played.valley,
+    @chosen_march,
+    text_size,
+    (text, size) => { marks.measure(pen, text, size) },
+    @held,
+  )
 }
 
 fn names_among(shown: [Label], pen: Pen) -> List<Spot> {
