@@ -124,7 +124,10 @@ pub fn names_within_reach(
   held: Spot?,
 ) -> List<Spot> {
   marches = [chosen].filter_map(march => Proposal { ..try march, caption: [] })
-  names_among(lay_out(scene, valley, marches, text_size, measure, held: held), measure)
+
+  // Nor may a name that it's on. Ground that it's already on stays ground.
+  ground: Spot? = if held is some(spot) and spot.is_name() { none } else { held }
+  names_among(lay_out(scene, valley, marches, text_size, measure, held: ground), measure)
 }
 
 fn grass_labels(scene: Scene, text_size: F64, measure: fn(Str, F64) -> F64) -> List<Label> {
