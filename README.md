@@ -123,8 +123,9 @@ Only meadows and vents have names. A name's *usual spot* is where it stands whil
 ## What's proved
 
 The proofs cover the rules in site/src/rules: picking a team, pricing and making a march, planning a
-repeated day, and passing a summer. They also cover the limit of a double click. They don't rule out
-a panic. Two things are only tested, in every rule below:
+repeated day, and passing a summer. They also cover the limit of a double click, and the last step in
+finding what a point on the map means. They don't rule out a panic. Two things are only tested, in
+every rule below:
 
 - **The page.** That's all that it shows, which move a press makes, and saving and loading.
 - **The numbers that the rules start from.** Those are the prices of a step, a night and a calf,
@@ -183,6 +184,10 @@ The rules that are proved:
 - **Trying a winter again drops all of its moves,** and none from an earlier winter.
 - **Two clicks up to 0.5 s apart count as a double click,** and two presses 0.7 s or more apart
   don't. That the page then drops the second move is only tested.
+- **A point on the map means its ground, unless it's on a name** or on the spot that the pointer is
+  holding. On that spot it means what it did, and otherwise a point on a name means that name's
+  place. Where the names stand, which of them count, when a spot is let go, and which ground or name
+  lies under a point are only tested.
 
 ## What's only tested
 

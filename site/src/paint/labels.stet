@@ -37,6 +37,14 @@ pub fn Spot.is_name(self) -> Bool { @area.wide > 0.0 }
 // `held` is the spot that the pointer was on last. It keeps its meaning, though its name may have
 // made way for the route.
 pub fn spot_at(point: Point, held: Spot?, names: [Spot]) -> Spot? {
+  spec is_held = held is some(last) and last.area.has(point)
+  spec is_named = any name in names { name.area.has(point) }
+  claim if is_held { result?.place == held?.place }
+  claim if not is_held and not is_named { result?.place == geometry.place_under(point) }
+  claim if not is_held and is_named {
+    any name in names { name.area.has(point) and result?.place == name.place }
+  }
+
   if held is some(spot) and spot.area.has(point) { return spot }
   names.first_where(name => name.area.has(point)) else Spot {
     place: try geometry.place_under(point),
