@@ -47,6 +47,13 @@ Only meadows and vents have names. A name's *usual spot* is where it stands whil
   scrolled to it. If a long bill would take that room, the page grows instead.
 - **The map comes back by itself** within a second, after the browser has reset its graphics.
 
+## Known limits
+
+The owner has chosen to leave these two blemishes, both at 1366 by 768:
+
+- A full bill that names a death clips the founders' last row of cards.
+- The warning of a full store covers "Same as yesterday".
+
 ## Sharing the lead
 
 - **A team** is one or more living animals, none a calf. A calf leads alone as the last resort.
@@ -212,9 +219,10 @@ The rules that are proved:
   labels' words and places are checked before they're drawn, and the rest of the picture only by
   eye.
 - **What a click means.** On three maps, the names and the bare ground are compared with and without
-  the route to each known place. Page tests try both ends of each name on a few maps, by finger and
-  by mouse, and glide a mouse onto the ground beside them. They also try two clicks on each control
-  that makes a move, on both sides of the limit.
+  the route to each known place, and so are the names that a mouse can reach. Page tests try both
+  ends of each name on a few maps, by finger and by mouse, glide a mouse onto the ground beside
+  them, and click where a name used to be. They also try two clicks on each control that makes a
+  move, on both sides of the limit.
 - **"Not worth sweeping",** which is compared with the real march for random thin herds.
 - **Small screens,** with the ledger at seven widths and the roster in eight windows, each with and
   without touch.
