@@ -278,7 +278,11 @@ test "a name at its usual spot means its place, even over the middle of another"
 }
 
 test "a name's old spot is ground again after a double click, though the hand wasn't still" {
+  set_time_limit(120s)
   tab = open_laptop([])
+
+  // Several frames are drawn within a double click, and none may put off letting go.
+  tab.set_frame_rate(5)
   point_on_map(tab, e_of_elk_park)
   wait(1s)
   for _ in 0..2 { click_here(tab) }
