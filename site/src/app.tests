@@ -1,7 +1,8 @@
 import json
 import test_tabs { css, wait }
+import ./places/valley_4
 import ./rules/diary { Diary, Move }
-import ./rules/fixtures { saved_game }
+import ./rules/fixtures { saved_game, winter_moves }
 import ./steps { bill, choose, march, march_to, open_game, open_saved, standing }
 
 with test_tabs
@@ -84,10 +85,10 @@ test "a march in a tab that has been asleep doesn't erase the days played in ano
 
 test "whatever is pressed in a tab that's behind, it catches up and saves nothing" {
   set_time_limit(120s)
-  lost = Diary { seed: 4, moves: List.filled(32, Move.march(0, 69)) }
+  lost = valley_4.stayed_home(winter_moves)
   (shown, button) = each(
     (saved_game(0), "Graze here"),
-    (saved_game(32), "On to winter 2"),
+    (saved_game(winter_moves), "On to winter 2"),
     (lost, "Try this winter again"),
     (saved_game(0), "Start"),
   )

@@ -1,20 +1,14 @@
 // Double clicks, wherever a move is made.
 import json
 import test_tabs { BrowserTab, css, wait }
+import ./places/valley_4
+import ./places/valley_71 { elk_park, first_morning, second_morning }
 import ./paint/geometry { center }
 import ./rules/diary { Diary, Move }
-import ./rules/fixtures { saved_game }
-import ./rules/grid { Place }
-import ./steps { choose, open_saved, standing, tap_map }
+import ./rules/fixtures { saved_game, winter_moves }
+import ./steps { choose, open_saved, past_double_click, past_double_key, standing, tap_map }
 
 with test_tabs
-
-// These are places in valley 71.
-const old_kettle: Place = 58
-const elk_park: Place = 84
-
-const first_morning = Diary { seed: 71 }
-const second_morning = Diary { seed: 71, moves: [:march(0, elk_park), :march(0, old_kettle)] }
 
 fn twice(gap: Duration, press: fn()) {
   press()
@@ -24,7 +18,7 @@ fn twice(gap: Duration, press: fn()) {
 
 test "a slow double click repeats one day, and two separate clicks repeat two" {
   (gap, day, fat): (Duration, Text, Text) =
-    each((470ms, "3 of 16", "612"), (700ms, "4 of 16", "634"))
+    each((470ms, "3 of 16", "612"), (past_double_click, "4 of 16", "634"))
   tab = open_saved(second_morning)
   twice(gap, () => tab.click(css("#repeat")))
   expect standing(tab)[1] == day and standing(tab)[3] == fat
@@ -71,13 +65,13 @@ fn save_of(tab: BrowserTab) -> Text? { tab.stored(:local, "winter-herd") }
 // Each control comes first once and second once, since a move may put another under the pointer.
 test "after any move, a click within 0.5 s makes no other, and one after 0.7 s does" {
   set_time_limit(120s)
-  lost = Diary { seed: 4, moves: List.filled(32, Move.march(0, 69)) }
+  lost = valley_4.stayed_home(winter_moves)
   (saved, first, second): (Diary, Control, Control) = each(
     (first_morning, :go, :go),
     (second_morning, :repeat, :repeat),
     (first_morning, :map, :go),
-    (saved_game(31), :go, :outcome),
-    (saved_game(32), :outcome, :go),
+    (saved_game(winter_moves - 1), :go, :outcome),
+    (saved_game(winter_moves), :outcome, :go),
     (lost, :outcome, :go),
     (second_morning, :start, :go),
     (second_morning, :repeat, :map),
@@ -87,8 +81,8 @@ test "after any move, a click within 0.5 s makes no other, and one after 0.7 s d
     (100ms, true),
     (500ms, false),
     (500ms, true),
-    (700ms, false),
-    (700ms, true),
+    (past_double_click, false),
+    (past_double_click, true),
   ] {
     tab.store(:local, "winter-herd", json.encode(saved))
     wait(1s)
@@ -106,8 +100,8 @@ test "after any move, a click within 0.5 s makes no other, and one after 0.7 s d
 
 test "two presses of a key make two moves, even when they're as quick as a slow double click" {
   tab = open_saved(first_morning)
-  twice(450ms, () => tab.press("g"))
-  wait(450ms)
-  twice(450ms, () => tab.press("r"))
+  twice(past_double_key, () => tab.press("g"))
+  wait(past_double_key)
+  twice(past_double_key, () => tab.press("r"))
   expect standing(tab)[1] == "4 of 16"
 }

@@ -4,6 +4,10 @@ import test_tabs { BrowserTab, css, open_blank_tab, wait }
 import ./paint/geometry { Point }
 import ./rules/diary { Diary }
 
+// Gaps after which a press counts as one of its own. The second is enough if either is of a key.
+pub const past_double_click = 700ms
+pub const past_double_key = 450ms
+
 pub fn open_game() -> BrowserTab { open_saved(Diary { seed: 4 }) }
 
 // Painting is slow in a test, so there are few frames.
@@ -27,7 +31,7 @@ pub fn leaders(tab: BrowserTab) -> List<Text> { tab.texts(css(".leader strong"))
 
 pub fn march(tab: BrowserTab) {
   tab.click(css("#march"))
-  wait(700ms)
+  wait(past_double_click)
 }
 
 pub fn march_to(tab: BrowserTab, place: Str) {

@@ -1,4 +1,4 @@
-import ../rules/fixtures { plain_game, saved_game }
+import ../rules/fixtures { plain_game, saved_game, winter_moves, year_moves }
 import ../rules/game { Game }
 import ../rules/quote
 import ../words
@@ -46,7 +46,7 @@ test "an open step has no depth, and a drifted one has just its drift" {
 }
 
 test "whatever the goal, the depths account for the cost, and no other kind of label covers one" {
-  (moves, text_size) = (each(0, 3 * 33 + 6, 4 * 33), each(small_text, large_text))
+  (moves, text_size) = (each(0, 3 * year_moves + 6, 4 * year_moves), each(small_text, large_text))
   var saved = saved_game(moves)
   played = saved.replay()
   cows = played.herd.members_of(:cows)
@@ -67,7 +67,7 @@ test "the known meadows and vents are named, and none in the mist" {
 }
 
 test "each known place keeps its name at the end of winter, and in spring" {
-  var saved = saved_game(each(31, 32, 5 * 33))
+  var saved = saved_game(each(winter_moves - 1, winter_moves, 5 * year_moves))
   played = saved.replay()
   known = grid.places.filter(place => played.valley.known.has(place))
   labels = labels_of(played, [], small_text)
@@ -120,7 +120,7 @@ test "a name means its place up to its edges, and the rest of the map means what
 
 test "whatever route a tap brings up, no other place is named where the next would come back" {
   set_time_limit(120s)
-  (moves, text_size) = (each(0, 4 * 33), each(small_text, large_text))
+  (moves, text_size) = (each(0, 4 * year_moves), each(small_text, large_text))
   var saved = saved_game(moves)
   played = saved.replay()
   at_rest = names_among(labels_of(played, [], text_size), measure)
@@ -151,7 +151,7 @@ fn routes_in(played: Game) -> List<List<Proposal>> {
 }
 
 fn some_games() -> List<Game> {
-  var at_dusk = Game(71), late = saved_game(4 * 33)
+  var at_dusk = Game(71), late = saved_game(4 * year_moves)
   at_dusk.march([0], 46)
   [Game(71), at_dusk, late.replay()]
 }

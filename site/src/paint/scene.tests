@@ -1,4 +1,4 @@
-import ../rules/fixtures { plain_game }
+import ../rules/fixtures { plain_game, winter_moves }
 import ../rules/player
 import ./animals
 
@@ -39,7 +39,7 @@ test "every animal starts and ends at its spot in the huddle" {
 }
 
 test "the calves are in the picture as soon as spring comes" {
-  var saved = player.diary_of(4, 32)
+  var saved = player.diary_of(4, winter_moves)
   spring = at_rest(saved.replay(), [0])
   expect spring.is_spring and spring.cast.map(actor => actor.kind)[6..] == [:calf, :calf]
 }

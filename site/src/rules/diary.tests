@@ -1,6 +1,6 @@
 import random
 import ./fat { Date }
-import ./fixtures
+import ./fixtures { year_moves }
 import ./herd
 import ./land
 import ./player
@@ -48,16 +48,16 @@ test "going back to autumn keeps the earlier winters" {
 
 test "a whole game comes back from its saved text, with every move" {
   set_time_limit(120s)
-  var loaded = json.decode<Diary>(json.encode(player.diary_of(4, 5 * 33)))
+  var loaded = json.decode<Diary>(json.encode(player.diary_of(4, 5 * year_moves)))
   expect loaded.replay() == player.play_out(4, it => player.choose_goal(it))
-  expect loaded.moves.size == 5 * 33
+  expect loaded.moves.size == 5 * year_moves
 }
 
 // If any of the rest fails, the change would alter the games that people have saved.
 test "a game that was saved by an earlier version plays out as it did then" {
-  var saved = fixtures.saved_game(5 * 33)
+  var saved = fixtures.saved_game(5 * year_moves)
   played = saved.replay()
-  expect played.phase == :finished and saved.moves.size == 5 * 33
+  expect played.phase == :finished and saved.moves.size == 5 * year_moves
   expect played.years.map(year => (year.deaths, year.fat_left, year.calves))
     == [(0, 462, 2), (0, 656, 4), (0, 272, 2), (3, 277, 2), (2, 405, 2)]
 }

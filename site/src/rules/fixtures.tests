@@ -36,7 +36,11 @@ pub fn fat_of(played: Game) -> List<Int> { played.herd.animals.map(animal => ani
 // This stands for the saves in players' browsers, so don't write it again when the rules change.
 const whole_game: Str = embed "samples/whole_game.json"
 
-// The first moves of a game that was saved in valley 4. Each year has 33.
+// A winter has two marches on each of its sixteen days, and the summer is one more move.
+pub const winter_moves = 32
+pub const year_moves = winter_moves + 1
+
+// The first moves of a game that was saved in valley 4.
 pub fn saved_game(length: Int) -> Diary {
   var saved = json.decode<Diary>(whole_game)
   saved.moves.truncate(length)

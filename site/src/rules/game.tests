@@ -1,4 +1,4 @@
-import ./fixtures { fat_of, plain_game }
+import ./fixtures { fat_of, plain_game, year_moves }
 import ./player
 
 const bull = 0
@@ -51,7 +51,7 @@ test "a leader is never sent to its death" {
 
 test "a leader that can't break the straight way to a meadow goes round by the creek" {
   // In the fourth winter, the straight way to Elk Park would take 109 of the cow's 79 fat.
-  var saved = fixtures.saved_game(3 * 33 + 20)
+  var saved = fixtures.saved_game(3 * year_moves + 20)
   var game = saved.replay()
   path = game.march([cow], 43).path
   expect path.any(place => game.valley.ground(place) == :creek) and game.herd.head_count() == 14

@@ -1,5 +1,5 @@
 import ./diary { Diary }
-import ./fixtures { founders_with, plain_game, plain_land }
+import ./fixtures { founders_with, plain_game, plain_land, winter_moves, year_moves }
 
 fn yesterday_in(take saved: Diary) -> Routine? {
   played = saved.replay()
@@ -12,7 +12,7 @@ test "yesterday is the last two marches, whoever led them" {
 }
 
 test "there's no yesterday on a winter's first morning, at dusk, in spring or at the end" {
-  length = each(0, 1, 3, 32, 33, 34, 5 * 33)
+  length = each(0, 1, 3, winter_moves, year_moves, year_moves + 1, 5 * year_moves)
   expect yesterday_in(fixtures.saved_game(length)) is none
 }
 

@@ -1,6 +1,7 @@
 import test_tabs { BrowserTab, css, wait }
+import ../places/valley_71
 import ../rules/diary { Diary, Move }
-import ../rules/fixtures { saved_game }
+import ../rules/fixtures { saved_game, year_moves }
 import ../steps { march_to, open_game, open_saved }
 
 with test_tabs
@@ -40,7 +41,7 @@ test "the ledger turns to another animal, and opens afresh each time" {
 }
 
 test "the last summer's grazing is dated after the fifth winter, since there's no sixth" {
-  tab = open_saved(saved_game(5 * 33))
+  tab = open_saved(saved_game(5 * year_moves))
   tab.click("Ledgers")
   expect rows_of(tab)[0].starts_with("After winter 5 | Summer grazing")
   expect rows_of(tab)[1].starts_with("Spring 5 | Given to calves")
@@ -57,7 +58,7 @@ test "on a phone, each row can be read whole" {
 
   // This is G twice, and R eleven times.
   tab = open_saved(
-    Diary { seed: 71, moves: List.filled(24, Move.march(0, 58)) },
+    Diary { seed: 71, moves: List.filled(24, Move.march(0, valley_71.old_kettle)) },
     is_touch_screen: true,
   )
   tab.resize(width, height)
@@ -70,7 +71,7 @@ test "on a phone, each row can be read whole" {
 
 test "at any width from 360 up, no row of a five-winter ledger is cut, from its top to its end" {
   set_time_limit(120s)
-  tab = open_saved(saved_game(5 * 33), is_touch_screen: each(true, false))
+  tab = open_saved(saved_game(5 * year_moves), is_touch_screen: each(true, false))
   tab.click("Ledgers")
   var reasons = Set<Text>()
   for width in [360, 390, 430, 520, 577, 660, 1366] {
@@ -89,7 +90,7 @@ test "at any width from 360 up, no row of a five-winter ledger is cut, from its 
 }
 
 test "the page's other tables are whole on a phone too" {
-  tab = open_saved(saved_game(5 * 33), is_touch_screen: true)
+  tab = open_saved(saved_game(5 * year_moves), is_touch_screen: true)
   tab.resize(360, 640)
   tab.click("How to play")
   expect not tab.overflows_horizontally(css(".data-table, td"))

@@ -1,23 +1,18 @@
 // Pointing at, clicking and tapping the names on the map.
 import json
 import test_tabs { BrowserTab, css, wait }
+import ../places/valley_71 {
+  coyote_bench, east_of_home, elk_park, first_morning, larkspur_flat, old_kettle, pines,
+}
 import ../paint/geometry { Point, center }
 import ../paint/labels { Label }
 import ../paint/scene
 import ../rules/diary { Diary, Move }
-import ../rules/fixtures { saved_game }
+import ../rules/fixtures { saved_game, year_moves }
 import ../rules/grid { Place }
 import ../steps { click_map, map_color, open_saved, point_on_map, standing, tap_map }
 
 with test_tabs
-
-// These are places in valley 71.
-const coyote_bench: Place = 5
-const pines: Place = 17
-const larkspur_flat: Place = 46
-const old_kettle: Place = 58
-const east_of_home: Place = 59
-const elk_park: Place = 84
 
 const e_of_elk_park = center(elk_park).plus(-24.0, -34.0)
 const l_of_larkspur_flat = center(larkspur_flat).plus(-40.0, -34.0)
@@ -34,7 +29,7 @@ fn open_at(saved: Diary, width: Int, height: Int) -> BrowserTab {
 fn billed(tab: BrowserTab) -> Text { tab.texts(css(".bill :is(h3 span, .total dd)")).join(" ") }
 
 test "on a phone, a tap on a name chooses its place, and another on the same spot goes there" {
-  tab = open_at(Diary { seed: 71 }, 390, 844)
+  tab = open_at(first_morning, 390, 844)
   on_name = center(larkspur_flat).plus(0.0, -41.0)
   tap_map(tab, on_name)
   expect billed(tab) == "Larkspur Flat +62"
@@ -44,14 +39,14 @@ test "on a phone, a tap on a name chooses its place, and another on the same spo
 }
 
 test "a name on the skyline can be tapped" {
-  tab = open_at(Diary { seed: 71 }, 390, 844)
+  tab = open_at(first_morning, 390, 844)
   tap_map(tab, center(coyote_bench).plus(0.0, -41.0))
   expect billed(tab) == "Coyote Bench +27"
 }
 
 test "a mouse that rests on a name shows the route steadily, and a double click takes it" {
   set_time_limit(120s)
-  tab = open_at(Diary { seed: 71 }, 1366, 768)
+  tab = open_at(first_morning, 1366, 768)
   tab.set_frame_rate(5)
   wait(1s)
   for tremor in [0.0, 1.0, 0.0, 2.0] {
@@ -91,7 +86,7 @@ fn heading(tab: BrowserTab) -> List<Text> { tab.texts(css(".bill h3 span")) }
 
 test "each end of each name means its place to a finger, through a double tap and the march" {
   set_time_limit(120s)
-  saved = each(Diary { seed: 71 }, saved_game(1))
+  saved = each(first_morning, saved_game(1))
   tab = open_at(saved, 390, 844)
   for name in names_at_rest(tab, saved) {
     for point in ends_of(name) {
@@ -110,7 +105,7 @@ test "each end of each name means its place to a finger, through a double tap an
 
 test "each end of each name means its place to a mouse, which comes to it over other ground" {
   set_time_limit(120s)
-  saved = each(Diary { seed: 71 }, saved_game(33))
+  saved = each(first_morning, saved_game(year_moves))
   tab = open_at(saved, 1366, 768)
   for name in names_at_rest(tab, saved) {
     for point in ends_of(name) {
@@ -128,7 +123,7 @@ test "each end of each name means its place to a mouse, which comes to it over o
 }
 
 test "once a march has moved a name, its old spot is ground again" {
-  tab = open_at(Diary { seed: 71 }, 1366, 768)
+  tab = open_at(first_morning, 1366, 768)
   tap_map(tab, e_of_elk_park)
   wait(1s)
   steps.march(tab)
@@ -138,7 +133,7 @@ test "once a march has moved a name, its old spot is ground again" {
 }
 
 test "a mouse that leaves a name, for the ground beside it, chooses that ground" {
-  tab = open_at(Diary { seed: 71 }, 1366, 768)
+  tab = open_at(first_morning, 1366, 768)
   click_map(tab, e_of_elk_park)
   wait(1s)
   click_map(tab, e_of_elk_park.plus(-30.0, 0.0))
@@ -147,16 +142,16 @@ test "a mouse that leaves a name, for the ground beside it, chooses that ground"
 
 test "a mouse can reach a name that the chosen place's caption was hiding" {
   // The caption of the open snow that's east of Old Kettle lies over "Larkspur Flat".
-  tab = open_at(Diary { seed: 71 }, 1366, 768)
-  click_map(tab, center(59))
-  point_on_map(tab, center(59).plus(1.0, 0.0))
+  tab = open_at(first_morning, 1366, 768)
+  click_map(tab, center(east_of_home))
+  point_on_map(tab, center(east_of_home).plus(1.0, 0.0))
   wait(1s)
   click_map(tab, center(larkspur_flat).plus(-30.0, -34.0))
   expect heading(tab) == ["Larkspur Flat"]
 }
 
 test "the name at the head of a caption means its place too" {
-  tab = open_at(Diary { seed: 71 }, 390, 844)
+  tab = open_at(first_morning, 390, 844)
   tap_map(tab, center(larkspur_flat))
   wait(1s)
   tap_map(tab, center(larkspur_flat).plus(60.0, -150.0))
@@ -250,7 +245,7 @@ test "a name that a caption covers is nowhere on the map, until the caption goes
 }
 
 test "on a tablet, a second tap marches to the open snow, though it's a little higher" {
-  tab = open_saved(Diary { seed: 71 }, is_touch_screen: true)
+  tab = open_saved(first_morning, is_touch_screen: true)
   tab.resize(768, 1024)
   wait(2s)
   tap_map(tab, center(east_of_home).plus(0.0, 7.0 * screen_pixel(tab)))
@@ -300,7 +295,7 @@ test "however a name has left a spot, and whatever was on it, the spot soon mean
 
   // On a phone, "Larkspur Flat" reaches this far, and on a laptop it doesn't.
   point = center(larkspur_flat).plus(-70.0, -31.0)
-  tab = open_at(Diary { seed: 71 }, 390, 844)
+  tab = open_at(first_morning, 390, 844)
   if is_finger { tap_map(tab, point) } else { click_map(tab, point) }
   expect heading(tab) == ["Larkspur Flat"]
   wait(1s)
@@ -335,7 +330,7 @@ test "the head of a caption is ground again after the double tap that marched fr
 
 test "a name that's tapped while the herd is walking keeps its meaning, if it hasn't moved" {
   // The caption of Larkspur Flat hides that name.
-  tab = open_at(Diary { seed: 71 }, 390, 844)
+  tab = open_at(first_morning, 390, 844)
   steps.march_to(tab, "Elk Park")
   on_name = center(larkspur_flat).plus(0.0, -50.0)
   tap_map(tab, on_name)

@@ -1,15 +1,11 @@
 import test_tabs { css, wait }
+import ../places/valley_8 { old_kettle, swan_flat }
 import ../paint/geometry { center }
 import ../rules/diary { Diary }
-import ../rules/grid { Place }
 import ../rules/quote
 import ../steps { bill, click_map, open_saved }
 
 with test_tabs
-
-// These are places in valley 8.
-const old_kettle: Place = 71
-const swan_flat: Place = 113
 
 test "a place is called not worth sweeping only if the bill leaves its grass buried" {
   set_time_limit(120s)

@@ -1,24 +1,23 @@
 // Repeating yesterday. Unless a test says otherwise, it's in valley 71.
 import json
 import test_tabs { BrowserTab, css, wait }
+import ../places/valley_71 { coyote_bench, elk_park, first_morning, larkspur_flat, old_kettle }
 import ../paint/animals
 import ../paint/geometry { center }
 import ../paint/scene
 import ../rules/diary { Diary, Move }
 import ../rules/game { Game }
 import ../rules/grid { Place }
-import ../steps { click_map, fat_shown, leaders, march, march_to, open_saved, standing }
+import ../steps {
+  click_map, fat_shown, leaders, march, march_to, open_saved, past_double_click, past_double_key,
+  standing,
+}
 
 with test_tabs
 
-const coyote_bench: Place = 5
-const larkspur_flat: Place = 46
-const old_kettle: Place = 58
-const elk_park: Place = 84
-
 // A save in which the herd went to one place each morning, and slept at Old Kettle.
 fn days_at(place: Place, leader: Int, days: Int) -> Diary {
-  var played = Game(71), saved = Diary { seed: 71 }
+  var played = Game(71), saved = first_morning
   for index in 0..2 * days {
     goal = if index % 2 == 0 { place } else { old_kettle }
     move = diary.march_behind(played.herd.team([leader]), goal)
@@ -34,12 +33,12 @@ fn offered(tab: BrowserTab) -> Text { tab.texts(css("#repeat :is(small, b)")).jo
 
 fn repeat(tab: BrowserTab) {
   tab.click(css("#repeat"))
-  wait(700ms)
+  wait(past_double_click)
 }
 
 fn march_on_map(tab: BrowserTab, place: Place) {
   click_map(tab, center(place))
-  wait(700ms)
+  wait(past_double_click)
   march(tab)
 }
 
@@ -47,7 +46,7 @@ fn save_of(tab: BrowserTab) -> Text? { tab.stored(:local, "winter-herd") }
 
 fn press_r(tab: BrowserTab) {
   tab.press("r")
-  wait(450ms)
+  wait(past_double_key)
 }
 
 fn expect_r_does_nothing(tab: BrowserTab) {
@@ -58,7 +57,7 @@ fn expect_r_does_nothing(tab: BrowserTab) {
 
 test "the button comes on the second morning, and one press plays the day" {
   set_time_limit(120s)
-  tab = open_saved(Diary { seed: 71 })
+  tab = open_saved(first_morning)
   for place in ["Elk Park", "Old Kettle"] {
     expect offered(tab) == ""
     expect_r_does_nothing(tab)
@@ -124,7 +123,7 @@ test "a day that its leader can't bear is refused, until another takes over" {
 }
 
 test "both places may be where the herd stands, and bare" {
-  tab = open_saved(Diary { seed: 71 })
+  tab = open_saved(first_morning)
   for _ in 0..2 { march(tab) }
   expect tab.texts(css("#repeat strong")) == ["Same as yesterday"]
   expect offered(tab) == "Old Kettle, then Old Kettle −42"
@@ -133,7 +132,7 @@ test "both places may be where the herd stands, and bare" {
 }
 
 test "a game that was saved before there was a button has one" {
-  tab = open_saved(Diary { seed: 71 })
+  tab = open_saved(first_morning)
   tab.store(:local, "winter-herd", `{"seed":71,"moves":[{"march":[0,84]},{"march":[0,84]}]}`)
   tab.reload()
   expect offered(tab) == "Elk Park, then Elk Park +60"
@@ -143,7 +142,7 @@ test "a game that was saved before there was a button has one" {
 
 test "a winter's last day can be repeated, and the next winter's first has no yesterday" {
   set_time_limit(240s)
-  tab = open_saved(Diary { seed: 71 })
+  tab = open_saved(first_morning)
   tab.click("Everyone")
   var last_offer = ""
   for (place, days) in [(elk_park, 3), (larkspur_flat, 3), (coyote_bench, 5), (old_kettle, 5)] {
@@ -160,7 +159,7 @@ test "a winter's last day can be repeated, and the next winter's first has no ye
   expect offered(tab) == ""
   expect_r_does_nothing(tab)
   tab.click("On to winter 2")
-  wait(700ms)
+  wait(past_double_click)
   expect standing(tab)[..2] == ["2 of 5", "1 of 16"] and offered(tab) == ""
   expect_r_does_nothing(tab)
 }

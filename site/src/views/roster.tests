@@ -1,11 +1,15 @@
 import json
 import test_tabs { BrowserTab, css, wait }
+import ../places/valley_4
+import ../places/valley_71
 import ../paint/geometry { center }
 import ../rules/diary { Diary, Move }
-import ../rules/fixtures { saved_game }
+import ../rules/fixtures { saved_game, winter_moves, year_moves }
 import ../rules/grid { Place }
 import ../rules/quote
-import ../steps { bill, choose, click_map, lead_with, march, open_game, open_saved }
+import ../steps {
+  bill, choose, click_map, lead_with, march, open_game, open_saved, past_double_key,
+}
 
 with test_tabs
 
@@ -48,14 +52,14 @@ test "a leader that's too thin is refused, and another can take over" {
 
 test "no price is shown for a lead that would be refused" {
   // After eight days at the vent, Flint hasn't the fat to break this step.
-  tab = open_saved(Diary { seed: 4, moves: List.filled(16, Move.march(0, 69)) })
+  tab = open_saved(valley_4.stayed_home(16))
   click_map(tab, center(68))
   expect tab.texts(css(".animal small"))[..3]
     == ["bull · leads for 19", "cow · leads for 21", "yearling · can't lead alone"]
 }
 
 test "no price is shown in spring" {
-  tab = open_saved(saved_game(32))
+  tab = open_saved(saved_game(winter_moves))
   click_map(tab, center(68))
   expect tab.texts(css(".animal small"))[..3] == ["bull", "cow", "yearling"]
 }
@@ -87,7 +91,7 @@ fn is_on_screen(tab: BrowserTab, selector: Str, height: F64) -> Bool {
 test "on a laptop, the roster counts the cards that are out of view, and says who leads" {
   // The fourth winter begins with 14 bison, of which six fit.
   set_time_limit(120s)
-  tab = open_saved(saved_game(3 * 33))
+  tab = open_saved(saved_game(3 * year_moves))
   tab.resize(1366, 768)
   wait(2s)
   expect tab.texts(css(".more")) == ["↓ 8 more"] and is_on_screen(tab, ".more", 768.0)
@@ -108,7 +112,7 @@ test "on a laptop, the roster counts the cards that are out of view, and says wh
 test "on a phone or in a short window, the leaders are named without scrolling" {
   set_time_limit(120s)
   (width, height) = each((360, 740), (1366, 600))
-  tab = open_saved(saved_game(3 * 33))
+  tab = open_saved(saved_game(3 * year_moves))
   tab.resize(width, height)
   tab.press("c")
   expect tab.texts(css(".leaders")) == ["All 4 cows lead."]
@@ -137,12 +141,16 @@ fn scroll_to_roster(tab: BrowserTab) {
 test "on a short screen, under a bill that names a death, each card can be seen whole" {
   set_time_limit(120s)
   (width, height) = each((932, 430), (1024, 600))
-  saved = Diary { seed: 71, moves: [:march(1, 84), :march(1, 58)] }
+  saved = Diary {
+    seed: 71,
+    moves: [:march(1, valley_71.elk_park), :march(1, valley_71.old_kettle)],
+  }
+
   tab = open_saved(saved, is_touch_screen: true)
   tab.resize(width, height)
   for key in ["r", "r", "r", "r", "r", "r", "b"] {
     tab.press(key)
-    wait(450ms)
+    wait(past_double_key)
   }
 
   choose(tab, "Coyote Bench")
@@ -161,7 +169,7 @@ test "on a short screen, under a bill that names a death, each card can be seen 
 
 // The fourth winter's 14 bison stay at their vent until some march would kill ten of them.
 fn before_disaster() -> (Diary, Place) {
-  var saved = saved_game(3 * 33)
+  var saved = saved_game(3 * year_moves)
   var played = saved.replay()
   loop {
     team = played.herd.members_of(:everyone)
@@ -176,7 +184,8 @@ fn before_disaster() -> (Diary, Place) {
 
 test "in any window from 360 by 360 up, a whole row of cards shows under whatever is above it" {
   set_time_limit(120s)
-  (saved, goal) = each(before_disaster(), (saved_game(32), 0), (saved_game(5 * 33), 0))
+  (saved, goal) =
+    each(before_disaster(), (saved_game(winter_moves), 0), (saved_game(5 * year_moves), 0))
   tab = open_saved(saved, is_touch_screen: each(true, false))
   click_map(tab, center(goal))
 

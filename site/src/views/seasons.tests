@@ -1,14 +1,15 @@
 import json
 import test_tabs { css, wait }
+import ../places/valley_4
 import ../rules/diary { Diary, Move }
-import ../rules/fixtures { saved_game }
+import ../rules/fixtures { saved_game, winter_moves, year_moves }
 import ../rules/player
-import ../steps { bill, march, open_saved, standing }
+import ../steps { bill, march, open_saved, past_double_click, standing }
 
 with test_tabs
 
 test "spring turns the fat that's left into calves, who join the next winter" {
-  tab = open_saved(saved_game(32))
+  tab = open_saved(saved_game(winter_moves))
   expect tab.texts(css(".animal .fat")).sum(fat => fat.to_int() else 0) == 462
   expect tab.texts(css(".outcome p"))[..3] == [
     "2 calves",
@@ -25,14 +26,14 @@ test "spring turns the fat that's left into calves, who join the next winter" {
 test "a double click on a winter's last march stops at the spring, or at the loss" {
   set_time_limit(120s)
   (saved, heading) = each(
-    (saved_game(31), "Spring has come"),
-    (Diary { seed: 4, moves: List.filled(31, Move.march(0, 69)) }, "The herd is lost"),
+    (saved_game(winter_moves - 1), "Spring has come"),
+    (valley_4.stayed_home(winter_moves - 1), "The herd is lost"),
   )
   tab = open_saved(saved)
   tab.click(css("#march"))
   tab.click(css(".outcome button"))
   expect tab.is_visible(heading)
-  wait(700ms)
+  wait(past_double_click)
   tab.click(css(".outcome button"))
   tab.reload()
   expect tab.is_visible("Graze here")
@@ -40,7 +41,7 @@ test "a double click on a winter's last march stops at the spring, or at the los
 
 test "the fifth spring ends the game with a chronicle" {
   set_time_limit(120s)
-  tab = open_saved(saved_game(5 * 33 - 1))
+  tab = open_saved(saved_game(5 * year_moves - 1))
   tab.click("Count the herd")
   expect tab.is_visible("13 bison")
   expect tab.texts(css(".outcome tbody td")).chunks(5).map(cells => cells.join(" "))
@@ -49,7 +50,7 @@ test "the fifth spring ends the game with a chronicle" {
 
 test "deaths are foretold, the dead keep their ledgers, and a lost winter can be tried again" {
   // Fifteen nights at the vent leave only Boulder, with 5 fat.
-  tab = open_saved(Diary { seed: 4, moves: List.filled(31, Move.march(0, 69)) })
+  tab = open_saved(valley_4.stayed_home(winter_moves - 1))
   expect bill(tab) == "Night's cold −5 The herd's fat −5 Boulder would die."
   expect tab.texts(css(`.choice[aria-pressed="true"] small`)) == ["1 would die"]
   march(tab)
@@ -63,7 +64,7 @@ test "deaths are foretold, the dead keep their ledgers, and a lost winter can be
 
 test "trying again goes back to the start of the winter that was lost, in every tab and for good" {
   set_time_limit(120s)
-  autumn = saved_game(2 * 33)
+  autumn = saved_game(2 * year_moves)
   var doomed = copy autumn
   var played = doomed.replay()
   while played.is_winter() {
@@ -86,11 +87,11 @@ test "trying again goes back to the start of the winter that was lost, in every 
   // The next march follows on from that autumn, and not from the lost winter.
   march(tab)
   expect tab.stored(:local, "winter-herd")
-    == json.encode(Diary { seed: 4, moves: autumn.moves + [Move.march(0, 69)] })
+    == json.encode(Diary { seed: 4, moves: autumn.moves + [valley_4.stay_home] })
 }
 
 test "fat that's too little for a calf counts toward the next spring's" {
-  tab = open_saved(saved_game(33 + 32))
+  tab = open_saved(saved_game(year_moves + winter_moves))
   expect tab.is_visible(
     "8 bison came through with 656 fat, and 142 was carried over from last spring. Each calf takes 160, which leaves 158 toward the next."
   )

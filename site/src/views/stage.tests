@@ -1,20 +1,17 @@
 import test_tabs { BrowserTab, css, wait }
+import ../places/valley_4 { crag, creek, elk_park, hidden_meadow, mist, old_kettle }
 import ../paint/animals
 import ../paint/geometry { center }
 import ../paint/scene
-import ../rules/fixtures
+import ../rules/fixtures { winter_moves }
 import ../rules/game { Game }
 import ../rules/land { Ground }
-import ../steps { bill, click_map, map_color, march, march_to, open_game, point_on_map, tap_map }
+import ../steps {
+  bill, click_map, map_color, march, march_to, open_game, past_double_click, past_double_key,
+  point_on_map, tap_map,
+}
 
 with test_tabs
-
-// These are places in valley 4, whose home is 69.
-const elk_park: Place = 43
-const creek: Place = 56
-const crag: Place = 94
-const mist: Place = 12
-const hidden_meadow: Place = 99
 
 test "pointing draws a route, a click chooses it, and a second click takes it" {
   tab = open_game()
@@ -54,7 +51,12 @@ test "no way of going pays a cost that a tap has only just brought up" {
   way = each(Way.all)
   tab = open_game()
   tap_map(tab, center(elk_park))
-  (too_soon, soon_enough) = if way is :enter | :shortcut { (300ms, 450ms) } else { (500ms, 700ms) }
+  (too_soon, soon_enough) = if way is :enter | :shortcut {
+    (300ms, past_double_key)
+  } else {
+    (500ms, past_double_click)
+  }
+
   wait(too_soon)
   go(tab, way)
   expect tab.is_visible("Go and graze")
@@ -155,7 +157,7 @@ test "with less motion, the map keeps up but the steam stands still" {
   march_to(tab, "Elk Park")
   march_to(tab, "Old Kettle")
   wait(4s)
-  in_steam = center(69).plus(4.0, -55.0)
+  in_steam = center(old_kettle).plus(4.0, -55.0)
   before = map_color(tab, in_steam)
   wait(2s)
   expect map_color(tab, in_steam) == before and is_swept(tab, elk_park)
@@ -187,7 +189,7 @@ fn is_spring_meadow(tab: BrowserTab, place: Place) -> Bool {
 }
 
 test "spring's picture has the known meadows, and no others" {
-  var saved = fixtures.saved_game(32)
+  var saved = fixtures.saved_game(winter_moves)
   valley = saved.replay().valley
   tab = steps.open_saved(saved)
   wait(3s)
@@ -202,7 +204,7 @@ test "each member of the team has a mark on the map, and no other animal has" {
   tab.click("Cows")
   wait(2s)
   marked = scene.at_rest(Game(4), [1, 3]).cast.map(actor => {
-    figure = animals.figure(actor, 6, [69], 1.0, :standing)
+    figure = animals.figure(actor, 6, [old_kettle], 1.0, :standing)
     size = if actor.kind == :bull { 1.1 } else { 0.9 }
     map_color(
       tab,

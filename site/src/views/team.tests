@@ -1,16 +1,18 @@
 // Choosing a team, and what the page then says.
 import test_tabs { BrowserTab, css, wait }
+import ../places/valley_4
+import ../places/valley_71
 import ../paint/geometry { center }
 import ../rules/diary { Diary, Move }
-import ../rules/fixtures
+import ../rules/fixtures { winter_moves }
 import ../steps {
   bill, choose, click_map, fat_shown, join_or_leave, lead_with, leaders, march, march_to,
-  open_saved,
+  open_saved, past_double_click,
 }
 
 with test_tabs
 
-fn open_valley_71() -> BrowserTab { open_saved(Diary { seed: 71 }) }
+fn open_valley_71() -> BrowserTab { open_saved(valley_71.first_morning) }
 
 test "a team's shares are shown first, and it stays through a reload and the next march" {
   tab = open_valley_71()
@@ -73,7 +75,7 @@ test "a finger and the keyboard can change the team too" {
 
 test "a team that's too thin is told so" {
   // After eleven days at the vent, the two have too little between them.
-  tab = open_saved(Diary { seed: 4, moves: List.filled(22, Move.march(0, 69)) })
+  tab = open_saved(valley_4.stayed_home(22))
   lead_with(tab, "Sage")
   join_or_leave(tab, "Willow")
   click_map(tab, center(123))
@@ -84,7 +86,7 @@ test "a team that's too thin is told so" {
 }
 
 test "a team stays over summer, and through a reload in the autumn" {
-  tab = open_saved(fixtures.saved_game(31))
+  tab = open_saved(fixtures.saved_game(winter_moves - 1))
   lead_with(tab, "Sage")
   join_or_leave(tab, "Flint")
   march(tab)
@@ -131,7 +133,7 @@ test "a game that was saved before teams opens as it stood, and goes on with one
 
 test "the dead drop out of the team, and a group that has died out can't be picked" {
   // Flint is dead, and Grizzle won't live through the twelfth night at the vent.
-  tab = open_saved(Diary { seed: 4, moves: List.filled(23, Move.march(0, 69)) })
+  tab = open_saved(valley_4.stayed_home(23))
   lead_with(tab, "Sage")
   join_or_leave(tab, "Grizzle")
   march(tab)
@@ -140,10 +142,10 @@ test "the dead drop out of the team, and a group that has died out can't be pick
 }
 
 test "the fattest takes over from the dead, and stays though the lead makes it the thinnest" {
-  tab = open_saved(Diary { seed: 4, moves: List.filled(24, Move.march(4, 69)) })
+  tab = open_saved(Diary { seed: 4, moves: List.filled(24, Move.march(4, valley_4.old_kettle)) })
   expect leaders(tab) == ["Boulder"]
   click_map(tab, center(84))
-  wait(700ms)
+  wait(past_double_click)
   march(tab)
   expect fat_shown(tab) == "1 7 7" and leaders(tab) == ["Boulder"]
 }
