@@ -3,7 +3,7 @@ import test_tabs { css, wait }
 import ./places/valley_4
 import ./rules/diary { Diary, Move }
 import ./rules/fixtures { saved_game, winter_moves }
-import ./steps { bill, choose, march, march_to, open_game, open_saved, standing }
+import ./steps { bill, choose, march, march_to, open_game, open_saved, put_save, save_of, standing }
 
 with test_tabs
 
@@ -61,8 +61,7 @@ test "a saved team comes back, and leads the next march" {
   tab = open_saved(Diary { seed: 4, moves: [:team_march([1, 3], 43)] })
   expect steps.leaders(tab) == ["Sage", "Willow"]
   march_to(tab, "Old Kettle")
-  expect tab.stored(:local, "winter-herd")
-    == `{"seed":4,"moves":[{"team_march":[[1,3],43]},{"team_march":[[1,3],69]}]}`
+  expect save_of(tab) == `{"seed":4,"moves":[{"team_march":[[1,3],43]},{"team_march":[[1,3],69]}]}`
 }
 
 test "a march in another tab is followed, and clears a choice that's out of date" {
@@ -78,9 +77,9 @@ test "a march in another tab is followed, and clears a choice that's out of date
 test "a march in a tab that has been asleep doesn't erase the days played in another" {
   tab = open_game()
   later = json.encode(saved_game(20))
-  tab.store(:local, "winter-herd", later, is_heard: false)
+  put_save(tab, later, is_heard: false)
   march(tab)
-  expect tab.stored(:local, "winter-herd") == later and standing(tab)[1] == "11 of 16"
+  expect save_of(tab) == later and standing(tab)[1] == "11 of 16"
 }
 
 test "whatever is pressed in a tab that's behind, it catches up and saves nothing" {
@@ -95,9 +94,9 @@ test "whatever is pressed in a tab that's behind, it catches up and saves nothin
   tab = open_saved(shown)
   if button == "Start" { tab.click("New valley") }
   elsewhere = json.encode(saved_game(41))
-  tab.store(:local, "winter-herd", elsewhere, is_heard: false)
+  put_save(tab, elsewhere, is_heard: false)
   tab.double_click(button)
-  expect tab.stored(:local, "winter-herd") == elsewhere
+  expect save_of(tab) == elsewhere
   expect standing(tab)[..2] == ["2 of 5", "5 of 16"]
   expect tab.texts(css(".news")) == ["The game had moved on in another tab. This is how it stands."]
 
@@ -123,7 +122,7 @@ test "the game goes on while it can't be saved, and is saved whole once it can" 
 test "a save that can't be read gives a new game" {
   tab = open_game()
   march(tab)
-  tab.store(:local, "winter-herd", `{"seed":4,"moves":[{"march":[0,999]}]}`)
+  put_save(tab, `{"seed":4,"moves":[{"march":[0,999]}]}`)
   tab.reload()
   expect standing(tab)[3] == "550" and tab.is_visible("Graze here")
 }
@@ -152,12 +151,12 @@ test "however a save is damaged, the player is told, can play on, and loses none
     (json.encode(saved_game(40)).replace("]}]}", ""), unread),
   )
   tab = open_game()
-  tab.store(:local, "winter-herd", damaged)
+  put_save(tab, damaged)
 
   // A tab that's open keeps its game if it can't read the new one, so it has nothing to tell yet.
   expect (tab.texts(css(".news")) == [notice]) == (notice != unread)
   tab.reload()
-  expect tab.texts(css(".news")) == [notice] and tab.stored(:local, "winter-herd") == damaged
+  expect tab.texts(css(".news")) == [notice] and save_of(tab) == damaged
   march(tab)
   expect not tab.has_text(css(".news"), "saved game")
   after_march = tab.screen()

@@ -6,7 +6,9 @@ import ./places/valley_71 { elk_park, first_morning, second_morning }
 import ./paint/geometry { center }
 import ./rules/diary { Diary, Move }
 import ./rules/fixtures { saved_game, winter_moves }
-import ./steps { choose, open_saved, past_double_click, past_double_key, standing, tap_map }
+import ./steps {
+  choose, open_saved, past_double_click, past_double_key, put_save, save_of, standing, tap_map,
+}
 
 with test_tabs
 
@@ -60,8 +62,6 @@ fn press_on(tab: BrowserTab, control: Control, is_finger: Bool) {
   if is_finger { tab.tap(target) } else { tab.click(target) }
 }
 
-fn save_of(tab: BrowserTab) -> Text? { tab.stored(:local, "winter-herd") }
-
 // Each control comes first once and second once, since a move may put another under the pointer.
 test "after any move, a click within 0.5 s makes no other, and one after 0.7 s does" {
   set_time_limit(120s)
@@ -84,7 +84,7 @@ test "after any move, a click within 0.5 s makes no other, and one after 0.7 s d
     (past_double_click, false),
     (past_double_click, true),
   ] {
-    tab.store(:local, "winter-herd", json.encode(saved))
+    put_save(tab, json.encode(saved))
     wait(1s)
     if first == :start { tab.click("New valley") }
     if first == :map { choose(tab, "Elk Park") }

@@ -1,24 +1,28 @@
 import test_tabs { BrowserTab, css }
-import ../steps { open_game }
+import ../steps { open_game, rows_of }
 
 with test_tabs
-
-fn rows_of(tab: BrowserTab, section: Str, columns: Int) -> List<Text> {
-  tab.texts(css("dialog .{section} tbody td")).chunks(columns).map(cells => cells.join(" "))
-}
 
 test "the help lists what each leader pays" {
   tab = open_game()
   tab.click("How to play")
-  expect rows_of(tab, "leaders", 5)
-    == ["yearling 4 16 28 52", "cow 7 14 21 35", "bull 11 15 19 27", "elder 9 16 23 37"]
+  expect rows_of(tab, "dialog .leaders", 5) == [
+    "yearling | 4 | 16 | 28 | 52",
+    "cow | 7 | 14 | 21 | 35",
+    "bull | 11 | 15 | 19 | 27",
+    "elder | 9 | 16 | 23 | 37",
+  ]
 }
 
 test "the help lists what each night costs" {
   tab = open_game()
   tab.press_in("How to play", "enter")
-  expect rows_of(tab, "nights", 4)
-    == ["Calm 7 10 11", "Wind 7 11 15", "Deep frost 8 15 19", "Storm 10 17 27"]
+  expect rows_of(tab, "dialog .nights", 4) == [
+    "Calm | 7 | 10 | 11",
+    "Wind | 7 | 11 | 15",
+    "Deep frost | 8 | 15 | 19",
+    "Storm | 10 | 17 | 27",
+  ]
 }
 
 test "the help's tables fit a phone" {

@@ -2,20 +2,16 @@ import test_tabs { BrowserTab, css, wait }
 import ../places/valley_71
 import ../rules/diary { Diary, Move }
 import ../rules/fixtures { saved_game, year_moves }
-import ../steps { march_to, open_game, open_saved }
+import ../steps { ledger_rows, march_to, open_game, open_saved }
 
 with test_tabs
-
-fn rows_of(tab: BrowserTab) -> List<Text> {
-  tab.texts(css("dialog tbody td")).chunks(4).map(cells => cells.join(" | "))
-}
 
 test "a ledger lists each gain and loss, with the balance after it" {
   tab = open_game()
   march_to(tab, "Elk Park")
   march_to(tab, "Old Kettle")
   tab.click("Boulder's ledger")
-  expect rows_of(tab) == [
+  expect ledger_rows(tab) == [
     "Winter 1, day 1 | Night's cold | −7 | 113",
     "Winter 1, day 1 | Walking | −3 | 120",
     "Winter 1, day 1 | Grazing | +24 | 123",
@@ -34,17 +30,17 @@ test "the ledger turns to another animal, and opens afresh each time" {
   tab = open_game()
   tab.click("Sage's ledger")
   tab.type("Animal", "Clover")
-  expect rows_of(tab) == ["Autumn 1 | Summer grazing | +60 | 60"]
+  expect ledger_rows(tab) == ["Autumn 1 | Summer grazing | +60 | 60"]
   tab.click("Close")
   tab.click("Flint's ledger")
-  expect rows_of(tab) == ["Autumn 1 | Summer grazing | +80 | 80"]
+  expect ledger_rows(tab) == ["Autumn 1 | Summer grazing | +80 | 80"]
 }
 
 test "the last summer's grazing is dated after the fifth winter, since there's no sixth" {
   tab = open_saved(saved_game(5 * year_moves))
   tab.click("Ledgers")
-  expect rows_of(tab)[0].starts_with("After winter 5 | Summer grazing")
-  expect rows_of(tab)[1].starts_with("Spring 5 | Given to calves")
+  expect ledger_rows(tab)[0].starts_with("After winter 5 | Summer grazing")
+  expect ledger_rows(tab)[1].starts_with("Spring 5 | Given to calves")
 }
 
 // Whether no part of the open ledger is cut short, or has to be scrolled to sideways.
@@ -64,8 +60,8 @@ test "on a phone, each row can be read whole" {
   tab.resize(width, height)
   tab.tap("Boulder's ledger")
   wait(1s)
-  expect rows_of(tab)[0] == "Winter 1, day 12 | Night's cold | −7 | 28"
-  expect rows_of(tab)[2] == "Winter 1, day 10 | Night's cold | −10 | 42"
+  expect ledger_rows(tab)[0] == "Winter 1, day 12 | Night's cold | −7 | 28"
+  expect ledger_rows(tab)[2] == "Winter 1, day 10 | Night's cold | −10 | 42"
   expect is_whole(tab)
 }
 
@@ -80,10 +76,10 @@ test "at any width from 360 up, no row of a five-winter ledger is cut, from its 
       tab.scroll_by(css("dialog .data-table"), 0.0, distance)
       wait(1s)
       expect (width, is_whole(tab)) == (width, true)
-      for row in rows_of(tab) { reasons.add(row.split_text(" | ").list()[1]) }
+      for row in ledger_rows(tab) { reasons.add(row.split_text(" | ").list()[1]) }
     }
 
-    expect rows_of(tab).last() == "Autumn 1 | Summer grazing | +100 | 100"
+    expect ledger_rows(tab).last() == "Autumn 1 | Summer grazing | +100 | 100"
   }
 
   expect Reason.all.all(reason => reasons.has(reason.label))

@@ -10,14 +10,16 @@ import ../paint/scene
 import ../rules/diary { Diary, Move }
 import ../rules/fixtures { saved_game, year_moves }
 import ../rules/grid { Place }
-import ../steps { click_map, map_color, open_saved, point_on_map, standing, tap_map }
+import ../steps {
+  click_here, click_map, map_color, open_saved, point_on_map, pointed_blue, put_save, standing,
+  tap_map,
+}
 
 with test_tabs
 
 const e_of_elk_park = center(elk_park).plus(-24.0, -34.0)
 const l_of_larkspur_flat = center(larkspur_flat).plus(-40.0, -34.0)
 const head_of_larkspur_flat = center(larkspur_flat).plus(0.0, -102.0)
-const pointed_blue = (0x3f, 0x5f, 0x96)
 
 fn open_at(saved: Diary, width: Int, height: Int) -> BrowserTab {
   tab = open_saved(saved)
@@ -97,7 +99,7 @@ test "each end of each name means its place to a finger, through a double tap an
       }
 
       expect tab.has_text(css("#question"), if saved.moves.is_empty() { "sleep" } else { "graze" })
-      tab.store(:local, "winter-herd", json.encode(saved))
+      put_save(tab, json.encode(saved))
       wait(2s)
     }
   }
@@ -174,11 +176,6 @@ fn glide(tab: BrowserTab, from: Point, to: Point) {
 
 fn glide_to_pines(tab: BrowserTab) {
   glide(tab, center(pines).plus(0.0, 30.0 * screen_pixel(tab)), center(pines))
-}
-
-fn click_here(tab: BrowserTab) {
-  tab.pointer_down()
-  tab.pointer_up()
 }
 
 test "a mouse that glides east from Old Kettle chooses the open snow that it stops on" {
@@ -302,7 +299,7 @@ test "however a name has left a spot, and whatever was on it, the spot soon mean
   match removal {
     :march => if is_finger { tap_map(tab, point) } else { click_here(tab) }
     :key => tab.press("g")
-    :other_tab => tab.store(:local, "winter-herd", json.encode(Diary { seed: 4 }))
+    :other_tab => put_save(tab, json.encode(Diary { seed: 4 }))
     :wider_window => tab.resize(1366, 768)
   }
 

@@ -1,5 +1,5 @@
 import test_tabs
-import ../steps { march, open_game, standing }
+import ../steps { march, open_game, save_of, standing }
 
 with test_tabs
 
@@ -21,5 +21,5 @@ test "a new valley replaces the saved game" {
   tab.type("Valley number", "12")
   if each(true, false) { tab.click("Start") } else { tab.press("enter") }
   expect tab.is_visible("Graze here") and standing(tab)[3] == "550"
-  expect tab.stored(:local, "winter-herd") == `{"seed":12,"moves":[]}`
+  expect save_of(tab) == `{"seed":12,"moves":[]}`
 }

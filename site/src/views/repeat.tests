@@ -2,15 +2,14 @@
 import json
 import test_tabs { BrowserTab, css, wait }
 import ../places/valley_71 { coyote_bench, elk_park, first_morning, larkspur_flat, old_kettle }
-import ../paint/animals
 import ../paint/geometry { center }
 import ../paint/scene
 import ../rules/diary { Diary, Move }
 import ../rules/game { Game }
 import ../rules/grid { Place }
 import ../steps {
-  click_map, fat_shown, leaders, march, march_to, open_saved, past_double_click, past_double_key,
-  standing,
+  click_map, fat_shown, leaders, ledger_rows, march, march_to, open_saved, past_double_click,
+  past_double_key, put_save, save_of, standing,
 }
 
 with test_tabs
@@ -42,8 +41,6 @@ fn march_on_map(tab: BrowserTab, place: Place) {
   march(tab)
 }
 
-fn save_of(tab: BrowserTab) -> Text? { tab.stored(:local, "winter-herd") }
-
 fn press_r(tab: BrowserTab) {
   tab.press("r")
   wait(past_double_key)
@@ -69,9 +66,12 @@ test "the button comes on the second morning, and one press plays the day" {
   expect standing(tab)[1] == "3 of 16" and tab.is_visible("Where will the herd graze?")
   expect fat_shown(tab) == "108 118 94 118 104 70"
   tab.click("Boulder's ledger")
-  rows = tab.texts(css("dialog tbody td")).chunks(4).filter(row => row[0] == "Winter 1, day 2")
-  expect rows.reversed().map(row => "{row[1]} {row[2]}")
-    == ["Walking −2", "Grazing +24", "Walking −2", "Night's cold −7"]
+  expect ledger_rows(tab).filter(row => row.starts_with("Winter 1, day 2 |")) == [
+    "Winter 1, day 2 | Night's cold | −7 | 108",
+    "Winter 1, day 2 | Walking | −2 | 115",
+    "Winter 1, day 2 | Grazing | +24 | 117",
+    "Winter 1, day 2 | Walking | −2 | 93",
+  ]
 }
 
 test "neither a reload nor a place that's chosen changes the day that R plays" {
@@ -133,7 +133,7 @@ test "both places may be where the herd stands, and bare" {
 
 test "a game that was saved before there was a button has one" {
   tab = open_saved(first_morning)
-  tab.store(:local, "winter-herd", `{"seed":71,"moves":[{"march":[0,84]},{"march":[0,84]}]}`)
+  put_save(tab, `{"seed":71,"moves":[{"march":[0,84]},{"march":[0,84]}]}`)
   tab.reload()
   expect offered(tab) == "Elk Park, then Elk Park +60"
   repeat(tab)
@@ -175,7 +175,7 @@ test "a repeated day leaves the page and the save as its two marches do by hand"
   tab = open_saved(days_at(place, leader, 2))
   var outcomes = List<(Text, Text?)>()
   for is_by_hand in [true, false] {
-    tab.store(:local, "winter-herd", json.encode(days_at(place, leader, 2)))
+    put_save(tab, json.encode(days_at(place, leader, 2)))
     if picked == "Cows" { tab.click("Cows") }
     if is_by_hand {
       march_on_map(tab, place)
@@ -238,16 +238,15 @@ test "a finger can repeat the day, even just after it has chosen a place" {
 test "a press in a tab that's behind only catches up" {
   tab = open_saved(days_at(elk_park, 0, 1))
   elsewhere = json.encode(days_at(larkspur_flat, 0, 2))
-  tab.store(:local, "winter-herd", elsewhere, is_heard: false)
+  put_save(tab, elsewhere, is_heard: false)
   tab.double_click(css("#repeat"))
   expect save_of(tab) == elsewhere and offered(tab).starts_with("Larkspur Flat, then Old Kettle")
 }
 
 // Whether the map has the leader's mark where Boulder stands in the huddle at this place.
 fn is_marked_at(tab: BrowserTab, place: Place) -> Bool {
-  figure = animals.figure(scene.at_rest(Game(71), [0]).cast[0], 6, [place], 1.0, :standing)
-  mark = figure.at.plus(1.1 * (if figure.faces_west { -5.0 } else { 5.0 }), 1.1 * -36.0)
-  (red, _, blue) = steps.map_color(tab, mark)
+  boulder = scene.at_rest(Game(71), [0]).cast[0]
+  (red, _, blue) = steps.map_color(tab, steps.mark_of(boulder, place))
   red > 2 * blue
 }
 

@@ -8,7 +8,7 @@ import ../rules/fixtures { saved_game, winter_moves, year_moves }
 import ../rules/grid { Place }
 import ../rules/quote
 import ../steps {
-  bill, choose, click_map, lead_with, march, open_game, open_saved, past_double_key,
+  bill, choose, click_map, lead_with, march, open_game, open_saved, past_double_key, put_save,
 }
 
 with test_tabs
@@ -104,7 +104,7 @@ test "on a laptop, the roster counts the cards that are out of view, and says wh
   expect is_on_screen(tab, ".leaders", 768.0)
 
   // The founders all fit.
-  tab.store(:local, "winter-herd", json.encode(saved_game(0)))
+  put_save(tab, json.encode(saved_game(0)))
   wait(2s)
   expect tab.count(css(".animal")) == 6 and tab.count(css(".more")) == 0
 }

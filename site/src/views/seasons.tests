@@ -4,7 +4,7 @@ import ../places/valley_4
 import ../rules/diary { Diary, Move }
 import ../rules/fixtures { saved_game, winter_moves, year_moves }
 import ../rules/player
-import ../steps { bill, march, open_saved, past_double_click, standing }
+import ../steps { bill, march, open_saved, past_double_click, rows_of, save_of, standing }
 
 with test_tabs
 
@@ -44,8 +44,13 @@ test "the fifth spring ends the game with a chronicle" {
   tab = open_saved(saved_game(5 * year_moves - 1))
   tab.click("Count the herd")
   expect tab.is_visible("13 bison")
-  expect tab.texts(css(".outcome tbody td")).chunks(5).map(cells => cells.join(" "))
-    == ["1 0 462 2 8", "2 0 656 4 12", "3 0 272 2 14", "4 3 277 2 13", "5 2 405 2 13"]
+  expect rows_of(tab, ".outcome", 5) == [
+    "1 | 0 | 462 | 2 | 8",
+    "2 | 0 | 656 | 4 | 12",
+    "3 | 0 | 272 | 2 | 14",
+    "4 | 3 | 277 | 2 | 13",
+    "5 | 2 | 405 | 2 | 13",
+  ]
 }
 
 test "deaths are foretold, the dead keep their ledgers, and a lost winter can be tried again" {
@@ -80,14 +85,13 @@ test "trying again goes back to the start of the winter that was lost, in every 
   // Two bulls, three cows, an elder, two yearlings and four calves have 1030, and 158 is spare.
   third_autumn: List<Text> = ["3 of 5", "1 of 16", "12", "1030", "7 calves"]
   expect standing(tab) == third_autumn and standing(other) == third_autumn
-  expect tab.stored(:local, "winter-herd") == json.encode(autumn)
+  expect save_of(tab) == json.encode(autumn)
   tab.reload()
   expect standing(tab) == third_autumn and tab.is_visible("Graze here")
 
   // The next march follows on from that autumn, and not from the lost winter.
   march(tab)
-  expect tab.stored(:local, "winter-herd")
-    == json.encode(Diary { seed: 4, moves: autumn.moves + [valley_4.stay_home] })
+  expect save_of(tab) == json.encode(Diary { seed: 4, moves: autumn.moves + [valley_4.stay_home] })
 }
 
 test "fat that's too little for a calf counts toward the next spring's" {

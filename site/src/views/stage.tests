@@ -1,6 +1,5 @@
 import test_tabs { BrowserTab, css, wait }
 import ../places/valley_4 { crag, creek, elk_park, hidden_meadow, mist, old_kettle }
-import ../paint/animals
 import ../paint/geometry { center }
 import ../paint/scene
 import ../rules/fixtures { winter_moves }
@@ -8,20 +7,26 @@ import ../rules/game { Game }
 import ../rules/land { Ground }
 import ../steps {
   bill, click_map, map_color, march, march_to, open_game, past_double_click, past_double_key,
-  point_on_map, tap_map,
+  point_on_map, pointed_blue, tap_map,
 }
 
 with test_tabs
+
+const chosen_orange = (0xe8, 0x82, 0x0e)
+const depth_blue = (0x24, 0x50, 0x8f)
+const leader_orange = (0xf0, 0x8a, 0x1c)
+const spring_green = (0xdf, 0xe2, 0x8a)
+const swept_gold = (0xb3, 0x9a, 0x4e)
 
 test "pointing draws a route, a click chooses it, and a second click takes it" {
   tab = open_game()
   point_on_map(tab, center(elk_park))
   wait(2s)
-  expect map_color(tab, center(elk_park)) == (0x3f, 0x5f, 0x96)
+  expect map_color(tab, center(elk_park)) == pointed_blue
   expect tab.is_visible("Graze here")
   click_map(tab, center(elk_park))
   wait(1s)
-  expect map_color(tab, center(elk_park)) == (0xe8, 0x82, 0x0e)
+  expect map_color(tab, center(elk_park)) == chosen_orange
   expect tab.is_visible("Go and graze")
   click_map(tab, center(elk_park))
   expect tab.attribute(css("canvas"), "aria-label")
@@ -119,10 +124,10 @@ fn is_earth(tab: BrowserTab, at: Point) -> Bool {
   colors.count(((red, _, blue)) => blue + 15 < red < 200) >= 3
 }
 
-// This looks along a line, for bare ground between the tufts.
-fn is_swept(tab: BrowserTab, meadow: Place) -> Bool {
+// This looks along a line, for the ground between the tufts.
+fn has_ground(tab: BrowserTab, meadow: Place, color: (Int, Int, Int)) -> Bool {
   offsets = List.filled_by(15, index => -2.0 * F64(index))
-  offsets.any(x => map_color(tab, center(meadow).plus(x, 0.0)) == (0xb3, 0x9a, 0x4e))
+  offsets.any(x => map_color(tab, center(meadow).plus(x, 0.0)) == color)
 }
 
 test "a trail and a swept meadow are on the map until a storm buries them" {
@@ -130,25 +135,25 @@ test "a trail and a swept meadow are on the map until a storm buries them" {
   tab = open_game()
   on_trail = center(creek).toward(center(elk_park), 0.42)
   wait(2s)
-  expect not is_earth(tab, on_trail) and not is_swept(tab, elk_park)
+  expect not is_earth(tab, on_trail) and not has_ground(tab, elk_park, swept_gold)
   march_to(tab, "Elk Park")
   march_to(tab, "Old Kettle")
   march_to(tab, "Elk Park")
   march_to(tab, "Old Kettle")
   wait(5s)
-  expect is_earth(tab, on_trail) and is_swept(tab, elk_park)
+  expect is_earth(tab, on_trail) and has_ground(tab, elk_park, swept_gold)
 
   // The storm comes on the fifth night.
   for _ in 0..6 { march(tab) }
   wait(6s)
-  expect not is_earth(tab, on_trail) and not is_swept(tab, elk_park)
+  expect not is_earth(tab, on_trail) and not has_ground(tab, elk_park, swept_gold)
 }
 
 test "pointing at a suggestion finds it on the map" {
   tab = open_game()
   tab.hover(css(".choice strong", text: "Elk Park"))
   wait(2s)
-  expect map_color(tab, center(elk_park)) == (0x3f, 0x5f, 0x96)
+  expect map_color(tab, center(elk_park)) == pointed_blue
 }
 
 test "with less motion, the map keeps up but the steam stands still" {
@@ -160,7 +165,7 @@ test "with less motion, the map keeps up but the steam stands still" {
   in_steam = center(old_kettle).plus(4.0, -55.0)
   before = map_color(tab, in_steam)
   wait(2s)
-  expect map_color(tab, in_steam) == before and is_swept(tab, elk_park)
+  expect map_color(tab, in_steam) == before and has_ground(tab, elk_park, swept_gold)
 }
 
 test "the route on the map goes the way that the herd would" {
@@ -180,12 +185,7 @@ test "the snow's depth is painted on a step that needs breaking" {
   middle = center(creek).toward(center(elk_park), 0.5)
   steps.choose(tab, "Elk Park")
   wait(2s)
-  expect [-6.0, -4.0, -2.0].any(x => map_color(tab, middle.plus(x, 0.0)) == (0x24, 0x50, 0x8f))
-}
-
-fn is_spring_meadow(tab: BrowserTab, place: Place) -> Bool {
-  offsets = List.filled_by(15, index => -2.0 * F64(index))
-  offsets.any(x => map_color(tab, center(place).plus(x, 0.0)) == (0xdf, 0xe2, 0x8a))
+  expect [-6.0, -4.0, -2.0].any(x => map_color(tab, middle.plus(x, 0.0)) == depth_blue)
 }
 
 test "spring's picture has the known meadows, and no others" {
@@ -194,7 +194,7 @@ test "spring's picture has the known meadows, and no others" {
   tab = steps.open_saved(saved)
   wait(3s)
   meadows = grid.places.filter(place => valley.ground(place) == :meadow)
-  shown = meadows.filter(place => is_spring_meadow(tab, place))
+  shown = meadows.filter(place => has_ground(tab, place, spring_green))
   expect shown == meadows.filter(place => valley.known.has(place)) and 0 < shown.size < meadows.size
 }
 
@@ -203,14 +203,7 @@ test "each member of the team has a mark on the map, and no other animal has" {
   tab.set_reduced_motion(true)
   tab.click("Cows")
   wait(2s)
-  marked = scene.at_rest(Game(4), [1, 3]).cast.map(actor => {
-    figure = animals.figure(actor, 6, [old_kettle], 1.0, :standing)
-    size = if actor.kind == :bull { 1.1 } else { 0.9 }
-    map_color(
-      tab,
-      figure.at.plus(size * (if figure.faces_west { -5.0 } else { 5.0 }), size * -36.0),
-    ) == (0xf0, 0x8a, 0x1c)
-  })
-
+  marked = scene.at_rest(Game(4), [1, 3]).cast
+    .map(actor => map_color(tab, steps.mark_of(actor, old_kettle)) == leader_orange)
   expect marked == [false, true, false, true, false, false]
 }

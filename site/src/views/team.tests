@@ -7,7 +7,7 @@ import ../rules/diary { Diary, Move }
 import ../rules/fixtures { winter_moves }
 import ../steps {
   bill, choose, click_map, fat_shown, join_or_leave, lead_with, leaders, march, march_to,
-  open_saved, past_double_click,
+  open_saved, past_double_click, put_save,
 }
 
 with test_tabs
@@ -120,7 +120,7 @@ test "one press picks a group, by mouse, finger or key" {
 
 test "a game that was saved before teams opens as it stood, and goes on with one" {
   tab = open_valley_71()
-  tab.store(:local, "winter-herd", `{"seed":71,"moves":[{"march":[0,84]}]}`)
+  put_save(tab, `{"seed":71,"moves":[{"march":[0,84]}]}`)
   tab.reload()
   expect tab.is_visible("Sleep here") and tab.is_checked("Boulder leads")
   expect leaders(tab) == ["Boulder"] and fat_shown(tab) == "105 117 95 117 105 73"
