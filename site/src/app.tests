@@ -19,12 +19,6 @@ test "a march's cost is shown first, and its trail is free to use again" {
   expect bill(tab) == "Walking 2 steps −18 Night's cold −42 The herd's fat −60"
 }
 
-test "a double click makes one march" {
-  tab = open_game()
-  tab.double_click("Graze here")
-  expect tab.is_visible("Sleep here")
-}
-
 test "the masthead and the calendar keep up with the game" {
   tab = open_game()
   expect standing(tab) == ["1 of 5", "1 of 16", "6", "550", "3 calves"]

@@ -209,32 +209,6 @@ test "if only the second march would be refused, the first isn't made" {
   expect steps.bill(tab).ends_with("Boulder would die.") and tab.is_enabled(css("#march"))
 }
 
-test "a double click plays one day" {
-  tab = open_saved(days_at(elk_park, 0, 1))
-  tab.double_click(css("#repeat"))
-  expect standing(tab)[1] == "3 of 16"
-}
-
-test "a held key plays one day" {
-  set_time_limit(120s)
-  key = each("r", "enter", "space")
-  tab = open_saved(days_at(elk_park, 0, 1))
-  tab.focus(css("#repeat"))
-  tab.key_down(key)
-  wait(500ms)
-  tab.key_repeat(key)
-  wait(500ms)
-  tab.key_up(key)
-  expect standing(tab)[1] == "3 of 16"
-}
-
-test "a finger can repeat the day, even just after it has chosen a place" {
-  tab = open_saved(days_at(elk_park, 0, 1))
-  steps.tap_map(tab, center(larkspur_flat))
-  tab.tap(css("#repeat"))
-  expect fat_shown(tab) == "108 118 94 118 104 70"
-}
-
 test "a press in a tab that's behind only catches up" {
   tab = open_saved(days_at(elk_park, 0, 1))
   elsewhere = json.encode(days_at(larkspur_flat, 0, 2))

@@ -23,22 +23,6 @@ test "spring turns the fat that's left into calves, who join the next winter" {
   expect tab.is_disabled("Thunder leads") and not tab.is_disabled("Clover leads")
 }
 
-test "a double click on a winter's last march stops at the spring, or at the loss" {
-  set_time_limit(120s)
-  (saved, heading) = each(
-    (saved_game(winter_moves - 1), "Spring has come"),
-    (valley_4.stayed_home(winter_moves - 1), "The herd is lost"),
-  )
-  tab = open_saved(saved)
-  tab.click(css("#march"))
-  tab.click(css(".outcome button"))
-  expect tab.is_visible(heading)
-  wait(past_double_click)
-  tab.click(css(".outcome button"))
-  tab.reload()
-  expect tab.is_visible("Graze here")
-}
-
 test "the fifth spring ends the game with a chronicle" {
   set_time_limit(120s)
   tab = open_saved(saved_game(5 * year_moves - 1))

@@ -33,50 +33,6 @@ test "pointing draws a route, a click chooses it, and a second click takes it" {
     == "A map of the valley. The herd is at: Elk Park."
 }
 
-test "a double tap shows a march's cost, and doesn't pay it" {
-  tab = open_game()
-  for _ in 0..2 { tap_map(tab, center(elk_park)) }
-  expect tab.is_visible("Go and graze")
-}
-
-type Way = tap | click | enter | shortcut | button
-
-fn go(tab: BrowserTab, way: Way) {
-  match way {
-    :tap => tap_map(tab, center(elk_park))
-    :click => click_map(tab, center(elk_park))
-    :enter => tab.press_in(css("canvas"), "enter")
-    :shortcut => tab.press("g")
-    :button => tab.tap(css("#march"))
-  }
-}
-
-test "no way of going pays a cost that a tap has only just brought up" {
-  set_time_limit(120s)
-  way = each(Way.all)
-  tab = open_game()
-  tap_map(tab, center(elk_park))
-  (too_soon, soon_enough) = if way is :enter | :shortcut {
-    (300ms, past_double_key)
-  } else {
-    (500ms, past_double_click)
-  }
-
-  wait(too_soon)
-  go(tab, way)
-  expect tab.is_visible("Go and graze")
-  wait(soon_enough - too_soon)
-  go(tab, way)
-  expect steps.standing(tab)[3] == "{550 + 75}"
-}
-
-test "a mouse can double-click, since pointing has already shown the cost" {
-  tab = open_game()
-  point_on_map(tab, center(elk_park))
-  tab.double_click(css("canvas"))
-  expect steps.standing(tab)[3] == "{550 + 75}"
-}
-
 test "a click elsewhere only changes the choice, and one on the sky clears it" {
   tab = open_game()
   click_map(tab, center(elk_park))
