@@ -1,11 +1,30 @@
 import json
 import test_tabs { css, wait }
 import ./places/valley_4
+import ./places/valley_71
 import ./rules/diary { Diary, Move }
 import ./rules/fixtures { saved_game, winter_moves }
 import ./steps { bill, choose, march, march_to, open_game, open_saved, put_save, save_of, standing }
 
 with test_tabs
+
+test "a first day goes as README.md tells it" {
+  tab = open_saved(valley_71.first_morning)
+  choose(tab, "Elk Park")
+  expect bill(tab)
+    == "Boulder breaks trail −34 Walking 2 steps −12 Sweeping snow −18 Grazing +126 The herd's fat +62"
+  tab.click("Go and graze")
+  expect standing(tab)[3] == "612"
+  wait(1s)
+  choose(tab, "Old Kettle")
+  expect bill(tab) == "Walking 2 steps −12 Night's cold −48 The herd's fat −60"
+  tab.click("Go and sleep")
+  expect standing(tab)[3] == "552"
+  wait(1s)
+  expect tab.texts(css("#repeat :is(strong, b)")) == ["Same as yesterday", "+60"]
+  tab.press("r")
+  expect standing(tab)[1..4] == ["3 of 16", "6", "612"]
+}
 
 // The way to Elk Park wades the creek for 2 each, and climbs out through two feet of snow for 1.
 test "a march's cost is shown first, and its trail is free to use again" {

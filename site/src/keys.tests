@@ -1,5 +1,6 @@
 import test_tabs { css, role, wait }
-import ./steps { bill, open_game, standing }
+import ./places/valley_71
+import ./steps { bill, billed, open_game, standing }
 
 with test_tabs
 
@@ -9,6 +10,18 @@ test "a march can be chosen, led and made by the keys" {
   expect bill(tab).starts_with("Sage breaks trail −14 Walking 2 steps")
   tab.press("g")
   expect standing(tab)[3] == "626"
+}
+
+test "the arrow keys stop at the map's edge" {
+  tab = steps.open_saved(valley_71.first_morning)
+  for _ in 0..8 { tab.press("left") }
+  for _ in 0..7 { tab.press("right") }
+  expect billed(tab) == "Open snow −21"
+  tab.reload()
+  for _ in 0..7 { tab.press("up") }
+  expect billed(tab) == "Pines −77"
+  tab.press("left")
+  expect billed(tab) == "Coyote Bench +27"
 }
 
 test "the lead goes round, past the calf, and Escape looks back at the herd" {

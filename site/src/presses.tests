@@ -43,6 +43,15 @@ fn twice(gap: Duration, press: fn()) {
   press()
 }
 
+// The key repeats once, late enough that a press of its own would count.
+fn hold(tab: BrowserTab, key: Str) {
+  tab.key_down(key)
+  wait(500ms)
+  tab.key_repeat(key)
+  wait(500ms)
+  tab.key_up(key)
+}
+
 // A double click makes one move.
 
 test "a double click makes one march" {
@@ -124,6 +133,22 @@ test "after any move, a click within 0.5 s makes no other, and one after 0.7 s d
   }
 }
 
+test "between a click and a key, in either order, 0.3 s makes one move and 0.45 s makes two" {
+  set_time_limit(120s)
+  (first, second): (Control, Control) = each((:go, :g_key), (:g_key, :go))
+  (gap, day, fat, order): (Duration, Text, Text, Text) = each(
+    (within_double_key, "1 of 16", "612", "Sleep here"),
+    (past_double_key, "2 of 16", "498", "Graze here"),
+  )
+  tab = open_saved(first_morning)
+  choose(tab, "Elk Park")
+  wait(1s)
+  press_on(tab, first)
+  wait(gap)
+  press_on(tab, second)
+  expect standing(tab)[1..4] == [day, "6", fat] and tab.is_visible(order)
+}
+
 test "two presses of a key make two moves, even when they're as quick as a slow double click" {
   tab = open_saved(first_morning)
   twice(past_double_key, () => tab.press("g"))
@@ -188,10 +213,19 @@ test "a held key plays one day" {
   key = each("r", "enter", "space")
   tab = open_saved(second_morning)
   tab.focus(css("#repeat"))
-  tab.key_down(key)
-  wait(500ms)
-  tab.key_repeat(key)
-  wait(500ms)
-  tab.key_up(key)
+  hold(tab, key)
   expect standing(tab)[1] == "3 of 16"
+}
+
+test "a held key on the map makes one march" {
+  tab = open_saved(first_morning)
+  tab.focus(css("canvas"))
+  hold(tab, each("g", "enter", "space"))
+  expect standing(tab)[1] == "1 of 16" and tab.is_visible("Sleep here")
+}
+
+test "a held key that makes no move goes on working" {
+  tab = open_saved(first_morning)
+  hold(tab, "l")
+  expect steps.leaders(tab) == ["Flint"]
 }

@@ -2,9 +2,9 @@
 import json
 import test_tabs { BrowserTab, css, open_blank_tab, wait }
 import ./paint/animals { Actor }
-import ./rules/grid { Place }
 import ./paint/geometry { Point }
 import ./rules/diary { Diary }
+import ./rules/grid { Place }
 
 const save_key = "winter-herd"
 
@@ -54,6 +54,9 @@ pub fn march_to(tab: BrowserTab, place: Str) {
 }
 
 pub fn bill(tab: BrowserTab) -> Text { tab.texts(css(".bill :is(dt, dd, p)")).join(" ") }
+
+// The bill's place and its sum.
+pub fn billed(tab: BrowserTab) -> Text { tab.texts(css(".bill :is(h3 span, .total dd)")).join(" ") }
 
 fn on_screen(tab: BrowserTab, point: Point) -> Point {
   scale = tab.bounding_box(css("canvas")).width / geometry.width

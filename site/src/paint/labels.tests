@@ -1,3 +1,4 @@
+import ../places/valley_71
 import ../rules/fixtures { plain_game, saved_game, winter_moves, year_moves }
 import ../rules/game { Game }
 import ../rules/quote
@@ -59,6 +60,14 @@ test "whatever the goal, the depths account for the cost, and no other kind of l
     feet = texts(depths, :feet).sum(text => text.first_bytes(1).to_int() else panic("no number"))
     expect 7 * feet == ((played.plan(cows, goal).toll.breaking) catch _ { 0 })
   }
+}
+
+test "of two routes, only the one that's pointed at has a caption" {
+  played = Game(71)
+  chosen = proposal(played, [0], valley_71.coyote_bench)
+  pointed = proposal(played, [0], valley_71.elk_park)
+  expect texts(labels_of(played, [chosen, pointed], small_text), :caption) == pointed.caption
+  expect pointed.caption[0] == "Elk Park"
 }
 
 test "the known meadows and vents are named, and none in the mist" {

@@ -1,4 +1,5 @@
 // The owner's cases for teams. Each starts on the first morning of valley 71.
+import ../places/valley_71 { place }
 import ./fixtures { fat_of }
 import ./game { Game, Refusal }
 import ./grid { Place }
@@ -13,11 +14,6 @@ const grizzle = 4
 
 fn first_morning(fat: [Int]) -> Game {
   game.start(71, land.generate(71), fixtures.founders_with(fat))
-}
-
-fn place(name: Str) -> Place {
-  sites = land.generate(71).sites
-  grid.places.first_where(it => sites[it].name == name) else panic("valley 71 has no such place")
 }
 
 fn quoted(played: Game, team: [Int], goal: Str) -> Quote {

@@ -1,18 +1,18 @@
 // What the pointer means on the map. Unless a test says otherwise, it's in valley 71.
 import json
 import test_tabs { BrowserTab, css, wait }
-import ../places/valley_71 {
-  coyote_bench, east_of_home, elk_park, first_morning, larkspur_flat, old_kettle, pines,
-}
 import ../paint/geometry { Point, center }
 import ../paint/labels { Label }
 import ../paint/scene
+import ../places/valley_71 {
+  coyote_bench, east_of_home, elk_park, first_morning, larkspur_flat, old_kettle, pines,
+}
 import ../rules/diary { Diary, Move }
 import ../rules/fixtures { saved_game, year_moves }
 import ../rules/grid { Place }
 import ../steps {
-  click_here, click_map, map_color, open_saved, point_on_map, pointed_blue, put_save, standing,
-  tap_map,
+  billed, click_here, click_map, map_color, open_saved, point_on_map, pointed_blue, put_save,
+  standing, tap_map,
 }
 
 with test_tabs
@@ -34,8 +34,6 @@ fn open_at(saved: Diary, width: Int, height: Int) -> BrowserTab {
 fn open_laptop(moves: [Move]) -> BrowserTab { open_at(Diary { seed: 71, moves }, 1366, 768) }
 
 fn heading(tab: BrowserTab) -> List<Text> { tab.texts(css(".bill h3 span")) }
-
-fn billed(tab: BrowserTab) -> Text { tab.texts(css(".bill :is(h3 span, .total dd)")).join(" ") }
 
 fn screen_pixel(tab: BrowserTab) -> F64 { geometry.width / tab.bounding_box(css("canvas")).width }
 

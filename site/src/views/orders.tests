@@ -1,6 +1,6 @@
 import test_tabs { css, wait }
-import ../places/valley_8 { old_kettle, swan_flat }
 import ../paint/geometry { center }
+import ../places/valley_8 { old_kettle, swan_flat }
 import ../rules/diary { Diary }
 import ../rules/quote
 import ../steps { bill, click_map, open_saved }

@@ -1,9 +1,9 @@
 // Repeating yesterday. Unless a test says otherwise, it's in valley 71.
 import json
 import test_tabs { BrowserTab, css, wait }
-import ../places/valley_71 { coyote_bench, elk_park, first_morning, larkspur_flat, old_kettle }
 import ../paint/geometry { center }
 import ../paint/scene
+import ../places/valley_71 { coyote_bench, elk_park, first_morning, larkspur_flat, old_kettle }
 import ../rules/diary { Diary, Move }
 import ../rules/game { Game }
 import ../rules/grid { Place }

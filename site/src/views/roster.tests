@@ -1,8 +1,8 @@
 import json
 import test_tabs { BrowserTab, css, wait }
+import ../paint/geometry { center }
 import ../places/valley_4
 import ../places/valley_71
-import ../paint/geometry { center }
 import ../rules/diary { Diary, Move }
 import ../rules/fixtures { saved_game, winter_moves, year_moves }
 import ../rules/grid { Place }

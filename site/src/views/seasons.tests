@@ -28,6 +28,9 @@ test "the fifth spring ends the game with a chronicle" {
   tab = open_saved(saved_game(5 * year_moves - 1))
   tab.click("Count the herd")
   expect tab.is_visible("13 bison")
+  expect tab.is_visible(
+    "The herd is thriving, and its trails are known to every elk. A great herd has 19."
+  )
   expect rows_of(tab, ".outcome", 5) == [
     "1 | 0 | 462 | 2 | 8",
     "2 | 0 | 656 | 4 | 12",
@@ -35,6 +38,18 @@ test "the fifth spring ends the game with a chronicle" {
     "4 | 3 | 277 | 2 | 13",
     "5 | 2 | 405 | 2 | 13",
   ]
+}
+
+test "the verdict goes by the head count" {
+  (head_count, opening): (Int, Text) = each(
+    (6, "A remnant"),
+    (7, "The herd has held its ground"),
+    (12, "The herd has held its ground"),
+    (13, "The herd is thriving"),
+    (18, "The herd is thriving"),
+    (19, "A great herd"),
+  )
+  expect verdict(head_count).starts_with(opening)
 }
 
 test "deaths are foretold, the dead keep their ledgers, and a lost winter can be tried again" {

@@ -1,7 +1,8 @@
 import test_tabs { BrowserTab, css, wait }
-import ../places/valley_4 { crag, creek, elk_park, hidden_meadow, mist, old_kettle }
 import ../paint/geometry { center }
 import ../paint/scene
+import ../places/valley_4 { crag, creek, elk_park, hidden_meadow, mist, old_kettle }
+import ../places/valley_71
 import ../rules/fixtures { winter_moves }
 import ../rules/game { Game }
 import ../rules/land { Ground }
@@ -31,6 +32,18 @@ test "pointing draws a route, a click chooses it, and a second click takes it" {
   click_map(tab, center(elk_park))
   expect tab.attribute(css("canvas"), "aria-label")
     == "A map of the valley. The herd is at: Elk Park."
+}
+
+test "pointing at one place while another is chosen shows both routes, and G takes the chosen one" {
+  tab = steps.open_saved(valley_71.first_morning)
+  steps.choose(tab, "Coyote Bench")
+  point_on_map(tab, center(valley_71.elk_park))
+  wait(2s)
+  expect map_color(tab, center(valley_71.coyote_bench)) == chosen_orange
+  expect map_color(tab, center(valley_71.elk_park)) == pointed_blue
+  expect steps.billed(tab) == "Coyote Bench +27"
+  tab.press("g")
+  expect steps.standing(tab)[3] == "577"
 }
 
 test "a click elsewhere only changes the choice, and one on the sky clears it" {

@@ -1,8 +1,8 @@
 // Choosing a team, and what the page then says.
 import test_tabs { BrowserTab, css, wait }
+import ../paint/geometry { center }
 import ../places/valley_4
 import ../places/valley_71
-import ../paint/geometry { center }
 import ../rules/diary { Diary, Move }
 import ../rules/fixtures { winter_moves }
 import ../steps {
@@ -148,4 +148,25 @@ test "the fattest takes over from the dead, and stays though the lead makes it t
   wait(past_double_click)
   march(tab)
   expect fat_shown(tab) == "1 7 7" and leaders(tab) == ["Boulder"]
+}
+
+test "a calf that's the last of the herd leads alone" {
+  set_time_limit(120s)
+  tab = open_valley_71()
+  tab.press("e")
+  for name in ["Swan Flat", "Elk Park", "Dragon's Breath", "Gentian Hollow"] {
+    click_map(tab, center(valley_71.place(name)))
+    wait(past_double_click)
+    march(tab)
+  }
+
+  expect steps.standing(tab)[1..4] == ["3 of 16", "1", "5"]
+  expect tab.texts(css(".leaders")) == ["Clover leads alone."]
+  expect tab.texts(css(".choice > :is(strong, b), .choice small .loss")).join(" ")
+    == "Stay here +15 Elk Park +14 Swan Flat 1 would die −5 Coyote Bench can't"
+  before = tab.screen()
+  tab.press("l")
+  expect tab.screen() == before
+  tab.click("Graze here")
+  expect fat_shown(tab) == "20"
 }
