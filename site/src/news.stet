@@ -24,7 +24,7 @@ pub fn headline(game: Game) -> Text {
   if not game.is_winter() { return "The snow is melting, and the grass is coming back." }
   mourned =
     game.herd.animals.filter(animal => has_just_died(game, animal)).map(animal => animal.name)
-  if mourned.is_empty() { advice(game) } else { "{words.listed(mourned)} died. {advice(game)}" }
+  if mourned.is_empty() { advice(game) } else { "{words.join_names(mourned)} died. {advice(game)}" }
 }
 
 fn has_just_died(game: Game, animal: Bison) -> Bool {

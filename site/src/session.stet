@@ -169,7 +169,7 @@ fn make_march(agreed: March) -> List<Scene> {
   // An animal that has taken over from the dead keeps the lead, as it would after a reload.
   choose_team(agreed.team)
   scenes = scene.of_march(@played, agreed.team, agreed.quote.path)
-  make(diary.march_behind(agreed.team, agreed.goal))
+  make(diary.move_for(agreed.team, agreed.goal))
   scenes
 }
 

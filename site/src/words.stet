@@ -11,7 +11,7 @@ pub fn signed(change: Int) -> Text {
 }
 
 // Joins names as "Sage, Flint and Willow".
-pub fn listed(names: [Text]) -> Text {
+pub fn join_names(names: [Text]) -> Text {
   last = names.last() else return ""
   if names.size == 1 { last } else { "{names[..names.size - 1].join(", ")} and {last}" }
 }
@@ -70,7 +70,7 @@ pub fn who_leads(game: Game, team: [Int]) -> Text {
   match Group.all.first_where(group => team.size > 3 and game.herd.members_of(group) == team) {
     some(:everyone) => "All {team.size} that can lead take turns."
     some(group) => "All {team.size} {group.name} lead."
-    none => "{listed(names)} lead."
+    none => "{join_names(names)} lead."
   }
 }
 

@@ -93,8 +93,8 @@ test "grass with no snow on it isn't buried, even for a herd that can eat no mor
     == ["4 grass, no snow", "Route costs 0 · 0 fat in all"]
 }
 
-expect listed(["Sage"]) == "Sage"
-expect listed(["Sage", "Flint", "Willow"]) == "Sage, Flint and Willow"
+expect join_names(["Sage"]) == "Sage"
+expect join_names(["Sage", "Flint", "Willow"]) == "Sage, Flint and Willow"
 
 expect date(Date { winter: 5, day: 0 }) == "Autumn 5"
 expect date(Date { winter: 5, day: 17 }) == "Spring 5"

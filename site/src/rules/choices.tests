@@ -1,20 +1,20 @@
 import ./fixtures { plain_game }
 
-fn listed(game: Game) -> List<(Int, Int?)> {
+fn totals(game: Game) -> List<(Int, Int?)> {
   shortlist(game, [1]).map(choice => (Int(choice.place), choice.total))
 }
 
 test "the morning offers grass, and the evening offers shelter" {
   var played = plain_game()
-  expect listed(played) == [(2, 5), (0, 4)]
+  expect totals(played) == [(2, 5), (0, 4)]
   played.march([1], 2)
 
   // Tonight is frosty. The vent is two open steps away, and the pines cost 14 to break through to.
-  expect listed(played) == [(0, -6 * (2 + 8)), (3, -14 - 6 * (1 + 15)), (2, -6 * 19)]
+  expect totals(played) == [(0, -6 * (2 + 8)), (3, -14 - 6 * (1 + 15)), (2, -6 * 19)]
   played.march([1], 0)
 
   // The meadow has been eaten bare.
-  expect listed(played) == [(0, 4)]
+  expect totals(played) == [(0, 4)]
 }
 
 test "a choice says how many it would kill" {
@@ -28,7 +28,7 @@ test "a choice says how many it would kill" {
 
 test "staying put is ranked with the rest, and above a march that would be refused" {
   thin = game.start(1, fixtures.plain_land(), fixtures.founders_with([120, 9, 80, 100, 90, 60]))
-  expect listed(thin) == [(0, 4), (2, none)]
+  expect totals(thin) == [(0, 4), (2, none)]
 
   // A bull pays 5 more than a cow to reach the meadow, which leaves less than the vent's scraps.
   expect shortlist(plain_game(), [0]).map(choice => (Int(choice.place), choice.total))

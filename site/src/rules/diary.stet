@@ -6,8 +6,9 @@ import ./grid { Place }
 pub type Move = march(leader: Int, goal: Place) | summer | team_march(team: List<Int>, goal: Place)
 pub Move is Json
 
-// A team of one is saved as it was before there were teams, so an older page can still read it.
-pub fn march_behind(team: [Int], goal: Place) -> Move {
+// The move that records a march. A team of one is saved as it was before there were teams, so an
+// older page can still read it.
+pub fn move_for(team: [Int], goal: Place) -> Move {
   if team is [leader] { :march(leader, goal) } else { :team_march(team, goal) }
 }
 

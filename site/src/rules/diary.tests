@@ -16,7 +16,7 @@ test "a replay gives the game that was played" {
 
 test "a team's march is saved with its members, and a lone leader's as it always was" {
   saved = `{"seed":4,"moves":[{"march":[0,43]},{"team_march":[[1,3],69]}]}`
-  var diary = Diary { seed: 4, moves: [march_behind([0], 43), march_behind([1, 3], 69)] }
+  var diary = Diary { seed: 4, moves: [move_for([0], 43), move_for([1, 3], 69)] }
   expect json.encode(diary) == saved and json.decode<Diary>(saved) == diary
   var played = Game(4)
   played.march([0], 43)

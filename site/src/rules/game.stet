@@ -45,7 +45,7 @@ pub type Game {
   }
   claim every method except [pass_summer] {
     @herd.animals.size == old @herd.animals.size
-      and @herd.spare == old @herd.spare
+      and @herd.carried_over == old @herd.carried_over
       and every number, was in old @herd.animals { @herd.animals[number].age == was.age }
   }
 
@@ -367,8 +367,8 @@ pub fn Game.pass_summer(edit self) {
   // All the fat that's left becomes calves, in every spring.
   claim if succeeds {
     calves = @herd.animals.size - old @herd.animals.size
-    calves * fat_per_calf + @herd.spare == old @herd.wealth() + old @herd.spare
-      and @herd.spare < fat_per_calf
+    calves * fat_per_calf + @herd.carried_over == old @herd.wealth() + old @herd.carried_over
+      and @herd.carried_over < fat_per_calf
       and @herd.has_summered(old @herd)
   }
 

@@ -5,8 +5,8 @@ import ./fat { Date, Fat, Reason }
 pub const fat_per_calf = 160
 
 // The dead stay in `animals`, so that their ledgers can be read and the living keep their numbers.
-// `spare` is the fat from past springs that was too little to make a calf.
-pub data Herd { animals: List<Bison>, spare: Size = 0 }
+// `carried_over` is the fat from past springs that was too little to make a calf.
+pub data Herd { animals: List<Bison>, carried_over: Size = 0 }
 
 pub spec fn Herd.continues(self, earlier: Herd) -> Bool {
   earlier.animals.size <= @animals.size
@@ -41,8 +41,9 @@ pub spec fn Herd.wealth(self) -> Int { @animals.sum(animal => animal.fat.amount)
 // All the grass that the ledgers list as eaten.
 pub spec fn Herd.grazed(self) -> Int { @animals.sum(animal => animal.fat.listed(:grazing)) }
 
-// The chosen animal leads while it can, and then the fattest that can. A calf is the last resort.
-pub fn Herd.leader(self, chosen: Int) -> Int {
+// Who leads alone once a team has nobody left to break trail. That's the fattest that can, unless
+// `chosen` can. A calf is the last resort.
+pub fn Herd.fallback_leader(self, chosen: Int) -> Int {
   claim if @animals.get(chosen) is some(named) and named.can_break_trail() { result == chosen }
 
   // While any animal lives, the herd has a living leader.
@@ -70,7 +71,7 @@ pub fn Herd.team(self, chosen: [Int]) -> List<Int> {
       result.has(number) == (chosen.has(number) and animal.can_break_trail())
     }
   } else {
-    result == [@leader(chosen.first() else 0)]
+    result == [@fallback_leader(chosen.first() else 0)]
   }
 
   // While any animal lives, the herd has a team that the rules accept.
@@ -78,7 +79,7 @@ pub fn Herd.team(self, chosen: [Int]) -> List<Int> {
 
   numbers = List.filled_by(@animals.size, number => number)
   left = numbers.filter(number => chosen.has(number) and @animals[number].can_break_trail())
-  if left.is_empty() { [@leader(chosen.first() else 0)] } else { left }
+  if left.is_empty() { [@fallback_leader(chosen.first() else 0)] } else { left }
 }
 
 // The teams that one press picks.
@@ -229,7 +230,7 @@ fn share_out(grass: Size, animals: [Bison]) -> List<Int> {
 }
 
 // The calves that the herd's fat would make if spring came now.
-pub fn Herd.calves_due(self) -> Int { (@total_fat() + @spare) / fat_per_calf }
+pub fn Herd.calves_due(self) -> Int { (@total_fat() + @carried_over) / fat_per_calf }
 
 pub spec fn Herd.has_summered(self, in_spring: Herd) -> Bool {
   every number, animal in @animals {
@@ -243,13 +244,14 @@ pub spec fn Herd.has_summered(self, in_spring: Herd) -> Bool {
 
 // All the fat that's left becomes calves. Then the survivors grow a year older, and fatten again.
 pub fn Herd.pass_summer(edit self, spring: Date) {
-  claim (@animals.size - old @animals.size) * fat_per_calf + @spare == old @wealth() + old @spare
-  claim 0 <= @spare < fat_per_calf
+  claim (@animals.size - old @animals.size) * fat_per_calf + @carried_over
+    == old @wealth() + old @carried_over
+  claim 0 <= @carried_over < fat_per_calf
   claim @continues(old self)
   claim @has_summered(old self)
 
   calves = @calves_due()
-  @spare = (@total_fat() + @spare) % fat_per_calf
+  @carried_over = (@total_fat() + @carried_over) % fat_per_calf
   autumn = Date { winter: spring.winter + 1, day: 0 }
   for edit animal in @animals {
     if not animal.is_alive() { continue }

@@ -35,9 +35,9 @@ test "cold can kill, but sweeping can't" {
 test "spring turns fat into calves, and keeps the remainder for next year" {
   var herd = cows([120, 0, 110])
   herd.pass_summer(today)
-  expect amounts_of(herd) == [100, 0, 100, 60] and herd.spare == 70
+  expect amounts_of(herd) == [100, 0, 100, 60] and herd.carried_over == 70
   herd.pass_summer(today)
-  expect amounts_of(herd) == [100, 0, 100, 80, 60, 60] and herd.spare == 10
+  expect amounts_of(herd) == [100, 0, 100, 80, 60, 60] and herd.carried_over == 10
 }
 
 test "spring adds to the survivors' ledgers, and leaves those of the dead" {
@@ -53,9 +53,9 @@ test "spring adds to the survivors' ledgers, and leaves those of the dead" {
 test "when the leader dies, the fattest trailbreaker takes over" {
   var herd = cows([0, 30, 40, 70])
   herd.animals[3].age = 0
-  expect [0, 1, 2, 3, 99].map(chosen => herd.leader(chosen)) == [2, 1, 2, 2, 2]
+  expect [0, 1, 2, 3, 99].map(chosen => herd.fallback_leader(chosen)) == [2, 1, 2, 2, 2]
   herd.charge_each(40, :cold, today)
-  expect herd.leader(1) == 3
+  expect herd.fallback_leader(1) == 3
 }
 
 test "the dead drop out of a team, and the fattest takes over from the last" {

@@ -53,7 +53,7 @@ data Model {
   date: Date = Date { winter: 1, day: 1 },
   phase: Phase = :morning,
   animals: List<Animal> = [],
-  spare: Int = 0,
+  carried_over: Int = 0,
   autumn_heads: Int = 6,
   years: List<Year> = [],
   storms: Int = 0,
@@ -231,9 +231,9 @@ fn Model.pass_summer(edit self) {
     })
   }
 
-  @spare += fat_left
-  while @spare >= 160 {
-    @spare -= 160
+  @carried_over += fat_left
+  while @carried_over >= 160 {
+    @carried_over -= 160
     @add_animal(0, winter + 1)
   }
 
@@ -252,7 +252,7 @@ fn Model.pass_summer(edit self) {
 
 fn Model.expect_same(self, played: Game) {
   expect (played.date, played.phase, played.place) == (@date, @phase, @place)
-  expect played.years == @years and played.herd.spare == @spare
+  expect played.years == @years and played.herd.carried_over == @carried_over
   expect played.herd.animals.size == @animals.size
   for number, real in played.herd.animals {
     animal = @animals[number]
@@ -306,7 +306,7 @@ fn play_both(seed: Int, land: Land, reach: Int) -> Game {
     team = draw_team(if rng.below(2) == 0 { anyone } else { model.trailbreakers() }, edit rng)
     march_both(edit played, edit model, team, goal)
     if played.is_winter() { continue }
-    march_both(edit played, edit model, [played.herd.leader(0)], played.place)
+    march_both(edit played, edit model, [played.herd.fallback_leader(0)], played.place)
     if played.phase == :spring {
       played.pass_summer()
       model.pass_summer()
@@ -387,7 +387,7 @@ fn Model.team_left(self, team: [Int]) -> List<Int> {
 fn try_both(edit played: Game, edit model: Model, team: [Int], goal: Place) -> Move? {
   phase = model.phase
   march_both(edit played, edit model, team, goal)
-  if model.phase == phase { none } else { diary.march_behind(team, goal) }
+  if model.phase == phase { none } else { diary.move_for(team, goal) }
 }
 
 // Makes yesterday's marches by hand on copies, and expects the plan to have foretold how that goes.

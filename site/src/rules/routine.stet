@@ -46,7 +46,7 @@ fn replayed(game: Game, march: March) -> Game? {
   claim identical(result, quote.marched(game, march.team, march.goal))
 
   var played = copy game
-  diary.march_behind(march.team, march.goal).make(edit played) catch _ { return none }
+  diary.move_for(march.team, march.goal).make(edit played) catch _ { return none }
   played
 }
 

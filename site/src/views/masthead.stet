@@ -18,7 +18,7 @@ pub view Masthead(children: view()) {
         class="calves"
         tabindex="0"
         hidden={@played.phase == :finished}
-        data-tip="In spring, every {fat_per_calf} fat becomes a calf. {@played.herd.spare} is carried over from last spring."
+        data-tip="In spring, every {fat_per_calf} fat becomes a calf. {@played.herd.carried_over} is carried over from last spring."
       >
         <dt>"Worth"</dt>
         <dd>{@played.herd.calves_due().with_noun("calf", "calves")}</dd>

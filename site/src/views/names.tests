@@ -123,7 +123,7 @@ test "a name on the skyline can be tapped" {
 }
 
 test "a name at its usual spot means its place, even over the middle of another" {
-  tab = open_laptop([diary.march_behind([0], coyote_bench)])
+  tab = open_laptop([diary.move_for([0], coyote_bench)])
   click_map(tab, center(pines))
   expect billed(tab) == "Coyote Bench −114" and tab.is_visible("Sleep here")
 }
@@ -174,7 +174,7 @@ test "a mouse that glides to the pines or the creek below Coyote Bench chooses t
 
 test "at dusk, a double click on those pines sleeps there" {
   set_time_limit(120s)
-  tab = open_laptop([diary.march_behind([0], larkspur_flat)])
+  tab = open_laptop([diary.move_for([0], larkspur_flat)])
   glide_to_pines(tab)
   click_here(tab)
   expect billed(tab) == "Pines −167"

@@ -99,7 +99,7 @@ view Bill(quote: Quote, leader_name: Str) {
     <div class="total"><dt>"The herd's fat"</dt><dd><Change amount={quote.total()}/></dd></div>
   </dl>
   if not quote.deaths.is_empty() {
-    <p class="peril">"{words.listed(quote.deaths)} would die."</p>
+    <p class="peril">"{words.join_names(quote.deaths)} would die."</p>
   }
 }
 

@@ -20,7 +20,7 @@ test "a place is called not worth sweeping only if the bill leaves its grass bur
   )
   var saved = Diary { seed: 8 }
   for _ in 0..5 {
-    for goal in [swan_flat, old_kettle] { saved.moves.push(diary.march_behind(team, goal)) }
+    for goal in [swan_flat, old_kettle] { saved.moves.push(diary.move_for(team, goal)) }
   }
 
   tab = open_saved(saved)

@@ -23,7 +23,7 @@ pub view Repeat(places: Routine) {
       <small>
         "{words.title(session.played, places.morning)}, then {words.title(session.played, places.night)}"
         if not @deaths.is_empty() {
-          ". " <span class="peril">"{words.listed(@deaths)} would die."</span>
+          ". " <span class="peril">"{words.join_names(@deaths)} would die."</span>
         }
       </small>
     </span>

@@ -19,7 +19,7 @@ fn days_at(place: Place, leader: Int, days: Int) -> Diary {
   var played = Game(71), saved = first_morning
   for index in 0..2 * days {
     goal = if index % 2 == 0 { place } else { old_kettle }
-    move = diary.march_behind(played.herd.team([leader]), goal)
+    move = diary.move_for(played.herd.team([leader]), goal)
     move.make(edit played)
     saved.moves.push(move)
   }

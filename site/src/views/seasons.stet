@@ -41,17 +41,17 @@ pub view Outcome(on.new_valley) {
 
 view Spring(played: Game) {
   live year = played.this_year()
-  live fat = @year.fat_left + played.herd.spare
+  live fat = @year.fat_left + played.herd.carried_over
   live names =
     List.filled_by(@year.calves, index => bison.name_for(played.herd.animals.size + index))
 
   <h2><Icon name={icons.sprout}/>"Spring has come"</h2>
   <p class="figure">{@year.calves.with_noun("calf", "calves")}</p>
-  if not @names.is_empty() { <p class="names">{words.listed(@names)}</p> }
+  if not @names.is_empty() { <p class="names">{words.join_names(@names)}</p> }
   <p>
     "{@year.survivors} bison came through with {@year.fat_left} fat"
-    if played.herd.spare > 0 {
-      ", and {played.herd.spare} was carried over from last spring"
+    if played.herd.carried_over > 0 {
+      ", and {played.herd.carried_over} was carried over from last spring"
     }
     ". Each calf takes {fat_per_calf}, which leaves {@fat % fat_per_calf} toward the next."
   </p>

@@ -81,7 +81,8 @@ test "trying again goes back to the start of the winter that was lost, in every 
   expect tab.is_visible("The herd is lost") and other.is_visible("The herd is lost")
   tab.click("Try this winter again")
 
-  // Two bulls, three cows, an elder, two yearlings and four calves have 1030, and 158 is spare.
+  // Two bulls, three cows, an elder, two yearlings and four calves have 1030, and 158 is carried
+  // over.
   third_autumn: List<Text> = ["3 of 5", "1 of 16", "12", "1030", "7 calves"]
   expect standing(tab) == third_autumn and standing(other) == third_autumn
   expect save_of(tab) == json.encode(autumn)
