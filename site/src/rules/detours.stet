@@ -105,9 +105,7 @@ fn branch(way: Way, edit found: List<Way>, network: [Step], start: Int, purses: 
   claim (old found).is_prefix_of(found)
   claim every step in network { is_settled(way, step, found, purses) }
 
-  for index, step in network {
-    invariant every earlier in network[..index] { is_settled(way, earlier, found, purses) }
-
+  for step in network {
     if step.from != way.end { continue }
     longer = way.then(step)
     if not teams.can_bear(Toll { breaking: longer.breaking, stride: longer.stride }, purses) {

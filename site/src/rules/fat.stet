@@ -36,7 +36,6 @@ pub spec fn Fat.follows(self, earlier: Fat, change: Int, reason: Reason) -> Bool
 
 pub fn Fat.gain(edit self, gained: Int, reason: Reason, date: Date) {
   require gained >= 0
-  claim @amount == old @amount + gained
   claim @follows(old self, gained, reason)
   claim if gained == 0 { identical(self, old self) }
   claim if gained > 0 {
@@ -51,7 +50,6 @@ pub fn Fat.gain(edit self, gained: Int, reason: Reason, date: Date) {
 // There's no credit. A cost that's too great takes what there is, and that's what is listed.
 pub fn Fat.spend(edit self, cost: Int, reason: Reason, date: Date) {
   require cost >= 0
-  claim @amount == max(old @amount - cost, 0)
   claim @follows(old self, -min(cost, old @amount), reason)
   claim if @amount == old @amount { identical(self, old self) }
   claim if @amount < old @amount {

@@ -26,6 +26,9 @@ fn Herd.add(edit self, age: Int, autumn: Date) {
   @animals.push(animal)
 }
 
+// An animal's number is its place in the list.
+fn numbers_of(animals: [Bison]) -> List<Int> { List.filled_by(animals.size, number => number) }
+
 pub fn Herd.head_count(self) -> Int {
   // The claims about routes and sweeping use this count too, so they wouldn't notice a slip in it.
   claim result == @animals.count(animal => animal.fat.amount > 0)
@@ -56,8 +59,7 @@ pub fn Herd.fallback_leader(self, chosen: Int) -> Int {
     @animals.get(result) is some(leading) and leading.age != 0
   }
 
-  numbers = List.filled_by(@animals.size, number => number)
-  numbers.max_by(number => {
+  numbers_of(@animals).max_by(number => {
     animal = @animals[number]
     (animal.can_break_trail(), animal.is_alive() and number == chosen, animal.fat.amount)
   }) else chosen
@@ -77,8 +79,8 @@ pub fn Herd.team(self, chosen: [Int]) -> List<Int> {
   // While any animal lives, the herd has a team that the rules accept.
   claim if any animal in @animals { animal.fat.amount > 0 } { @is_team(result) }
 
-  numbers = List.filled_by(@animals.size, number => number)
-  left = numbers.filter(number => chosen.has(number) and @animals[number].can_break_trail())
+  left =
+    numbers_of(@animals).filter(number => chosen.has(number) and @animals[number].can_break_trail())
   if left.is_empty() { [@fallback_leader(chosen.first() else 0)] } else { left }
 }
 
@@ -91,7 +93,7 @@ pub table Group | label: Str  | kind: Kind? {
 }
 
 pub fn Herd.members_of(self, group: Group) -> List<Int> {
-  List.filled_by(@animals.size, number => number).filter(number => {
+  numbers_of(@animals).filter(number => {
     animal = @animals[number]
     animal.can_break_trail() and (group == :everyone or group.kind == animal.kind())
   })
@@ -219,7 +221,7 @@ fn share_out(grass: Size, animals: [Bison]) -> List<Int> {
     or every number, portion in result { portion == animals[number].hunger() }
 
   var portions = List.filled(animals.size, 0)
-  numbers = List.filled_by(animals.size, number => number)
+  numbers = numbers_of(animals)
   for _ in 0..grass {
     hungry = numbers.filter(number => portions[number] < animals[number].hunger())
     thinnest = hungry.min_by(number => animals[number].fat.amount + portions[number]) else break
