@@ -1,4 +1,5 @@
 // What the page says about the game.
+import ./rules/bison { Kind }
 import ./rules/fat { Date }
 import ./rules/game { Game, Phase, Refusal, winters }
 import ./rules/grid { Place }
@@ -72,6 +73,19 @@ pub fn who_leads(game: Game, team: [Int]) -> Text {
     some(group) => "All {team.size} {group.name} lead."
     none => "{join_names(names)} lead."
   }
+}
+
+// The line on an animal's card, with what it would pay to lead alone.
+pub fn role_of(kind: Kind, lead_cost: Int?, is_winter: Bool) -> Text {
+  if kind == :calf { return "calf · can't lead yet" }
+  if is_winter and lead_cost is none { return "{kind.name} · can't lead alone" }
+  if lead_cost is some(cost) and cost > 0 { "{kind.name} · leads for {cost}" } else { kind.name }
+}
+
+// The line on the card of one that leads with others.
+pub fn role_in_team(kind: Kind, number: Int, offer: Offer) -> Text {
+  :quoted(quote) = offer else return "{kind.name} · in the team"
+  "{kind.name} · share {quote.shares[number]}"
 }
 
 // The lines that the map shows beside a place.

@@ -5,8 +5,16 @@ import ./quote { Offer }
 
 const most_suggestions = 3
 
-// `total` is the herd's gain in fat, or none if the march would be refused.
-pub data Choice { key place: Place, offer: Offer, total: Int?, deaths: Int = 0 }
+pub data Choice { key place: Place, offer: Offer }
+
+// The herd's gain in fat, or none if the march would be refused.
+pub fn Choice.total(self) -> Int? {
+  if @offer is :quoted(found) { found.total() } else { none }
+}
+
+pub fn Choice.death_count(self) -> Int {
+  if @offer is :quoted(found) { found.deaths.size } else { 0 }
+}
 
 // These go from best to worst, and staying put is always among them.
 pub fn shortlist(game: Game, team: [Int]) -> List<Choice> {
@@ -35,9 +43,7 @@ fn shelters(game: Game, team: [Int], places: [Place]) -> List<Place> {
 }
 
 fn choice_of(game: Game, team: [Int], place: Place) -> Choice {
-  offer = quote.offer(game, team, place)
-  :quoted(found) = offer else return Choice { place, offer, total: none }
-  Choice { place, offer, total: found.total(), deaths: found.deaths.size }
+  Choice { place, offer: quote.offer(game, team, place) }
 }
 
 fn best(count: Size, game: Game, team: [Int], places: [Place]) -> List<Choice> {
@@ -47,5 +53,7 @@ fn best(count: Size, game: Game, team: [Int], places: [Place]) -> List<Choice> {
 
 // A march that kills can look cheap, since the dead stop paying. So lives count before fat.
 fn ranked(choices: [Choice]) -> List<Choice> {
-  choices.sorted_by(choice => (choice.total is none, choice.deaths, -(choice.total else 0)))
+  choices.sorted_by(
+    choice => (choice.total() is none, choice.death_count(), -(choice.total() else 0))
+  )
 }

@@ -1,7 +1,7 @@
 import ./fixtures { plain_game }
 
 fn totals(game: Game) -> List<(Int, Int?)> {
-  shortlist(game, [1]).map(choice => (Int(choice.place), choice.total))
+  shortlist(game, [1]).map(choice => (Int(choice.place), choice.total()))
 }
 
 test "the morning offers grass, and the evening offers shelter" {
@@ -22,7 +22,7 @@ test "a choice says how many it would kill" {
   for _ in 0..7 { played.march([0], 1) }
 
   // The calf has 11 fat. A calm night takes 1 + 7 at the vent, 2 + 10 in the pines, and 11 here.
-  expect shortlist(played, [1]).map(choice => (choice.place, choice.deaths))
+  expect shortlist(played, [1]).map(choice => (choice.place, choice.death_count()))
     == [(0, 0), (1, 1), (3, 1)]
 }
 
@@ -31,6 +31,6 @@ test "staying put is ranked with the rest, and above a march that would be refus
   expect totals(thin) == [(0, 4), (2, none)]
 
   // A bull pays 5 more than a cow to reach the meadow, which leaves less than the vent's scraps.
-  expect shortlist(plain_game(), [0]).map(choice => (Int(choice.place), choice.total))
+  expect shortlist(plain_game(), [0]).map(choice => (Int(choice.place), choice.total()))
     == [(0, 4), (2, 0)]
 }

@@ -6,7 +6,7 @@ import ../rules/bison { Bison }
 import ../rules/fat { Fat, Reason }
 import ../session
 import ../words
-import ./orders { Change }
+import ./change { Change }
 
 data Row { number: Int, date: Text, reason: Text, change: Int, balance: Int }
 pub Row is fields.Fields

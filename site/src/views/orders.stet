@@ -5,6 +5,7 @@ import ../rules/choices { Choice }
 import ../rules/quote { Quote }
 import ../session
 import ../words
+import ./change { Change }
 
 pub view Orders() {
   live shortlist = choices.shortlist(session.played, session.team)
@@ -69,12 +70,12 @@ view Suggestion(choice: Choice) {
       else => <Icon name={icons.snowflake}/>
     }
     <strong>{@title}</strong>
-    if choice.deaths > 0 {
-      <small><span class="loss">"{choice.deaths} would die"</span></small>
+    if choice.death_count() > 0 {
+      <small><span class="loss">"{choice.death_count()} would die"</span></small>
     } else {
       <small>{words.prospect(session.played, choice.place, choice.offer)}</small>
     }
-    if choice.total is some(total) {
+    if choice.total() is some(total) {
       <Change amount={total}/>
     } else {
       <b class="muted">"can't"</b>
@@ -101,8 +102,4 @@ view Bill(quote: Quote, leader_name: Str) {
   if not quote.deaths.is_empty() {
     <p class="peril">"{words.join_names(quote.deaths)} would die."</p>
   }
-}
-
-pub view Change(amount: Int) {
-  <b class.gain={amount > 0} class.loss={amount < 0}>{words.signed(amount)}</b>
 }

@@ -4,7 +4,7 @@ import ../presses
 import ../rules/routine { Routine }
 import ../session
 import ../words
-import ./orders { Change }
+import ./change { Change }
 
 pub view Repeat(places: Routine) {
   live deaths: List<Text> = session.same_day?.deaths() else []

@@ -6,8 +6,8 @@ import ../rules/herd { Group }
 import ../rules/quote { Offer }
 import ../session
 import ../words
+import ./change { Change }
 import ./ledger { Ledger }
-import ./orders { Change }
 
 // The bars share a scale, which is the most that any animal can carry.
 const full_bar = Kind.bull.most_fat
@@ -87,24 +87,13 @@ view Groups() {
   </div>
 }
 
-fn role_of(kind: Kind, lead_cost: Int?, is_winter: Bool) -> Text {
-  if kind == :calf { return "calf · can't lead yet" }
-  if is_winter and lead_cost is none { return "{kind.name} · can't lead alone" }
-  if lead_cost is some(cost) and cost > 0 { "{kind.name} · leads for {cost}" } else { kind.name }
-}
-
-fn role_in_team(kind: Kind, number: Int, offer: Offer) -> Text {
-  :quoted(quote) = offer else return "{kind.name} · in the team"
-  "{kind.name} · share {quote.shares[number]}"
-}
-
 view Card(number: Int, animal: Bison, on.open) {
   live is_member = session.team.has(number)
   live is_alone = session.team == [number]
   live role = if @is_member and not @is_alone {
-    role_in_team(animal.kind(), number, session.offer)
+    words.role_in_team(animal.kind(), number, session.offer)
   } else {
-    role_of(
+    words.role_of(
       animal.kind(),
       session.played.breaking_cost(number, session.goal),
       session.played.is_winter(),
