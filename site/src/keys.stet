@@ -1,8 +1,10 @@
 // Playing by the keyboard.
 import widgets/shortcuts { Command }
+import ./moves
 import ./presses { Press }
 import ./rules/grid
 import ./rules/herd { Group }
+import ./selection
 import ./session
 
 pub type Action = west | east | north | south | go | repeat | stay | next_leader | pick(Group)
@@ -29,22 +31,22 @@ pub fn run(pressed: Action, press: Press) {
     :east => look(1, 0)
     :north => look(0, -1)
     :south => look(0, 1)
-    :stay => session.choose(none)
+    :stay => selection.choose(none)
     :next_leader => pass_the_lead()
-    :pick(group) => session.choose_group(group)
-    :go => session.march(press)
-    :repeat => session.repeat_yesterday(press)
+    :pick(group) => selection.choose_group(group)
+    :go => moves.march(press)
+    :repeat => moves.repeat_yesterday(press)
   }
 }
 
 fn look(across: Int, down: Int) {
-  next = grid.place_at(grid.column_of(session.goal) + across, grid.row_of(session.goal) + down)
-  if next is not none { session.choose(next) }
+  next = grid.place_at(grid.column_of(selection.goal) + across, grid.row_of(selection.goal) + down)
+  if next is not none { selection.choose(next) }
 }
 
 fn pass_the_lead() {
   animals = session.played.herd.animals
-  in_turn = List.filled_by(animals.size, offset => (session.team[0] + 1 + offset) % animals.size)
+  in_turn = List.filled_by(animals.size, offset => (selection.team[0] + 1 + offset) % animals.size)
   next = in_turn.first_where(number => animals[number].can_break_trail()) else return
-  session.choose_team([next])
+  selection.choose_team([next])
 }

@@ -1,5 +1,6 @@
 // The dialog that starts a new game.
 import widgets/dialog
+import ../moves
 import ../presses { Press }
 import ../session
 
@@ -11,7 +12,7 @@ pub view NewValley(on.close) {
   var number: ValleyNumber? = 1 + Random.below(last_valley)
 
   fn begin(press: Press) {
-    session.start_over(@number else return, press)
+    moves.start_over(@number else return, press)
     on.close()
   }
 

@@ -1,16 +1,18 @@
 // The panel in which a march is chosen, priced and made.
 import icons { Icon }
+import ../moves
 import ../presses
 import ../rules/choices { Choice }
 import ../rules/quote { Quote }
+import ../selection
 import ../session
 import ../words
 import ./change { Change }
 
 pub view Orders() {
-  live shortlist = choices.shortlist(session.played, session.team)
-  live leader_name = words.leader(session.played, session.team)
-  live is_deadly = session.offer is :quoted(quote) and not quote.deaths.is_empty()
+  live shortlist = choices.shortlist(session.played, selection.team)
+  live leader_name = words.leader(session.played, selection.team)
+  live is_deadly = selection.offer is :quoted(quote) and not quote.deaths.is_empty()
 
   <section class="orders panel" aria-labelledby="question">
     <h2 id="question">
@@ -25,13 +27,13 @@ pub view Orders() {
     </div>
     <div class="bill" aria-live="polite">
       <h3>
-        <span>{words.title(session.played, session.goal)}</span>
-        <small>{words.prospect(session.played, session.goal, session.offer)}</small>
+        <span>{words.title(session.played, selection.goal)}</span>
+        <small>{words.prospect(session.played, selection.goal, selection.offer)}</small>
       </h3>
-      match session.offer {
+      match selection.offer {
         :quoted(quote) => <Bill quote={quote} leader_name={@leader_name}/>
         :refused(reason) => <p class="peril">
-          {words.refusal(session.played, session.team, reason)}
+          {words.refusal(session.played, selection.team, reason)}
         </p>
       }
     </div>
@@ -39,10 +41,10 @@ pub view Orders() {
       id="march"
       class="primary"
       class.deadly={@is_deadly}
-      disabled={session.offer is :refused(_)}
-      on.click={session.march(presses.click(event.time_stamp))}
+      disabled={selection.offer is :refused(_)}
+      on.click={moves.march(presses.click(event.time_stamp))}
     >
-      {words.order(session.played.phase, session.offer)}
+      {words.order(session.played.phase, selection.offer)}
     </button>
   </section>
 }
@@ -58,10 +60,10 @@ view Suggestion(choice: Choice) {
 
   <button
     class="plain choice {@ground.name}"
-    aria-pressed={choice.place == session.goal}
-    on.click={session.choose(choice.place)}
-    on.pointerenter={if not event.touch { session.point_at(choice.place) }}
-    on.pointerleave={session.point_at(none)}
+    aria-pressed={choice.place == selection.goal}
+    on.click={selection.choose(choice.place)}
+    on.pointerenter={if not event.touch { selection.point_at(choice.place) }}
+    on.pointerleave={selection.point_at(none)}
   >
     match @ground {
       :meadow => <Icon name={icons.wheat}/>

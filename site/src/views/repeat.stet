@@ -1,21 +1,23 @@
 // The button that makes yesterday's two marches again.
 import icons { Icon }
+import ../moves
 import ../presses
 import ../rules/routine { Routine }
+import ../selection
 import ../session
 import ../words
 import ./change { Change }
 
 pub view Repeat(places: Routine) {
-  live deaths: List<Text> = session.same_day?.deaths() else []
+  live deaths: List<Text> = selection.same_day?.deaths() else []
 
   <button
     id="repeat"
     class="plain"
     class.deadly={not @deaths.is_empty()}
-    disabled={session.same_day is none}
+    disabled={selection.same_day is none}
     on.keydown.enter={if event.repeat { event.prevent_default() }}
-    on.click={session.repeat_yesterday(presses.click(event.time_stamp))}
+    on.click={moves.repeat_yesterday(presses.click(event.time_stamp))}
   >
     <Icon name={icons.repeat}/>
     <span>
@@ -27,7 +29,7 @@ pub view Repeat(places: Routine) {
         }
       </small>
     </span>
-    if session.same_day is some(day) {
+    if selection.same_day is some(day) {
       <Change amount={day.total()}/>
     } else {
       <b class="muted">"can't"</b>

@@ -4,6 +4,7 @@ import icons { Icon }
 import ../rules/bison { Bison, Kind }
 import ../rules/herd { Group }
 import ../rules/quote { Offer }
+import ../selection
 import ../session
 import ../words
 import ./change { Change }
@@ -51,7 +52,7 @@ pub view Roster() {
       <h2 id="who-leads">
         if session.played.is_winter() { "Who takes the lead?" } else { "The herd" }
       </h2>
-      <button class="ghost small" on.click={@open_ledger = session.team[0]}>"Ledgers"</button>
+      <button class="ghost small" on.click={@open_ledger = selection.team[0]}>"Ledgers"</button>
       if session.played.is_winter() { <Groups/> }
     </header>
     <div class="window">
@@ -67,7 +68,7 @@ pub view Roster() {
     </div>
   </section>
   if @herd.head_count() > 0 {
-    <p class="leaders" aria-live="polite">{words.who_leads(session.played, session.team)}</p>
+    <p class="leaders" aria-live="polite">{words.who_leads(session.played, selection.team)}</p>
   }
   if @open_ledger is some(number) { <Ledger first={number} on.close={@open_ledger = none}/> }
 }
@@ -77,9 +78,9 @@ view Groups() {
     for group in Group.all {
       members = session.played.herd.members_of(group)
       <button
-        aria-pressed={members == session.team}
+        aria-pressed={members == selection.team}
         disabled={members.is_empty()}
-        on.click={session.choose_group(group)}
+        on.click={selection.choose_group(group)}
       >
         {group.label}
       </button>
@@ -88,20 +89,20 @@ view Groups() {
 }
 
 view Card(number: Int, animal: Bison, on.open) {
-  live is_member = session.team.has(number)
-  live is_alone = session.team == [number]
+  live is_member = selection.team.has(number)
+  live is_alone = selection.team == [number]
   live role = if @is_member and not @is_alone {
-    words.role_in_team(animal.kind(), number, session.offer)
+    words.role_in_team(animal.kind(), number, selection.offer)
   } else {
     words.role_of(
       animal.kind(),
-      session.played.breaking_cost(number, session.goal),
+      session.played.breaking_cost(number, selection.goal),
       session.played.is_winter(),
     )
   }
 
   live fat = animal.fat.amount
-  live fat_after: Int = if session.offer is :quoted(quote) {
+  live fat_after: Int = if selection.offer is :quoted(quote) {
     quote.fat_after.get(number) else @fat
   } else {
     @fat
@@ -116,7 +117,7 @@ view Card(number: Int, animal: Bison, on.open) {
         aria-label="{animal.name} leads"
         checked={@is_alone}
         disabled={not animal.can_break_trail()}
-        on.change={session.choose_team([number])}
+        on.change={selection.choose_team([number])}
         on.keydown={if event.key.starts_with("Arrow") { event.stop_propagation() }}
       />
       <strong>{animal.name}</strong>
@@ -133,7 +134,7 @@ view Card(number: Int, animal: Bison, on.open) {
         aria-label="{animal.name} is in the team"
         checked={@is_member}
         disabled={@is_alone or not animal.can_break_trail()}
-        on.change={session.join_or_leave(number)}
+        on.change={selection.join_or_leave(number)}
       />
     </label>
     <button

@@ -2,6 +2,7 @@
 import fields
 import icons { Icon }
 import extra/data_table
+import ../moves
 import ../presses
 import ../rules/bison
 import ../rules/game { Game, Year, winters }
@@ -30,7 +31,7 @@ pub view Outcome(on.new_valley) {
         <button
           class="primary"
           autofocus
-          on.click={session.retry_winter(presses.click(event.time_stamp))}
+          on.click={moves.retry_winter(presses.click(event.time_stamp))}
         >
           "Try this winter again"
         </button>
@@ -58,7 +59,7 @@ view Spring(played: Game) {
   if played.date.winter < winters {
     <p class="muted">"A calf only eats in its first winter. In its second, it can break trail."</p>
   }
-  <button class="primary" autofocus on.click={session.pass_summer(presses.click(event.time_stamp))}>
+  <button class="primary" autofocus on.click={moves.pass_summer(presses.click(event.time_stamp))}>
     if played.date.winter < winters {
       "On to winter {played.date.winter + 1}"
     } else {

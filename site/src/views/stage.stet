@@ -1,18 +1,21 @@
 // The canvas, the pointer on it, and the loop that paints it.
 import browser
+import ../moves
 import ../paint/brush { Pen }
 import ../paint/geometry { Point }
 import ../paint/labels { Label, Proposal, Spot }
 import ../paint/marks
 import ../paint/painter { Painter }
+import ../playback
 import ../presses
 import ../rules/grid { Place }
 import ../rules/quote
+import ../selection
 import ../session
 import ../words
 
-live pointed_march = proposal_for(session.pointed)
-live chosen_march = proposal_for(session.chosen)
+live pointed_march = proposal_for(selection.pointed)
+live chosen_march = proposal_for(selection.chosen)
 
 // Where the names were in the last frame, where they'd have been with no route on the map, and the
 // spot that the pointer was last on.
@@ -25,7 +28,9 @@ var is_wiped = false
 
 // A spot is held while its route is shown, and then for the rest of a double click.
 task let_go {
-  run while @held is some(spot) and spot.place != session.pointed and spot.place != session.chosen
+  run while @held is some(spot)
+    and spot.place != selection.pointed
+    and spot.place != selection.chosen
 
   await sleep(presses.double_click)
   @held = none
@@ -34,21 +39,21 @@ task let_go {
 // A march, or a new size of map, may move a name for good. Its old spot then lasts only for the
 // rest of a double click, even if that has brought up its route again.
 task let_go_of_old_spot {
-  restart on session.cue, @usual_spots
+  restart on playback.cue, @usual_spots
 
   await sleep(presses.double_click)
   spot = copy @held else return
   if not spot.is_name() or @names.has(spot) or @usual_spots.has(spot) { return }
   @held = none
-  if session.pointed == spot.place { session.point_at(none) }
+  if selection.pointed == spot.place { selection.point_at(none) }
 }
 
 fn proposal_for(place: Place?) -> Proposal? {
   goal = try place
   game = session.played
   if not game.is_winter() { return none }
-  offer = quote.offer(game, session.team, goal)
-  caption = words.caption(game, session.team, goal, offer)
+  offer = quote.offer(game, selection.team, goal)
+  caption = words.caption(game, selection.team, goal, offer)
   match offer {
     :quoted(found) => Proposal {
       goal,
@@ -83,21 +88,21 @@ fn animate(canvas: HTMLCanvasElement) {
 
     pixels = pixels_across(canvas)
     if pixels != canvas.width or @is_wiped { _ = painter.fit(canvas, pixels) }
-    if painted != (session.cue, pixels) {
-      artist.begin(session.showing, pixels)
+    if painted != (playback.cue, pixels) {
+      artist.begin(playback.showing, pixels)
     } else if @is_wiped {
-      artist.paint_backdrop(session.showing, pixels)
+      artist.paint_backdrop(playback.showing, pixels)
     }
 
-    (painted, @is_wiped) = ((session.cue, pixels), false)
+    (painted, @is_wiped) = ((playback.cue, pixels), false)
 
     if less_motion.matches {
-      artist.settle(session.showing)
+      artist.settle(playback.showing)
     } else {
-      artist.advance(session.showing, seconds)
+      artist.advance(playback.showing, seconds)
     }
 
-    artist.paint(pen, session.showing)
+    artist.paint(pen, playback.showing)
     paint_marks(pen, F64(max(canvas.client_width, 1)), artist.time)
   }
 }
@@ -112,7 +117,7 @@ fn paint_marks(pen: Pen, screen_width: F64, time: F64) {
   @usual_spots = names_among(labels_with([], none, pen, text_size), pen)
   if @pointed_march is none { return }
   @names += labels.names_within_reach(
-    session.showing,
+    playback.showing,
     session.played.valley,
     @chosen_march,
     text_size,
@@ -127,7 +132,7 @@ fn names_among(shown: [Label], pen: Pen) -> List<Spot> {
 
 fn labels_with(marches: [Proposal?], kept_clear: Spot?, pen: Pen, text_size: F64) -> List<Label> {
   labels.lay_out(
-    session.showing,
+    playback.showing,
     session.played.valley,
     marches.filter_map(march => march),
     text_size,
@@ -142,13 +147,13 @@ pub view Stage() {
     tabindex="0"
     aria-label="A map of the valley. The herd is at: {words.title(session.played, session.played.place)}."
     on.mount={await animate(element)}
-    on.pointermove={if not event.touch { session.point_at(aim(event)) }}
-    on.pointerleave={session.point_at(none)}
+    on.pointermove={if not event.touch { selection.point_at(aim(event)) }}
+    on.pointerleave={selection.point_at(none)}
     on.keydown={
       if event.key is not ("Enter" | " ") { return }
       event.prevent_default()
-      if not event.repeat { session.march(presses.key(event.time_stamp)) }
+      if not event.repeat { moves.march(presses.key(event.time_stamp)) }
     }
-    on.click={session.click(aim(event), presses.click(event.time_stamp))}
+    on.click={moves.click_map(aim(event), presses.click(event.time_stamp))}
   ></canvas>
 }
