@@ -3,7 +3,6 @@ import widgets/shortcuts
 import widgets/tooltips
 import ./keys
 import ./news
-import ./presses
 import ./session
 import ./views/calendar { Calendar }
 import ./views/help { Help }
@@ -27,10 +26,7 @@ view Page() {
   <main
     class="game dark"
     on.keydown={
-      pressed = @listener.press(event, keys.commands) else return
-      if not (event.repeat and pressed is :go | :repeat) {
-        keys.run(pressed, presses.key(event.time_stamp))
-      }
+      if @listener.press(event, keys.commands) is some(pressed) { keys.run(pressed, event) }
     }
   >
     <Masthead>

@@ -1,7 +1,7 @@
 // Playing by the keyboard.
 import widgets/shortcuts { Command }
 import ./moves
-import ./presses { Press }
+import ./presses
 import ./rules/grid
 import ./rules/herd { Group }
 import ./selection
@@ -24,7 +24,7 @@ pub const commands: List<Command<Action>> = [
   Command { id: Action.repeat, label: "Same as yesterday", keys: "r" },
 ]
 
-pub fn run(pressed: Action, press: Press) {
+pub fn run(pressed: Action, event: KeyEvent) {
   if not session.played.is_winter() { return }
   match pressed {
     :west => look(-1, 0)
@@ -34,8 +34,8 @@ pub fn run(pressed: Action, press: Press) {
     :stay => selection.choose(none)
     :next_leader => pass_the_lead()
     :pick(group) => selection.choose_group(group)
-    :go => moves.march(press)
-    :repeat => moves.repeat_yesterday(press)
+    :go => moves.march(presses.key(event) else return)
+    :repeat => moves.repeat_yesterday(presses.key(event) else return)
   }
 }
 

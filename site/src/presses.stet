@@ -1,4 +1,5 @@
-// Telling the second half of a double click from a press of its own.
+// Telling a press of its own from the second half of a double click, and from a key that's held
+// down. moves.stet says what a double click may not do.
 
 pub const double_click = 600ms
 const double_key = 400ms
@@ -6,9 +7,19 @@ const double_key = 400ms
 // A click, a tap or a key. Its time is the event's own, since a busy page may hear of it late.
 pub type Press { time_ms: F64, is_click: Bool }
 
-pub fn click(time_ms: F64) -> Press { Press { time_ms, is_click: true } }
+pub fn click(event: PointerEvent) -> Press { Press { time_ms: event.time_stamp, is_click: true } }
 
-pub fn key(time_ms: F64) -> Press { Press { time_ms, is_click: false } }
+// A held key is one press, so this is none for its repeats.
+pub fn key(event: KeyEvent) -> Press? {
+  if stop_if_held(event) { none } else { Press { time_ms: event.time_stamp, is_click: false } }
+}
+
+// Returns whether this is a held key's repeat. If so, the browser is kept from acting on it, since
+// each repeat of Enter would click the focused button again.
+pub fn stop_if_held(event: KeyEvent) -> ignorable Bool {
+  if event.repeat { event.prevent_default() }
+  event.repeat
+}
 
 // Whether this came too soon after `earlier` for the player to have seen what that did.
 pub fn Press.doubles(self, earlier: Press?) -> Bool {

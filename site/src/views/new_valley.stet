@@ -29,7 +29,7 @@ pub view NewValley(on.close) {
         <button
           class="primary"
           disabled={@number is none}
-          on.click.prevent={begin(presses.click(event.time_stamp))}
+          on.click.prevent={begin(presses.click(event))}
         >
           "Start"
         </button>

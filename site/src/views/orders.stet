@@ -42,7 +42,7 @@ pub view Orders() {
       class="primary"
       class.deadly={@is_deadly}
       disabled={selection.offer is :refused(_)}
-      on.click={moves.march(presses.click(event.time_stamp))}
+      on.click={moves.march(presses.click(event))}
     >
       {words.order(session.played.phase, selection.offer)}
     </button>

@@ -16,8 +16,8 @@ pub view Repeat(places: Routine) {
     class="plain"
     class.deadly={not @deaths.is_empty()}
     disabled={selection.same_day is none}
-    on.keydown.enter={if event.repeat { event.prevent_default() }}
-    on.click={moves.repeat_yesterday(presses.click(event.time_stamp))}
+    on.keydown.enter={presses.stop_if_held(event)}
+    on.click={moves.repeat_yesterday(presses.click(event))}
   >
     <Icon name={icons.repeat}/>
     <span>

@@ -28,11 +28,7 @@ pub view Outcome(on.new_valley) {
         <p>
           "Only the ravens will see this spring. Feed every day, sleep warm on bitter nights, and share out the lead."
         </p>
-        <button
-          class="primary"
-          autofocus
-          on.click={moves.retry_winter(presses.click(event.time_stamp))}
-        >
+        <button class="primary" autofocus on.click={moves.retry_winter(presses.click(event))}>
           "Try this winter again"
         </button>
       }
@@ -59,7 +55,7 @@ view Spring(played: Game) {
   if played.date.winter < winters {
     <p class="muted">"A calf only eats in its first winter. In its second, it can break trail."</p>
   }
-  <button class="primary" autofocus on.click={moves.pass_summer(presses.click(event.time_stamp))}>
+  <button class="primary" autofocus on.click={moves.pass_summer(presses.click(event))}>
     if played.date.winter < winters {
       "On to winter {played.date.winter + 1}"
     } else {

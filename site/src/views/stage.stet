@@ -152,8 +152,8 @@ pub view Stage() {
     on.keydown={
       if event.key is not ("Enter" | " ") { return }
       event.prevent_default()
-      if not event.repeat { moves.march(presses.key(event.time_stamp)) }
+      moves.march(presses.key(event) else return)
     }
-    on.click={moves.click_map(aim(event), presses.click(event.time_stamp))}
+    on.click={moves.click_map(aim(event), presses.click(event))}
   ></canvas>
 }
