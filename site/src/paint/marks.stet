@@ -7,10 +7,11 @@ import ./labels { Label, Proposal }
 pub fn route(pen: Pen, proposal: Proposal, is_chosen: Bool, time: F64) {
   color = if proposal.is_perilous { "#d2402c" } else if is_chosen { "#e8820e" } else { "#3f5f96" }
   brush.outline(pen, geometry.corners(proposal.goal), if is_chosen { 3.0 } else { 2.0 }, color)
-  if proposal.path.size < 2 { return }
+  path = proposal.path else return
+  if path.size < 2 { return }
 
   // The line starts clear of the herd, so as not to hide it.
-  var points = proposal.path.map(place => center(place))
+  var points = path.map(place => center(place))
   points[0] = points[0].toward(points[1], 0.5)
   brush.line(pen, points, 8.0, "rgb(255 255 255 / 0.7)")
   pen.save()
@@ -39,9 +40,7 @@ pub fn label(pen: Pen, shown: Label) {
   pen.text_baseline = :middle
   pen.font = "600 {text_size}px system-ui, sans-serif"
   for index, line in shown.lines {
-    from_middle = F64(index) - F64(shown.lines.size - 1) / 2.0
-    y = area.top + area.tall / 2.0 + labels.line_spacing * text_size * from_middle + 1.0
-    pen.fill_text(line, area.left + area.wide / 2.0, y)
+    pen.fill_text(line, area.left + area.wide / 2.0, area.top + shown.line_middle(index) + 1.0)
     pen.font = "{text_size}px system-ui, sans-serif"
   }
 }

@@ -54,16 +54,16 @@ fn glide_to_pines(tab: BrowserTab) {
 // The names on a map that has no route on it. Their widths are only near the browser's.
 fn names_at_rest(tab: BrowserTab, take saved: Diary) -> List<Label> {
   played = saved.replay()
-  text_size = max(14.0, 9.0 * geometry.width / tab.bounding_box(css("canvas")).width)
-  shown = labels.lay_out(
+  layout = labels.lay_out(
     scene.at_rest(played, [0]),
     played.valley,
-    [],
-    text_size,
+    none,
+    none,
+    labels.text_size_at(tab.bounding_box(css("canvas")).width),
     (text, size) => 0.58 * size * F64(text.char_count()),
   )
 
-  shown.filter(label => label.style == :place_name)
+  layout.usual_names
 }
 
 // Points toward two opposite corners of a name.

@@ -1,52 +1,26 @@
-// The canvas, the pointer on it, and the loop that paints it.
+// The map: its canvas, its events, and the loop that paints it.
 import browser
 import ../moves
 import ../paint/brush { Pen }
 import ../paint/geometry { Point }
-import ../paint/labels { Label, Proposal, Spot }
+import ../paint/labels { Layout, Proposal }
 import ../paint/marks
 import ../paint/painter { Painter }
 import ../playback
+import ../pointer
 import ../presses
 import ../rules/grid { Place }
 import ../rules/quote
 import ../selection
 import ../session
+import ../spots
 import ../words
 
 live pointed_march = proposal_for(selection.pointed)
 live chosen_march = proposal_for(selection.chosen)
 
-// Where the names were in the last frame, where they'd have been with no route on the map, and the
-// spot that the pointer was last on.
-var names: List<Spot> = []
-var usual_spots: List<Spot> = []
-var held: Spot? = none
-
 // When the browser resets its graphics, each canvas comes back blank, and its pen loses its scale.
 var is_wiped = false
-
-// A spot is held while its route is shown, and then for the rest of a double click.
-task let_go {
-  run while @held is some(spot)
-    and spot.place != selection.pointed
-    and spot.place != selection.chosen
-
-  await sleep(presses.double_click)
-  @held = none
-}
-
-// A march, or a new size of map, may move a name for good. Its old spot then lasts only for the
-// rest of a double click, even if that has brought up its route again.
-task let_go_of_old_spot {
-  restart on playback.cue, @usual_spots
-
-  await sleep(presses.double_click)
-  spot = copy @held else return
-  if not spot.is_name() or @names.has(spot) or @usual_spots.has(spot) { return }
-  @held = none
-  if selection.pointed == spot.place { selection.point_at(none) }
-}
 
 fn proposal_for(place: Place?) -> Proposal? {
   goal = try place
@@ -61,14 +35,13 @@ fn proposal_for(place: Place?) -> Proposal? {
       caption,
       is_perilous: not found.deaths.is_empty(),
     }
-    :refused(reason) => Proposal { goal, path: [], caption, is_perilous: reason != :no_route }
+    :refused(reason) => Proposal { goal, path: none, caption, is_perilous: reason != :no_route }
   }
 }
 
 fn aim(event: PointerEvent) -> Place? {
   scale = geometry.width / event.width
-  @held = labels.spot_at(Point { x: event.x * scale, y: event.y * scale }, @held, @names)
-  @held?.place
+  pointer.aim(Point { x: event.x * scale, y: event.y * scale })
 }
 
 fn pixels_across(canvas: HTMLCanvasElement) -> Int {
@@ -103,42 +76,27 @@ fn animate(canvas: HTMLCanvasElement) {
     }
 
     artist.paint(pen, playback.showing)
-    paint_marks(pen, F64(max(canvas.client_width, 1)), artist.time)
+    layout = lay_out(pen, canvas.client_width)
+    paint_marks(pen, layout, artist.time)
+    pointer.follow(layout, @pointed_march is not none)
   }
 }
 
-fn paint_marks(pen: Pen, screen_width: F64, time: F64) {
-  text_size = max(14.0, 9.0 * geometry.width / screen_width)
-  if @pointed_march is some(march) { marks.route(pen, march, false, time) }
-  if @chosen_march is some(march) { marks.route(pen, march, true, time) }
-  shown = labels_with([@chosen_march, @pointed_march], @held, pen, text_size)
-  for label in shown { marks.label(pen, label) }
-  @names = names_among(shown, pen)
-  @usual_spots = names_among(labels_with([], none, pen, text_size), pen)
-  if @pointed_march is none { return }
-  @names += labels.names_within_reach(
-    playback.showing,
-    session.played.valley,
-    @chosen_march,
-    text_size,
-    (text, size) => { marks.measure(pen, text, size) },
-    @held,
-  )
-}
-
-fn names_among(shown: [Label], pen: Pen) -> List<Spot> {
-  labels.names_among(shown, (text, size) => { marks.measure(pen, text, size) })
-}
-
-fn labels_with(marches: [Proposal?], kept_clear: Spot?, pen: Pen, text_size: F64) -> List<Label> {
+fn lay_out(pen: Pen, screen_width: Int) -> Layout {
   labels.lay_out(
     playback.showing,
     session.played.valley,
-    marches.filter_map(march => march),
-    text_size,
+    @chosen_march,
+    @pointed_march,
+    labels.text_size_at(F64(max(screen_width, 1))),
     (text, size) => { marks.measure(pen, text, size) },
-    held: kept_clear,
   )
+}
+
+fn paint_marks(pen: Pen, layout: Layout, time: F64) {
+  if @pointed_march is some(march) { marks.route(pen, march, false, time) }
+  if @chosen_march is some(march) { marks.route(pen, march, true, time) }
+  for label in spots.labels_shown(layout, pointer.held) { marks.label(pen, label) }
 }
 
 pub view Stage() {
