@@ -15,12 +15,10 @@ import ../selection
 import ../session
 import ../spots
 import ../words
+import ./surface
 
 live pointed_march = proposal_for(selection.pointed)
 live chosen_march = proposal_for(selection.chosen)
-
-// When the browser resets its graphics, each canvas comes back blank, and its pen loses its scale.
-var is_wiped = false
 
 fn proposal_for(place: Place?) -> Proposal? {
   goal = try place
@@ -44,40 +42,26 @@ fn aim(event: PointerEvent) -> Place? {
   pointer.aim(Point { x: event.x * scale, y: event.y * scale })
 }
 
-fn pixels_across(canvas: HTMLCanvasElement) -> Int {
-  (F64(canvas.client_width) * window.device_pixel_ratio).to_int_clamped(300, 2160)
-}
-
 fn animate(canvas: HTMLCanvasElement) {
-  pen = painter.fit(canvas, pixels_across(canvas)) else return
   less_motion = window.match_media("(prefers-reduced-motion: reduce)")
-  var artist = Painter(), painted = (-1, 0)
-  for surface in [canvas] + artist.canvases() { surface.on_contextrestored(_ => @is_wiped = true) }
+  var artist = Painter()
+  var map = surface.open(canvas, artist) else return
   var last_frame = await Window.next_frame()
   loop {
     now = await Window.next_frame()
     seconds = min(now - last_frame, 1000.0) / 1000.0
     last_frame = now
 
-    pixels = pixels_across(canvas)
-    if pixels != canvas.width or @is_wiped { _ = painter.fit(canvas, pixels) }
-    if painted != (playback.cue, pixels) {
-      artist.begin(playback.showing, pixels)
-    } else if @is_wiped {
-      artist.paint_backdrop(playback.showing, pixels)
-    }
-
-    (painted, @is_wiped) = ((playback.cue, pixels), false)
-
+    surface.prepare(edit map, edit artist)
     if less_motion.matches {
       artist.settle(playback.showing)
     } else {
       artist.advance(playback.showing, seconds)
     }
 
-    artist.paint(pen, playback.showing)
-    layout = lay_out(pen, canvas.client_width)
-    paint_marks(pen, layout, artist.time)
+    artist.paint(map.pen, playback.showing)
+    layout = lay_out(map.pen, canvas.client_width)
+    paint_marks(map.pen, layout, artist.time)
     pointer.follow(layout, @pointed_march is not none)
   }
 }
