@@ -50,8 +50,7 @@ pub fn spot_at(point: Point, held: Spot?, names: [Name]) -> Spot? {
 
 // The labels to paint while this spot is held, in order.
 pub fn labels_shown(layout: Layout, held: Spot?) -> List<Label> {
-  names = layout.uncovered_names()
-  names.filter(name => not (held is some(spot) and spot.keeps_off(name))) + layout.others
+  not_kept_off(layout.uncovered_names(), held) + layout.others
 }
 
 // The names of one frame. `usual` has each at its usual spot, whether or not it's shown there.
@@ -75,12 +74,13 @@ pub fn Names.has_moved(self, name: Name) -> Bool { not @shown.has(name) and not 
 // A mouse comes to a name over other ground, or from another name, and what that brings up mustn't
 // take the name away. Only the chosen route's depths do, and ground that the mouse is already on.
 fn names_within_reach(layout: Layout, held: Spot?) -> List<Name> {
+  ground: Spot? = if held is some(:ground(_, _)) { held } else { none }
   clear = layout.usual_names.filter(name => name.is_clear_of(layout.chosen_depths))
-  names_among(
-    clear.filter(
-      name => not (held is some(spot) and spot is :ground(_, _) and spot.keeps_off(name))
-    )
-  )
+  names_among(not_kept_off(clear, ground))
+}
+
+fn not_kept_off(names: [Label], held: Spot?) -> List<Label> {
+  names.filter(name => not (held is some(spot) and spot.keeps_off(name)))
 }
 
 fn names_among(labels: [Label]) -> List<Name> {
