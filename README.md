@@ -1,146 +1,227 @@
 # The Winter Herd
 
-A game for a web page. Bring six bison through five winters in a geyser valley, where fat is the
-only money. Spend it breaking trails from warm vents to buried meadows, before the next storm fills
-them in. What's left in spring becomes calves.
+The Winter Herd is a game for a web page. You bring a herd of six bison through five winters in a
+geyser valley, where fat is the only money. The vents are warm but have little to eat, and the
+meadows are buried in snow. So you spend the herd's fat on trails between them, before the next
+storm fills the trails in. The fat that's left in spring becomes calves, and the aim is to end with
+as large a herd as you can.
 
-Each day has two marches: one to graze, and one to sleep. Point at a place to see the route and its
-cost, click to choose it, pick a leader or a team, and click it again to go. The arrow keys, L and G
-do the same, and R repeats yesterday. "Ledgers" lists every animal's gains and losses, and "How to
-play" has the prices. The game is saved in the browser after each march or repeated day.
+## Running it
 
-It's written in Stet, whose pages are experimental. This one has only been tried in Chromium.
+The game is written in Stet, whose pages are experimental, and it has only been tried in Chromium.
+You need `stet` and Node 22.15 or later. Run this in the project's folder, and open the address that
+it prints, which is usually http://127.0.0.1:8080:
 
-    stet run --watch    # serves the page
-    stet test           # needs Node 22.15 or later, and Chromium
-    stet test --scripts # also restarts Chromium's graphics under the built page
-    stet prove
+    stet run --watch
+
+These commands check the game and build it. The tests need Chromium too.
+
+    stet test           # runs the tests
+    stet test --scripts # also runs test/graphics_reset.mjs
+    stet prove          # proves the claims
     stet release        # writes the site to site/dist
 
-## Pointing, clicking and tapping
+test/graphics_reset.mjs restarts Chromium's graphics under the built page. When root runs it, the
+script starts Chromium without its sandbox.
 
-Only meadows and vents have names. A name's *usual spot* is where it stands while no route is shown.
+## Your first day
 
-- **A name is shown at its usual spot or not at all.** One that has to make way for a route, a depth
-  or a caption is left out, and comes back when they go.
-- **Ground that's under no name's usual spot always means itself,** however the pointer got there,
-  and whatever is pointed at or chosen. That's so even under a depth, a count of grass or a
-  caption's other words. The one exception is the name at the head of a caption.
-- **A name that's shown means its place,** in every part of it, even over the middle of another
-  place, and at the head of a caption too.
-- **A spot keeps its meaning** for as long as the mouse stays on it, or its place stays chosen and
-  the taps come back to it. So a second tap on a name that the first has hidden still means its
-  place. No other place's name comes back onto that spot meanwhile.
-- **A name's old spot is ground again** once a march or a new size of map has moved the name, after
-  0.6 s for the rest of a double click.
-- **A mouse can reach a name that was hidden on its way,** at the name's usual spot. But a name
-  that's already hidden doesn't take a finger's first tap, and one that's under a depth of the
-  chosen route doesn't take the mouse. Those mean the ground.
-- **A double click never makes two moves,** on the map or on any button. Two clicks or taps up to
-  0.5 s apart are a double click, and two that are 0.7 s or more apart are separate presses. The
-  line is drawn at 0.6 s, or at 0.4 s if either press is of G, R, or Enter or Space on the map.
+A new game opens on the first morning in valley 71. The herd stands at a vent called Old Kettle with
+550 fat, and a bull named Boulder is in the lead. If you've played before, click "New valley" and
+start number 71 to follow along.
 
-## On any screen
+1. Click **Elk Park**, on the map or among the suggestions beside it. The map shows the route, and
+   the bill shows what the march would cost and bring:
 
-- **A ledger's rows are whole** at any width from 360 px up, with no sideways scrolling.
-- **The roster shows a whole row of cards** in any window of at least 360 by 360, once the page is
-  scrolled to it. If a long bill would take that room, the page grows instead.
-- **The map comes back by itself** within a second, after the browser has reset its graphics.
+       Boulder breaks trail    −34
+       Walking 2 steps         −12
+       Sweeping snow           −18
+       Grazing                +126
+       The herd's fat          +62
 
-## Known limits
+2. Click **Go and graze**. The herd now has 612 fat, and it's dusk.
+3. A night on the open meadow would be cold, so click **Old Kettle**. The trail is already broken,
+   and the bill is only −12 for walking and −48 for the cold.
+4. Click **Go and sleep**. The second morning comes, and the herd has 552 fat.
+5. The button **Same as yesterday**, under the map, now offers +60. Press R to take it. It's day 3,
+   and the herd has 612 fat.
 
-The owner has chosen to leave these two blemishes, both at 1366 by 768:
+Elk Park's grass won't last, so you'll soon need another trail. The calendar above the map shows
+when the storms will come, "How to play" has the prices, and "Ledgers" lists every animal's gains
+and losses.
 
-- A full bill that names a death clips the founders' last row of cards.
-- The warning of a full store covers "Same as yesterday".
+## The rules
 
-## Sharing the lead
+### Days and routes
 
-- **A team** is one or more living animals, none a calf. A calf leads alone as the last resort.
-- **A step costs** the highest price that any member would pay for that depth alone.
-- **The route's whole cost of breaking is paid before the walking,** one fat at a time, by whichever
-  member then has the most. Ties go to the earliest in the roster. Each share above 0 is one entry.
-- **A member can spare** its fat, less its own walking, less 1, and never less than 0. The team can
-  bear a route if together they can spare its cost of breaking. So none that pays a share dies of
-  the breaking and walking, but one with nothing to spare may die of the walk like any follower.
-- **The herd sees** as far as the team's farthest-seeing member.
-- **Clicking a card, or L,** makes one animal lead alone. L takes the next after the team's first
-  member. A card's checkbox joins or leaves the team, though the last member can't leave. One press
-  picks all the bulls, all the cows, all the yearlings or everyone who can lead, and so do B, C, Y
-  and E. An elder counts only in the last of those.
-- **A member's card shows its share,** and any other card its price alone, or "can't lead alone".
-  The leaders are always named under the roster, which counts the cards that are scrolled out of
-  view.
-- **The team stays** from march to march and over summer, and a reload brings back the last march's.
-  The dead drop out. If none is left, the fattest that can lead takes over, and once it has led a
-  march, it stays as any team does.
+A winter has sixteen days, and each day has two marches. The herd grazes where it stops in the
+morning, and sleeps where it stops at dusk. It may also stay where it is. Point at a place to see
+the route and its cost, click to choose it, and click it again to go. The arrow keys choose a place
+too, and G goes there.
 
-## Repeating yesterday
-
-- **"Same as yesterday", or R,** marches to where the herd stopped yesterday morning, and then to
-  where it slept. It's there on every morning but a winter's first, under the map.
-- **The button names both places,** and gives the change in the herd's fat by the end of the night.
-  It asks no further question, so it also names any animal that would die.
-- **The team that's chosen now leads.** If the morning's march kills any of it, they drop out before
-  dusk, as they would by hand. A place that's chosen on the map makes no difference.
-- **A press plays the whole day or none of it.** If either march would be refused, the button says
-  "can't". That includes a morning that would lose the whole herd, and so leave no march at dusk.
-  A night that would lose it is allowed, as it is by hand.
-- **A repeated day is just its two marches,** in the game, the ledgers and the save.
-- **A double click or a held key plays one day,** since the next day's figure hasn't been seen.
-
-## What the owner has decided
-
-- **The herd goes round to spare its leaders,** at a cost that's shown first. It doesn't go round to
-  spare a follower.
-- **Scraps stay buried,** even to save a life. Six bison leave 12 grass under two feet of snow,
-  though their calf may die that night for want of it.
-- **Calves need no cow,** so a herd of bulls has them too.
-- **A save is its moves,** and the valley's number. So a change to the rules mustn't alter how an
-  old move plays out.
-- **A crash may lose a minute** of marches, if the browser is killed.
-- **A replaced game isn't kept,** and a damaged save isn't offered back.
-- **A move that loses a race between two tabs isn't announced.**
-- **The warning that the game can't be saved needn't return** once it's dismissed.
-
-## Where the brief was open
-
-- **Least tiring** means the least fat for the whole herd, so the route depends on who leads and on
-  how many follow. **Known** ground is what the herd has seen, in this winter or an earlier one.
-- If the team can't bear that route, the herd takes the least tiring one that it can. If there's
-  none, the march is refused. Any death is named beforehand.
-- The suggestions, with "Stay here" among them, are ranked by the fewest deaths and then by the most
-  fat. One that would be refused comes last.
-- The map gives the feet of snow on each step of a route that needs breaking. It names the known
-  meadows and vents, in spring too, but leaves out a name that would cover another label. A depth
-  hides any count of grass that's in its way.
-- The news advises camping only while two calm nights in a row remain, counting tonight.
-- **The cost is shown first,** so a double tap on the map only chooses. A mouse's double click also
-  goes, if pointing has shown the cost.
-- An animal dies when its fat reaches 0, though it never spends its last on sweeping. Scarce grass
-  goes to the thinnest. Grass that would cost as much to sweep as it gives is left buried.
-- **"Not worth sweeping"** is said just when the march on offer would leave the grass buried, given
-  who would die on the way. That includes a march that none would survive. If the march would be
-  refused, it goes by the herd as it stands, and so does the choice of suggestions.
-- In spring the herd's fat is pooled, whoever carries it. Each 160 makes a calf, and the remainder
-  counts toward the next spring. Summer then fattens each survivor by its age and sex.
+- The herd takes the least tiring route over known ground. *Least tiring* means the least fat for
+  the whole herd, so the route depends on who leads and on how many follow. *Known* ground is what
+  the herd has seen, in this winter or an earlier one.
+- If the leaders can't bear that route, the herd goes round by the least tiring one that they can.
+  If there's none, the march is refused. The herd doesn't go round to spare a follower.
+- The cost is always shown first, and any death is named beforehand.
+- A trail needs no more breaking until the weather shuts it. Wind drifts a foot of snow into each
+  trail that no pines shelter, and a storm fills them all.
 - There's no undo, since it would make scouting free. A winter that loses the whole herd can be
   tried again.
 
+### Fat and grass
+
+- Every animal pays to walk, to sweep the snow off grass, and for the cold of each night. It dies
+  when its fat reaches 0, though it never spends its last on sweeping.
+- Scarce grass goes to the thinnest animals, and eaten grass stays gone until spring.
+- Grass that would cost as much to sweep as it gives is left buried, even to save a life. Six bison
+  leave 12 grass under two feet of snow, though their calf may die that night for want of it.
+
+### Who leads
+
+The leaders pay to break the trail. One animal can lead alone, or a team can share the cost.
+
+- A team is one or more living animals, and none of them is a calf. A calf leads alone as the last
+  resort.
+- A step costs the highest price that any member would pay for that depth alone.
+- The route's whole cost of breaking is paid before the walking, one fat at a time, by whichever
+  member then has the most. Ties go to the earliest in the roster. Each share above 0 is one entry
+  in the ledger.
+- A member can spare its fat, less its own walking, less 1, and never less than 0. The team can bear
+  a route if together they can spare its cost of breaking. So none that pays a share dies of the
+  breaking and walking, but one with nothing to spare may die of the walk like any follower.
+- The herd sees as far as the team's farthest-seeing member.
+- The team stays from march to march and over summer, and a reload brings back the last march's. The
+  dead drop out. If none is left, the fattest that can lead takes over, and once it has led a march,
+  it stays as any team does.
+
+You pick the team in the roster, which has a card for each living animal.
+
+- Clicking a card makes that animal lead alone. L does the same for the next animal after the team's
+  first member.
+- A card's checkbox joins or leaves the team, though the last member can't leave.
+- One press picks all the bulls, all the cows, all the yearlings or everyone who can lead, and so do
+  B, C, Y and E. An elder counts only in the last of those.
+
+### Repeating yesterday
+
+"Same as yesterday", or R, marches to where the herd stopped yesterday morning, and then to where it
+slept. The button is under the map on every morning but a winter's first.
+
+- The button names both places, and gives the change in the herd's fat by the end of the night. It
+  asks no further question, so it also names any animal that would die.
+- The team that's chosen now leads. If the morning's march kills any of it, they drop out before
+  dusk, as they would by hand. A place that's chosen on the map makes no difference.
+- A press plays the whole day or none of it. If either march would be refused, the button says
+  "can't". That includes a morning that would lose the whole herd, and so leave no march at dusk. A
+  night that would lose it is allowed, as it is by hand.
+- A repeated day is just its two marches, in the game, the ledgers and the save.
+
+### Spring
+
+- In spring the herd's fat is pooled, whoever carries it. Each 160 makes a calf, and the remainder
+  counts toward the next spring.
+- Calves need no cow, so a herd of bulls has them too.
+- Summer then fattens each survivor by its age and sex. The game ends after the fifth summer.
+
+### What the page shows
+
+- The suggestions, with "Stay here" among them, are ranked by the fewest deaths and then by the most
+  fat. One that would be refused comes last.
+- A place is called "not worth sweeping" just when the march on offer would leave its grass buried,
+  given who would die on the way. That includes a march that none would survive. If the march would
+  be refused, the words go by the herd as it stands, and so does the choice of suggestions.
+- A member's card shows its share. Any other card shows that animal's price for leading alone, or
+  "can't lead alone".
+- The leaders are always named under the roster, which counts the cards that are scrolled out of
+  view.
+- The map gives the feet of snow on each step of a route that needs breaking. Such a depth hides any
+  count of grass that's in its way.
+- The news, under the map, advises camping only while two calm nights in a row remain, counting
+  tonight.
+
+### Names on the map, and what a click means
+
+Only meadows and vents have names. The map names the known ones, in spring too, but leaves out a
+name that would cover another label. A name's *usual spot* is where it stands while no route is
+shown. The *caption* is the box that describes a place when you point at it or choose it.
+
+- A name is shown at its usual spot or not at all. One that has to make way for a route, a depth or
+  a caption is left out, and comes back when they go.
+- A name that's shown means its place, in every part of it, even over the middle of another place.
+  So does the name at the head of a caption.
+- Any other ground that's under no name's usual spot always means itself, however the pointer got
+  there, and whatever is pointed at or chosen. That's so even under a depth, a count of grass or a
+  caption's other words.
+- A spot keeps its meaning for as long as the mouse stays on it, or its place stays chosen and the
+  taps come back to it. So a second tap on a name that the first has hidden still means its place.
+  No other place's name comes back onto that spot meanwhile.
+- A mouse can reach a name that was hidden on its way, at the name's usual spot. But a name that's
+  already hidden doesn't take a finger's first tap, and one that's under a depth of the chosen route
+  doesn't take the mouse. Those mean the ground.
+- Once a march or a new size of map has moved a name, its old spot is ground again after 0.6 s. That
+  leaves time for the rest of a double click.
+
+### Double clicks and held keys
+
+- Two clicks or taps up to 0.5 s apart are a double click, and two that are 0.7 s or more apart are
+  separate presses. The line is drawn at 0.6 s, or at 0.4 s if either press is of G, of R, or of
+  Enter or Space on the map.
+- A double click never makes two moves, on the map or on any button. So it repeats just one day,
+  since you haven't yet seen the next day's figure.
+- A double tap on the map only chooses a place, since the cost has to be shown first. A mouse's
+  double click also goes there, if pointing has shown the cost.
+- Holding R, or a key on "Same as yesterday", plays one day. Holding G, or Enter or Space on the
+  map, makes one march.
+
+### Saving
+
+The game is saved in the browser after each march or repeated day.
+
+- A save is the valley's number and the moves that were made. So a change to the rules mustn't alter
+  how an old move plays out.
+- A save is replayed whenever it's loaded, and is cut short at the first move that the rules refuse.
+  The page tells you of that, or of a save that can't be read. A page from before teams can't read a
+  save that has a march by two or more, and treats it in the same way.
+- If there's room, the next move keeps such a damaged save in the browser's storage, as
+  "winter-herd.uncut" or "winter-herd.unread". The page doesn't offer it back.
+- A game that you replace with a new valley isn't kept.
+- If another tab has moved on, a tab that's behind catches up and drops your move. Two tabs that
+  save within a few milliseconds of each other can still lose one of the two moves, and that isn't
+  announced.
+- A crash may lose a minute of marches, if the browser is killed.
+- The warning that the game can't be saved needn't return once it's dismissed.
+
+### Screens
+
+- A ledger's rows are whole at any width from 360 px up, with no sideways scrolling.
+- The roster shows a whole row of cards in any window of at least 360 by 360, once the page is
+  scrolled to it. If a long bill would take that room, the page grows instead.
+- The map comes back by itself within a second, after the browser has reset its graphics.
+
+## Known limits
+
+Two blemishes have been left on purpose. Both show in a window of 1366 by 768.
+
+- A full bill that names a death clips the founders' last row of cards.
+- The warning that the browser's storage is full covers "Same as yesterday".
+
 ## What's proved
 
-The proofs cover the rules in site/src/rules: picking a team, pricing and making a march, planning a
-repeated day, and passing a summer. They also cover the limit of a double click, and the last step in
-finding what a point on the map means. They don't rule out a panic. Two things are only tested, in
-every rule below:
+Stet's compiler can prove that a claim about the code holds for every input. The proofs here cover
+the rules in site/src/rules: picking a team, pricing and making a march, planning a repeated day,
+and passing a summer. They also cover the limit of a double click, and the last step in finding what
+a point on the map means. They don't rule out a panic. Two things are only tested, in every rule
+below:
 
-- **The page.** That's all that it shows, which move a press makes, and saving and loading.
+- **The page.** That means all that it shows, which move a press makes, and saving and loading.
 - **The numbers that the rules start from.** Those are the prices of a step, a night and a calf,
   what each animal can eat and carry, which places are neighbors or have been seen, and the depth of
   the snow. So it's only tested that a storm deepens the snow, that a drifted trail is charged by
   its drift, and that a swept meadow costs nothing to graze again.
 
-The rules that are proved:
+These rules are proved:
 
 - **Fat is a whole number, with each gain and loss listed.** It's never negative, it always equals
   the sum of the animal's ledger, and each gain or loss adds just one entry. No march or summer
@@ -203,8 +284,8 @@ The rules that are proved:
   against the rules, go to both for up to five winters, and every ledger, trail and meadow is
   compared after each. The model also keeps its own record of yesterday, and plays each repeated day
   by hand.
-- **The weather and the laying out of valleys,** in a sample of the valleys. The model takes both
-  from the real code.
+- **The weather and the laying out of valleys.** These are tried in a sample of the valleys. The
+  model takes both from the real code.
 - **The balance.** In the valleys that are tried, a herd that stays at its vent or always sleeps on
   the meadows is lost, and a simple player that links the two grows it.
 - **Saving.** After each event of each page test, a tested claim compares the save with the moves
@@ -221,34 +302,45 @@ The rules that are proved:
 - **What a click means.** On three maps, the names and the bare ground are compared with and without
   the route to each known place, and so are the names that a mouse can reach. Page tests try both
   ends of each name on a few maps, by finger and by mouse, glide a mouse onto the ground beside
-  them, and click where a name used to be. They also try two clicks on each control that makes a
-  move, on both sides of the limit.
-- **"Not worth sweeping",** which is compared with the real march for random thin herds.
-- **Small screens,** with the ledger at seven widths and the roster in eight windows, each with and
-  without touch.
+  them, and click where a name used to be.
+- **Double clicks.** Page tests try two clicks on each control that makes a move, on both sides of
+  the limit.
+- **"Not worth sweeping".** These words are compared with the real march for random thin herds.
+- **Small screens.** The ledger is tried at seven widths and the roster in eight windows, each with
+  and without touch.
 - **A reset of the graphics.** test/graphics_reset.mjs restarts Chromium's GPU process, on a
   software GPU, and compares the map a second later with the one from before.
 
 ## What's checked as it runs
 
-A save is replayed through the rules whenever it's loaded, and is cut short at the first move that
-they refuse. The player is told of that, or of a save that can't be read. If there's room, the next
-move keeps the old one in the browser's storage, as "winter-herd.uncut" or "winter-herd.unread". The
-page has no way to bring those back. A page from before teams can't read a save that has a march by
-two or more, and treats it in the same way.
-
-The compiler checks that only `session.change_game` writes the save. That reads it again first, and
-if another tab has moved on, it catches up and drops the move. Two tabs that save within a few
-milliseconds of each other can still lose one of the two moves.
+A save is checked by replaying its moves through the rules, whenever it's loaded. The compiler
+checks that only `session.change_game` writes the save, and that function reads it again first, in
+case another tab has moved on.
 
 Indexes, sums and `require` lines that the compiler can't prove are guarded, and a guard that fails
 ends that event.
 
 ## The code
 
-In site/src, rules/ is the game, with no vars or views. session.stet holds the game that's being
-played, presses.stet tells a double click from two presses, views/ has the panels, and paint/ draws
-the canvas.
+The program is in site/src, and starts at app.stet.
+
+| Where | What it holds |
+|-|-|
+| rules/ | The game itself, with no vars or views |
+| session.stet | The game that's being played, and its save |
+| selection.stet | The place and the team that the player is considering |
+| moves.stet | The presses that make a move, and the guards against a double click |
+| presses.stet, keys.stet | What counts as a double click or a held key, and what each key does |
+| spots.stet, pointer.stet | What a point on the map means, and how long the pointer holds a spot |
+| playback.stet | The scene that the map is showing |
+| words.stet, news.stet | What the page says about the game |
+| views/ | The panels, and the map's canvas |
+| paint/ | The picture on that canvas, and where its labels go |
+
+Tests are in the .tests files beside the code. The page tests share the steps in steps.tests, and
+places/ names the places of each valley that they use. The slow model in rules/model.tests repeats
+the rules on purpose, and so do the functions that only claims use, such as `Herd.wealth` and
+`routine.by_hand`. Keep them apart from the code that they check.
 
 The page uses Stet's look, icons, dialog, tooltips, shortcuts and data_table. It leaves out:
 
